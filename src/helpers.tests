@@ -3,7 +3,9 @@ import json
 import server/scenarios { Reply, TestClient, anonymous, as_user }
 import ./main
 
-pub fn with_server(scene: fn()) { scenarios.run(main.main, scene) }
+pub fn with_server(scene: fn()) {
+  scenarios.run(main.main, settings: ["ADMIN_NAME=admin", "ADMIN_PASSWORD=admin password"], scene)
+}
 
 pub fn sign_up(name: Str) -> TestClient {
   as_user(name).with_login(anonymous().post("/join", "name={name}&password={name}+password", :form))
@@ -12,6 +14,14 @@ pub fn sign_up(name: Str) -> TestClient {
 pub fn log_in(name: Str) -> TestClient {
   as_user(name)
     .with_login(anonymous().post("/login", "name={name}&password={name}+password", :form))
+}
+
+// Signs someone up, and has the admin give them a role.
+pub fn appoint(name: Str, role: Str) -> TestClient {
+  joined = anonymous().post("/join", "name={name}&password={name}+password", :form)
+  body = json.object().put("role", role).finish()
+  expect log_in("admin").put("/members/{joined.text_at("id")}/role", body).status() == 204
+  as_user(name).with_login(joined)
 }
 
 pub fn wording(title: Str, description: Str = "") -> Text {

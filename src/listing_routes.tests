@@ -1,5 +1,5 @@
-import server/scenarios { anonymous }
-import ./helpers { sign_up, submit, with_server, wording }
+import server/scenarios { anonymous, kill, start }
+import ./helpers { appoint, sign_up, submit, with_server, wording }
 
 with scenarios
 
@@ -19,5 +19,29 @@ test "a listing needs a signed-in seller, and words within the limits" {
     expect ann.post("/listings", wording("本".repeat(201))).status() == 400
     expect ann.post("/listings", wording("本", "本".repeat(5_001))).status() == 400
     _ = submit(ann, "本".repeat(200), "本".repeat(5_000))
+  })
+}
+
+test "a listing outlasts a kill, and only its seller and screeners can read it" {
+  with_server(() => {
+    (ann, bo, screener) = (sign_up("ann"), sign_up("bo"), appoint("sato", "screener"))
+    path = "/listings/{submit(ann, "本").text_at("id")}"
+    kill()
+    start([])
+    expect ann.get(path).text_at("title") == "本" and screener.get(path).text_at("title") == "本"
+    expect bo.get(path).status() == 404
+    expect appoint("abe", "authenticator").get(path).status() == 404
+    expect bo.get("/listings").int_at("items.size") == 0
+  })
+}
+
+test "a seller's listings come in pages, oldest first" {
+  with_server(() => {
+    ann = sign_up("ann")
+    for title in ["一", "二", "三"] { _ = submit(ann, title) }
+    first = ann.get("/listings?limit=2")
+    expect first.int_at("items.size") == 2 and first.text_at("items.0.title") == "一"
+    rest = ann.get("/listings?from={first.text_at("next")}")
+    expect rest.text_at("items.0.title") == "三" and rest.json_at("next") == "null"
   })
 }

@@ -8,10 +8,16 @@ import server/auth
 import server/config
 import server/http
 import server/members
+import server/private_rows
 import server/saved_state
+import ./access
 import ./accounts
 import ./listing_routes
+import ./roles { Role }
 import ./state { database }
+
+// A saved listing can only be opened by the function that checks who is asking.
+claim never uses private_rows.read_as except [access.read_listing]
 
 fn add_routes(edit router: http.Router<Text>) {
   accounts.add_routes(edit router)
@@ -29,11 +35,16 @@ fn main() {
   port = settings.port("PORT") else 8080
 
   // The longest listing takes about 62 KB if JSON escapes each character as a surrogate pair.
-  http_config = http.Config { max_body: 65_536, logged_params: ["id"] }
+  http_config = http.Config {
+    max_body: 65_536,
+    logged_params: ["id"],
+    staff_role: Role.authenticator.rank,
+  }
 
   // Check the settings first, since opening the data may upgrade it, and that can't be undone.
   http_config.validate(host)
   with saved_state.Store = database.open() {
+    members.add_admin_from_env("ADMIN_NAME", "ADMIN_PASSWORD", database, role: Role.admin.rank)
     cores.each(config.core_count(port), _ => {
       http.serve(
         host,

@@ -2,11 +2,17 @@
 import server/access_test { Customer }
 import server/request_search
 import server/scenarios
-import ./helpers { log_in, sign_up, with_server }
+import ./helpers { appoint, log_in, sign_up, submit, with_server }
 
 fn set_up_customer(name: Str) -> Customer {
   (seller, spare) = (sign_up(name), log_in(name))
-  Customer { people: [seller], leavers: [(spare, spare.new_request("POST", "/logout", ""))] }
+  _ = submit(seller, "{name} book")
+  Customer {
+    people: [seller],
+    staff: [log_in("admin"), appoint("{name}-screener", "screener")],
+    staff_only: ["/members/*"],
+    leavers: [(spare, spare.new_request("POST", "/logout", ""))],
+  }
 }
 
 test "each route keeps sellers apart" with scenarios {

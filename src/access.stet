@@ -1,0 +1,48 @@
+// Who may do what. Handlers look inside listings only through these functions, and don't test the
+// caller themselves.
+
+import error
+import server/http
+import server/private_rows { Private }
+import server/saved_state { Tx }
+import ./listing { Listing }
+import ./roles { Duty, Role, role_of }
+import ./state { State }
+
+// Who is asking.
+pub check Viewer { pub readonly id: Text, role: Role }
+
+pub fn viewer_for(caller: http.SignedIn<Text>) -> Viewer {
+  claim result.id == caller.id and result.role.rank == caller.role
+
+  Viewer { id: caller.id, role: role_of(caller.role) }
+}
+
+// Who a change is for, which a handler can't set.
+pub fn writer_for(tx: Tx) -> Viewer {
+  claim result.id == tx.user_id and result.role.rank == tx.role
+
+  Viewer { id: tx.user_id, role: role_of(tx.role) }
+}
+
+pub fn Viewer.permit(self, duty: Duty) {
+  if not @role.has_duty(duty) { fail error.forbidden(code: "not_allowed") }
+}
+
+// The same, for a staff route whose handler needs no Viewer.
+pub fn permit(staff: http.Staff<Text>, duty: Duty) {
+  viewer_for(http.caller_of_staff(staff)).permit(duty)
+}
+
+// Returns none if the viewer may not see this listing. Lists call this for each row.
+pub fn read_listing(viewer: Viewer, stored: Private<Listing>) -> Listing? {
+  claim if result is not none and viewer.role is :seller { stored.owner == viewer.id }
+
+  found = try stored.read(private_rows.read_as(stored.owner))
+  if stored.owner == viewer.id or viewer.role.has_duty(:screen) { found } else { none }
+}
+
+// A listing that the viewer may not see gets 404, as if it didn't exist.
+pub fn find_listing(state: State, viewer: Viewer, id: Str) -> Listing {
+  error.found(read_listing(viewer, error.found(state.listings.get(id))))
+}
