@@ -9,11 +9,14 @@ import server/config
 import server/http
 import server/members
 import server/private_rows
+import server/rules
 import server/saved_state
 import ./access
 import ./accounts
 import ./listing_routes
 import ./roles { Role }
+import ./rulebook_routes
+import ./starting_tables
 import ./state { database }
 
 // A saved listing can only be opened by the function that checks who is asking.
@@ -22,6 +25,7 @@ claim never uses private_rows.read_as except [access.read_listing]
 fn add_routes(edit router: http.Router<Text>) {
   accounts.add_routes(edit router)
   listing_routes.add_routes(edit router)
+  rulebook_routes.add_routes(edit router)
   router.health("/healthz", () => true)
 }
 
@@ -45,6 +49,7 @@ fn main() {
   http_config.validate(host)
   with saved_state.Store = database.open() {
     members.add_admin_from_env("ADMIN_NAME", "ADMIN_PASSWORD", database, role: Role.admin.rank)
+    database.change(rules.no_caller(), (state, _) => state.rulebook.start_with(starting_tables.all))
     cores.each(config.core_count(port), _ => {
       http.serve(
         host,

@@ -6,11 +6,13 @@ import ./helpers { appoint, log_in, sign_up, submit, with_server }
 
 fn set_up_customer(name: Str) -> Customer {
   (seller, spare) = (sign_up(name), log_in(name))
+  admin = log_in("admin")
+  expect admin.put("/tables/lookalikes", `{"replace":{"夕":"タ"}}`).status() == 204
   _ = submit(seller, "{name} book")
   Customer {
     people: [seller],
-    staff: [log_in("admin"), appoint("{name}-screener", "screener")],
-    staff_only: ["/members/*"],
+    staff: [admin, appoint("{name}-screener", "screener")],
+    staff_only: ["/members/*", "/tables/*", "/normalize"],
     leavers: [(spare, spare.new_request("POST", "/logout", ""))],
   }
 }

@@ -4,6 +4,7 @@ import server/private_rows { Private }
 import server/saved_state { Tx }
 import server/store
 import ./listing { Listing }
+import ./rulebook { Rulebook }
 
 pub data ListingIndexes { seller: store.Index<Text> }
 
@@ -14,6 +15,7 @@ pub ListingIndexes is store.Indexes<Text, Private<Listing>> {
 pub type State {
   // A listing's owner is its seller. Other modules look inside one through access.stet.
   pub listings: store.Table<Text, Private<Listing>, store.InMemory, ListingIndexes> = store.Table(),
+  pub rulebook: Rulebook = Rulebook.new(),
 }
 
 pub State is store.Tables
@@ -28,7 +30,7 @@ pub State is saved_state.Stored {
   // This runs after every change, whichever route or job made it. If a rule is broken, nothing is
   // saved.
   fn rules(before: State, after: State, edit tx: Tx) {
-    State { listings } = after
+    State { listings, rulebook: _ } = after
 
     true_seller = listings.all_new_values(before.listings, row => row.owner, id => id == tx.user_id)
     tx.guard_rule("a listing belongs to the seller who wrote it", true_seller)
