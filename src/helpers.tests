@@ -24,6 +24,11 @@ pub fn appoint(name: Str, role: Str) -> TestClient {
   as_user(name).with_login(joined)
 }
 
+// Returns the new term's id.
+pub fn restrict(admin: TestClient, text: Str, kind: Str = "prohibited") -> Text {
+  admin.post("/terms", json.object().put("text", text).put("kind", kind).finish()).text_at("id")
+}
+
 pub fn wording(title: Str, description: Str = "") -> Text {
   json.object().put("title", title).put("description", description).finish()
 }

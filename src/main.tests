@@ -7,12 +7,12 @@ import ./helpers { appoint, log_in, sign_up, submit, with_server }
 fn set_up_customer(name: Str) -> Customer {
   (seller, spare) = (sign_up(name), log_in(name))
   admin = log_in("admin")
-  expect admin.put("/tables/lookalikes", `{"replace":{"夕":"タ"}}`).status() == 204
+  expect admin.put("/tables/lookalikes", `{"replace":{"夕":"タ","力":"カ"}}`).status() == 204
   _ = submit(seller, "{name} book")
   Customer {
     people: [seller],
     staff: [admin, appoint("{name}-screener", "screener")],
-    staff_only: ["/members/*", "/tables/*", "/normalize"],
+    staff_only: ["/members/*", "/tables/*", "/normalize", "/terms/*"],
     leavers: [(spare, spare.new_request("POST", "/logout", ""))],
   }
 }

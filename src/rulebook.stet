@@ -1,18 +1,28 @@
-// The stored tables that listings are screened against. Only this module can edit them, so what's
-// derived from the spelling tables can't be left out of date.
+// The stored tables and terms that listings are screened against. Only this module can edit them,
+// so what's derived from the spelling tables can't be left out of date.
 import error
 import server/store
-import ./spelling { Normalizer }
+import ./spelling { Normalizer, text_of }
 import ./tables { SpellingTable }
+import ./terms { Term, TermKind, TermText, Word }
 
 const max_tables = 50
+const max_terms = 10_000
 
 // The key of a table that has a single row.
 const only = 0
 
+pub data TermIndexes { letters: store.Index<Text> }
+
+// A new table can make two terms normalize alike, so this index isn't unique.
+pub TermIndexes is store.Indexes<Text, Term> {
+  fn add_keys(edit self, _id: Text, term: Term) { @letters.add(text_of(term.letters)) }
+}
+
 pub type Rulebook {
   pub readonly spelling_tables: store.Table<Text, SpellingTable> = store.Table(),
   merged: store.Table<Int, Frozen<Normalizer>> = store.Table(),
+  pub readonly terms: store.Table<Text, Term, store.InMemory, TermIndexes> = store.Table(),
 }
 
 pub Rulebook is store.Tables
@@ -48,5 +58,30 @@ fn Rulebook.merge_tables(edit self) {
     fail error.with_field(refusal, "replace.{bad.character}")
   }
 
+  for (id, term) in @terms.all().to_list() {
+    letters = Word.of(normalizer.letters_of(term.text))
+      else fail error.conflict("a restricted term would have no letters left", code: "erases_term")
+
+    if letters != term.letters { @terms.put(id, Term { ..term, letters }) }
+  }
+
   @merged.put(only, Frozen.of(normalizer))
+}
+
+pub fn Rulebook.add_term(edit self, id: Str, text: TermText, kind: TermKind) -> Term {
+  word = Word.of(@normalizer().letters_of(text))
+  letters = error.check_field("text", word, "has only characters that the tables ignore")
+  if @terms.count_by(it => it.letters, text_of(letters)) > 0 {
+    fail error.conflict("another term normalizes to the same letters", code: "duplicate_term")
+  }
+
+  if @terms.size() >= max_terms { fail error.conflict(code: "too_many_terms") }
+  term = Term { text, kind, letters }
+  @terms.insert(id, term)
+  term
+}
+
+pub fn Rulebook.remove_term(edit self, id: Str) {
+  if not @terms.has(id) { fail error.not_found() }
+  @terms.remove(id)
 }

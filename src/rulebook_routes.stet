@@ -1,13 +1,15 @@
 // The routes by which staff read and edit the rulebook.
 import error
 import json { Json }
-import server/http { Request, Response, Staff }
+import server/http { Created, Reply, Request, Response, Staff }
 import server/verbs { Verbs }
 import ./access
 import ./listing { Description }
+import ./pages { Page, Wanted }
 import ./spelling { readable }
 import ./state { database }
 import ./tables { SpellingTable }
+import ./terms { Term, TermKind, TermText }
 
 pub fn add_routes(edit router: http.Router<Text>) {
   router.read("GET /tables", list_tables)
@@ -19,6 +21,10 @@ pub fn add_routes(edit router: http.Router<Text>) {
   )
   router.write("DELETE /tables/:name", remove_table)
   router.read("POST /normalize", normalize)
+
+  router.read("GET /terms", list_terms)
+  router.write("POST /terms", add_term)
+  router.write("DELETE /terms/:id", remove_term)
 }
 
 type TableName = Text where 1 <= it.size <= 100
@@ -65,4 +71,36 @@ fn normalize(staff: Staff<Text>, sample: Sample) -> Normalized {
   Normalized {
     normalized: readable(database.state().rulebook.normalizer().letters_of(sample.text)),
   }
+}
+
+data NewTerm is Json { text: TermText, kind: TermKind }
+data TermView is Json { id: Text, text: Text, kind: TermKind, normalized: Text }
+
+fn term_view(id: Str, term: Term) -> TermView {
+  TermView { id, text: term.text, kind: term.kind, normalized: readable(term.letters) }
+}
+
+fn list_terms(staff: Staff<Text>, request: Request, wanted: Wanted) -> Page<TermView> {
+  access.permit(staff, :screen)
+  database.read(request, state => {
+    Page(
+      state.rulebook.terms.all().page(wanted.from, wanted.limit, (id, term) => term_view(id, term))
+    )
+  })
+}
+
+fn add_term(staff: Staff<Text>, request: Request, new: NewTerm) -> Response {
+  access.permit(staff, :configure)
+  database.write(request, staff, (state, tx) => {
+    id = tx.new_id()
+    Created(term_view(id, state.rulebook.add_term(id, new.text, new.kind))).respond()
+  })
+}
+
+fn remove_term(staff: Staff<Text>, request: Request, id: Str) -> Response {
+  access.permit(staff, :configure)
+  database.write(request, staff, (state, _) => {
+    state.rulebook.remove_term(id)
+    http.empty(204)
+  })
 }

@@ -1,5 +1,5 @@
 import server/scenarios { TestClient, kill, start }
-import ./helpers { appoint, log_in, sign_up, with_server }
+import ./helpers { appoint, log_in, restrict, sign_up, with_server }
 
 with scenarios
 
@@ -45,5 +45,32 @@ test "screeners can read the tables, and only an admin can edit them" {
     expect screener.put("/tables/kana", "\{}").status() == 403
     expect screener.delete("/tables/kana").status() == 403
     expect sign_up("ann").get("/tables/kana").status() == 403
+  })
+}
+
+test "a term needs letters of its own, and only an admin adds or removes one" {
+  with_server(() => {
+    (admin, screener) = (log_in("admin"), appoint("sato", "screener"))
+    id = restrict(admin, "タバコ")
+    expect screener.get("/terms").text_at("items.0.normalized") == "たばこ"
+    expect admin.post("/terms", `{"text":"ﾀﾊﾞｺ","kind":"brand"}`).text_at("error")
+      == "duplicate_term"
+    expect admin.post("/terms", `{"text":"☆・","kind":"brand"}`).status() == 400
+    expect screener.post("/terms", `{"text":"象牙","kind":"prohibited"}`).status() == 403
+    expect screener.delete("/terms/{id}").status() == 403
+    expect sign_up("ann").get("/terms").status() == 403
+    expect admin.delete("/terms/{id}").status() == 204
+    expect admin.delete("/terms/{id}").status() == 404
+  })
+}
+
+test "terms follow the tables, and no table may erase one" {
+  with_server(() => {
+    admin = log_in("admin")
+    _ = restrict(admin, "銃")
+    expect admin.put("/tables/readings", `{"replace":{"銃":"ジュウ"}}`).status() == 204
+    expect admin.get("/terms").text_at("items.0.normalized") == "じゆう"
+    expect admin.put("/tables/readings", `{"replace":{"銃":"☆"}}`).text_at("error") == "erases_term"
+    expect normalized(admin, "銃") == "じゆう"
   })
 }
