@@ -4,9 +4,11 @@ import server/http { Created, Reply, Request, Response, SignedIn }
 import server/private_rows { Private }
 import server/verbs { Verbs }
 import ./access
-import ./listing { Listing, Wording }
+import ./listing { Description, Listing, Title, Wording }
 import ./pages { Page, Wanted }
+import ./screening { screen }
 import ./state { database }
+import ./views { ListingView, Summary, summary, view }
 
 pub fn add_routes(edit router: http.Router<Text>) {
   router.write("POST /listings", create)
@@ -14,34 +16,32 @@ pub fn add_routes(edit router: http.Router<Text>) {
   router.read("GET /listings/:id", show)
 }
 
-data ListingView is Json { id: Text, title: Text, description: Text }
+data Draft is Json { title: Title, description: Description = "" }
 
-fn view(id: Str, shown: Listing) -> ListingView {
-  ListingView { id, title: shown.wording.title, description: shown.wording.description }
-}
+fn Draft.wording(self) -> Wording { Wording { title: @title, description: @description } }
 
-fn create(caller: SignedIn<Text>, request: Request, wording: Wording) -> Response {
+// Screening is part of the change, so it can't miss a term that was added a moment earlier.
+fn create(caller: SignedIn<Text>, request: Request, draft: Draft) -> Response {
   database.write(request, caller, (state, tx) => {
     id = tx.new_id()
-    new = Listing { wording, submitted_at: tx.now }
+    new = Listing(draft.wording(), screen(state.rulebook, draft.wording()), tx.now)
     state.listings.insert(id, Private(tx.user_id, new))
     Created(view(id, new)).respond()
   })
 }
 
-fn list(caller: SignedIn<Text>, request: Request, wanted: Wanted) -> Page<ListingView> {
+fn list(caller: SignedIn<Text>, request: Request, wanted: Wanted) -> Page<Summary> {
   database.read(request, state => {
     viewer = access.viewer_for(caller)
     rows = state.listings.all_with_key(it => it.seller, viewer.id)
     Page(rows.page(wanted.from, wanted.limit, (id, stored) => {
-      view(id, try access.read_listing(viewer, stored))
+      summary(id, try access.read_listing(viewer, stored))
     }))
   })
 }
 
 fn show(caller: SignedIn<Text>, request: Request, id: Str) -> ListingView {
-  database.read(
-    request,
-    state => view(id, access.find_listing(state, access.viewer_for(caller), id)),
-  )
+  database.read(request, state => {
+    view(id, access.find_listing(state, access.viewer_for(caller), id))
+  })
 }

@@ -1,5 +1,5 @@
 import server/scenarios { anonymous, kill, start }
-import ./helpers { appoint, sign_up, submit, with_server, wording }
+import ./helpers { appoint, log_in, restrict, sign_up, submit, with_server, wording }
 
 with scenarios
 
@@ -43,5 +43,23 @@ test "a seller's listings come in pages, oldest first" {
     expect first.int_at("items.size") == 2 and first.text_at("items.0.title") == "一"
     rest = ann.get("/listings?from={first.text_at("next")}")
     expect rest.text_at("items.0.title") == "三" and rest.json_at("next") == "null"
+  })
+}
+
+test "a listing with a restricted term is held, and its seller is shown each passage" {
+  with_server(() => {
+    (admin, ann) = (log_in("admin"), sign_up("ann"))
+    _ = restrict(admin, "タバコ")
+    _ = restrict(admin, "グッチ", "brand")
+    expect submit(ann, "文庫本").text_at("status") == "published"
+
+    held = submit(ann, "😀ﾀ･ﾊﾞ･ｺケース", "ぐっち製。たばこ付き")
+    expect held.text_at("status") == "held" and held.int_at("flags.size") == 2
+    expect held.text_at("flags.0.term") == "タバコ" and held.text_at("flags.1.kind") == "brand"
+    expect held.json_at("flags.0.passages.0")
+      == `{"field":"title","start":1,"end":7,"text":"ﾀ･ﾊﾞ･ｺ"}`
+    expect held.json_at("flags.0.passages.1")
+      == `{"field":"description","start":5,"end":8,"text":"たばこ"}`
+    expect ann.get("/listings/{held.text_at("id")}").body == held.body
   })
 }

@@ -10,9 +10,7 @@ fn is_allowed(before: State, user_id: Str, make_edit: fn(edit State)) -> Bool {
   tx.broken_rule is none
 }
 
-fn book() -> Listing {
-  Listing { wording: Wording { title: "本" }, submitted_at: Moment.epoch() }
-}
+fn book() -> Listing { Listing(Wording { title: "本" }, [], Moment.epoch()) }
 
 test "a listing belongs to the seller who wrote it" {
   expect is_allowed(State {}, "ann", state => state.listings.put("1", Private("ann", book())))

@@ -1,0 +1,11 @@
+// Why a listing is held, and which of its characters are to blame.
+import ./spelling { Span }
+import ./terms { TermKind }
+
+// The term's text and kind are copied, so the flag still reads well if the term is removed.
+pub data TermFound { id: Text, text: Text, kind: TermKind }
+
+pub type Reason = term(TermFound)
+
+// The spans count the characters that the seller typed.
+pub data Flag { reason: Reason, in_title: List<Span>, in_description: List<Span> }

@@ -1,0 +1,43 @@
+// Screens a listing's words against the rulebook. The deciding is done on normalized letters alone,
+// and only then traced back to what was typed.
+import ./flags { Flag, Reason, TermFound }
+import ./listing { Wording }
+import ./rulebook { Rulebook }
+import ./spelling { Span, Traced }
+import ./terms { Term }
+
+// A flag whose spans still count letters.
+data Finding { reason: Reason, in_title: List<Span>, in_description: List<Span> }
+
+pub fn screen(book: Rulebook, wording: Wording) -> List<Flag> {
+  normalizer = book.normalizer()
+  title = Traced(normalizer, wording.title)
+  description = Traced(normalizer, wording.description)
+  findings(book, title.letters, description.letters).map(finding => Flag {
+    reason: finding.reason,
+    in_title: finding.in_title.map(run => title.typed_span(run)),
+    in_description: finding.in_description.map(run => description.typed_span(run)),
+  })
+}
+
+fn findings(book: Rulebook, title: [Char], description: [Char]) -> List<Finding> {
+  var found = List<Finding>()
+  for row in book.terms.all() {
+    if term_finding(row.key(), row.value(), title, description) is some(finding) {
+      found.push(finding)
+    }
+  }
+
+  found
+}
+
+fn term_finding(id: Str, term: Term, title: [Char], description: [Char]) -> Finding? {
+  in_title = terms.occurrences(title, term.letters)
+  in_description = terms.occurrences(description, term.letters)
+  if in_title.is_empty() and in_description.is_empty() { return none }
+  Finding {
+    reason: :term(TermFound { id, text: term.text, kind: term.kind }),
+    in_title,
+    in_description,
+  }
+}

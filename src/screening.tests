@@ -1,0 +1,58 @@
+import ./listing { Description }
+import ./spelling { text_of }
+import ./starting_tables
+
+// A rulebook with the starting tables and these terms. Each term's id is its text.
+pub fn book_with(restricted: [Str]) -> Rulebook {
+  var book = Rulebook.new()
+  book.start_with(starting_tables.all)
+  for text in restricted { _ = book.add_term(text, text, :prohibited) }
+  book
+}
+
+// The passages of a description that are flagged.
+fn flagged(book: Rulebook, description: Str) -> List<Text> {
+  typed = description.char_list()
+  screen(book, Wording { title: "品", description })
+    .flat_map(flag => flag.in_description.map(span => text_of(typed[span.start..span.end])))
+}
+
+test "a passage is what was typed, from the term's first character to its last" {
+  book = book_with(["タバコ", "キロ", "GUCCI"])
+  expect flagged(book, "😀☆ﾀ･ﾊﾞ･ｺ☆とたばこ") == ["ﾀ･ﾊﾞ･ｺ", "たばこ"]
+  expect flagged(book, "ｇ ｕ ｃ ｃ ｉ、3㌖") == ["ｇ ｕ ｃ ｃ ｉ", "㌖"]
+  expect flagged(book, "たはこ、たばご、たばのこ").is_empty()
+}
+
+test "a term inside another is flagged too" {
+  expect flagged(book_with(["大麻", "大麻草"]), "大麻草") == ["大麻", "大麻草"]
+}
+
+test "a term doesn't run from the title into the description" {
+  expect screen(book_with(["象牙"]), Wording { title: "象", description: "牙" }).is_empty()
+}
+
+// The ways to write each kana of たばこ, and what may come between them.
+const spellings: List<List<Text>> = [
+  ["た", "タ", "ﾀ", "㋟"],
+  ["ば", "バ", "ﾊﾞ", "ハ・゛"],
+  ["こ", "コ", "ｺ", "㋙"],
+]
+
+const fillers: List<Text> = ["", "・", "\u{3000}", "☆😀", "\u{200b}", "ー", "\n", "\u{fe0f}"]
+
+test "however a term is disguised, and whatever is around it, its exact characters are flagged" (
+  before: Text,
+  after: Text,
+  choices: [u8; 5],
+) {
+  disguised = spellings[0][choices[0] % 4]
+    + fillers[choices[1] % 8]
+    + spellings[1][choices[2] % 4]
+    + fillers[choices[3] % 8]
+    + spellings[2][choices[4] % 4]
+  description = Description.of("{before}{disguised}品{after}") else return
+  flags_found = screen(book_with(["たばこ"]), Wording { title: "品", description })
+  start = before.char_count()
+  expect flags_found[0].in_description.has(Span { start, end: start + disguised.char_count() })
+}

@@ -1,0 +1,59 @@
+// Listings as clients see them.
+import json { Json }
+import ./flags { Flag }
+import ./listing { Listing, Status }
+import ./spelling { Span, text_of }
+import ./terms { TermKind }
+
+pub data Summary is Json { id: Text, title: Text, status: Status, submitted_at: Moment }
+
+pub fn summary(id: Str, shown: Listing) -> Summary {
+  Summary { id, title: shown.wording.title, status: shown.status, submitted_at: shown.submitted_at }
+}
+
+pub data ListingView is Json {
+  id: Text,
+  title: Text,
+  description: Text,
+  status: Status,
+  submitted_at: Moment,
+  flags: List<FlagView>,
+}
+
+pub type FlagKind = prohibited | brand
+pub data FlagView { kind: FlagKind, term: Text? = none, passages: List<Passage> }
+
+pub type Field = title | description
+
+// `start` and `end` count Unicode code points, and `text` is what's between them.
+pub data Passage { field: Field, start: Int, end: Int, text: Text }
+
+pub fn view(id: Str, shown: Listing) -> ListingView {
+  title = shown.wording.title.char_list()
+  description = shown.wording.description.char_list()
+  ListingView {
+    id,
+    title: shown.wording.title,
+    description: shown.wording.description,
+    status: shown.status,
+    submitted_at: shown.submitted_at,
+    flags: shown.flags.map(flag => flag_view(flag, title, description)),
+  }
+}
+
+fn flag_view(flag: Flag, title: [Char], description: [Char]) -> FlagView {
+  passages = flag.in_title.map(span => passage(:title, title, span))
+    + flag.in_description.map(span => passage(:description, description, span))
+  match flag.reason {
+    :term(found) => FlagView { kind: flag_kind(found.kind), term: found.text, passages }
+  }
+}
+
+table flag_kind(kind: TermKind) -> FlagKind {
+  :prohibited => :prohibited
+  :brand      => :brand
+}
+
+fn passage(field: Field, typed: [Char], span: Span) -> Passage {
+  Passage { field, start: span.start, end: span.end, text: text_of(typed[span.start..span.end]) }
+}
