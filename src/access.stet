@@ -5,7 +5,7 @@ import error
 import server/http
 import server/private_rows { Private }
 import server/saved_state { Tx }
-import ./listing { Listing }
+import ./listing { Listing, Status }
 import ./roles { Duty, Role, role_of }
 import ./state { State }
 
@@ -29,7 +29,18 @@ pub fn Viewer.permit(self, duty: Duty) {
   if not @role.has_duty(duty) { fail error.forbidden(code: "not_allowed") }
 }
 
-// The same, for a staff route whose handler needs no Viewer.
+// Staff see who made each decision. Sellers don't.
+pub fn Viewer.is_staff(self) -> Bool { @role is not :seller }
+
+fn Viewer.may_review(self, status: Status) -> Bool {
+  @role.has_duty(:screen) or (@role.has_duty(:authenticate) and status is :referred)
+}
+
+pub fn Viewer.permit_queue(self, status: Status) {
+  if not @may_review(status) { fail error.forbidden(code: "not_allowed") }
+}
+
+// The same as `Viewer.permit`, for a staff route whose handler needs no Viewer.
 pub fn permit(staff: http.Staff<Text>, duty: Duty) {
   viewer_for(http.caller_of_staff(staff)).permit(duty)
 }
@@ -39,10 +50,30 @@ pub fn read_listing(viewer: Viewer, stored: Private<Listing>) -> Listing? {
   claim if result is not none and viewer.role is :seller { stored.owner == viewer.id }
 
   found = try stored.read(private_rows.read_as(stored.owner))
-  if stored.owner == viewer.id or viewer.role.has_duty(:screen) { found } else { none }
+  if stored.owner == viewer.id or viewer.may_review(found.status) { found } else { none }
 }
 
 // A listing that the viewer may not see gets 404, as if it didn't exist.
 pub fn find_listing(state: State, viewer: Viewer, id: Str) -> Listing {
   error.found(read_listing(viewer, error.found(state.listings.get(id))))
+}
+
+// Changes another member's listing, for a viewer who has that duty, and returns it as it now is.
+pub fn review_listing(
+  edit state: State,
+  viewer: Viewer,
+  id: Str,
+  duty: Duty,
+  change: fn(edit Listing) fails error.Error,
+) -> Listing {
+  viewer.permit(duty)
+  stored = error.found(state.listings.get(id))
+  var found = error.found(read_listing(viewer, stored))
+  if stored.owner == viewer.id {
+    fail error.forbidden("nobody decides about their own listing", code: "own_listing")
+  }
+
+  change(edit found)
+  state.listings.put(id, Private(stored.owner, found))
+  found
 }

@@ -9,3 +9,9 @@ pub type Reason = term(TermFound)
 
 // The spans count the characters that the seller typed.
 pub data Flag { reason: Reason, in_title: List<Span>, in_description: List<Span> }
+
+pub fn Flag.is_brand(self) -> Bool {
+  match @reason {
+    :term(found) => found.kind is :brand
+  }
+}

@@ -38,3 +38,34 @@ pub fn submit(seller: TestClient, title: Str, description: Str = "") -> Reply {
   expect reply.status() == 201
   reply
 }
+
+pub fn path_of(listing: Reply) -> Text { "/listings/{listing.text_at("id")}" }
+
+// Gives a verdict on the version of the listing that's in the reply.
+pub fn give_verdict(staff: TestClient, listing: Reply, verdict: Str, note: Str = "") -> Reply {
+  body = json.object().put("version", listing.int_at("version")).put("verdict", verdict)
+  staff.post("{path_of(listing)}/decisions", body.put("note", note).finish())
+}
+
+pub data Market {
+  admin: TestClient,
+  screener: TestClient,
+  authenticator: TestClient,
+  ann: TestClient,
+}
+
+// Runs a scene with one person in each role, two prohibited terms and a brand.
+pub fn with_market(scene: fn(Market)) {
+  with_server(() => {
+    admin = log_in("admin")
+    _ = restrict(admin, "象牙")
+    _ = restrict(admin, "タバコ")
+    _ = restrict(admin, "グッチ", "brand")
+    scene(Market {
+      admin,
+      screener: appoint("sato", "screener"),
+      authenticator: appoint("abe", "authenticator"),
+      ann: sign_up("ann"),
+    })
+  })
+}

@@ -1,22 +1,86 @@
 // A listing, and how it moves through review.
+import error
 import json { Json }
 import ./flags { Flag }
+import ./roles { Duty }
 
 pub type Title = Text where 1 <= it.char_count() <= 200
 pub type Description = Text where it.char_count() <= 5_000
+pub type Note = Text where it.char_count() <= 2_000
 
 pub data Wording { title: Title, description: Description = "" }
 
-pub type Status = published | held
+pub type Status = published | held | needs_correction | referred | rejected | counterfeit
 pub Status is Json
 
-// `flags` is the result of the latest screening.
-pub data Listing { wording: Wording, submitted_at: Moment, status: Status, flags: List<Flag> }
+pub table Verdict    | duty: Duty {
+  pass               | :screen
+  request_correction | :screen
+  refer              | :screen
+  reject             | :screen
+  genuine            | :authenticate
+  counterfeit        | :authenticate
+}
+
+pub Verdict is Json
+
+pub data Decision { verdict: Verdict, note: Note, staff: Text, at: Moment }
+
+pub data Listing {
+  wording: Wording,
+  submitted_at: Moment,
+  status: Status,
+  flags: List<Flag>,  // the result of the latest screening
+  version: Int = 1,   // goes up with every change
+  decisions: List<Decision> = [],
+}
 
 pub fn Listing.new(take wording: Wording, take flags: List<Flag>, now: Moment) -> Listing {
+  claim result.status == if flags.is_empty() { :published } else { :held }
+
   Listing { wording, submitted_at: now, status: first_status(flags), flags }
 }
 
 fn first_status(flags: [Flag]) -> Status {
   if flags.is_empty() { :published } else { :held }
+}
+
+// Whoever acts on a listing says which version they read, so that nobody passes unseen words.
+pub fn Listing.check_version(self, seen: Int) {
+  if seen != @version {
+    fail error.conflict("the listing has changed since you read it", code: "stale_version")
+  }
+}
+
+// Returns none if that verdict can't be given now. An authenticator only vouches for the brand, so
+// a genuine item with any other flag goes back to the screeners.
+table status_after(status: Status, verdict: Verdict, has_only_brands: Bool) -> Status? {
+  :held or :needs_correction | :pass               | _     => :published
+  :held                      | :request_correction | _     => :needs_correction
+  :held or :needs_correction | :refer              | _     => :referred
+  :held or :needs_correction | :reject             | _     => :rejected
+  :referred                  | :genuine            | true  => :published
+  :referred                  | :genuine            | false => :held
+  :referred                  | :counterfeit        | _     => :counterfeit
+  _                          | _                   | _     => none
+}
+
+pub fn Listing.decide(edit self, seen: Int, take decision: Decision) {
+  claim if fails { self == old self }
+  claim if succeeds {
+    seen == old @version and @version > seen and @wording == old @wording
+  }
+
+  claim if succeeds and old @status == :referred { decision.verdict.duty is :authenticate }
+  claim if succeeds and @status is :published {
+    decision.verdict is :pass
+      or (decision.verdict is :genuine and @flags.all(flag => flag.is_brand()))
+  }
+
+  @check_version(seen)
+  @status = status_after(@status, decision.verdict, @flags.all(flag => flag.is_brand()))
+    else fail error.conflict("the listing is {@status}", code: "wrong_status")
+
+  @decisions.push(decision)
+  @version += 1
 }

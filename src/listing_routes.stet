@@ -26,7 +26,7 @@ fn create(caller: SignedIn<Text>, request: Request, draft: Draft) -> Response {
     id = tx.new_id()
     new = Listing(draft.wording(), screen(state.rulebook, draft.wording()), tx.now)
     state.listings.insert(id, Private(tx.user_id, new))
-    Created(view(id, new)).respond()
+    Created(view(access.writer_for(tx), id, new)).respond()
   })
 }
 
@@ -42,6 +42,7 @@ fn list(caller: SignedIn<Text>, request: Request, wanted: Wanted) -> Page<Summar
 
 fn show(caller: SignedIn<Text>, request: Request, id: Str) -> ListingView {
   database.read(request, state => {
-    view(id, access.find_listing(state, access.viewer_for(caller), id))
+    viewer = access.viewer_for(caller)
+    view(viewer, id, access.find_listing(state, viewer, id))
   })
 }

@@ -14,6 +14,7 @@ import server/saved_state
 import ./access
 import ./accounts
 import ./listing_routes
+import ./review_routes
 import ./roles { Role }
 import ./rulebook_routes
 import ./starting_tables
@@ -25,6 +26,7 @@ claim never uses private_rows.read_as except [access.read_listing]
 fn add_routes(edit router: http.Router<Text>) {
   accounts.add_routes(edit router)
   listing_routes.add_routes(edit router)
+  review_routes.add_routes(edit router)
   rulebook_routes.add_routes(edit router)
   router.health("/healthz", () => true)
 }

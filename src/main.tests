@@ -2,28 +2,48 @@
 import server/access_test { Customer }
 import server/request_search
 import server/scenarios
-import ./helpers { appoint, log_in, sign_up, submit, with_server }
+import ./helpers { appoint, give_verdict, log_in, restrict, sign_up, submit, with_server }
 
+fn with_brand(scene: fn()) {
+  with_server(() => {
+    _ = restrict(log_in("admin"), "グッチ", "brand")
+    scene()
+  })
+}
+
+// The set-up takes a listing through each stage, so that the tests below can reach them all.
 fn set_up_customer(name: Str) -> Customer {
-  (seller, spare) = (sign_up(name), log_in(name))
-  admin = log_in("admin")
+  (seller, spare, admin) = (sign_up(name), log_in(name), log_in("admin"))
+  screener = appoint("{name}-screener", "screener")
+  authenticator = appoint("{name}-authenticator", "authenticator")
   expect admin.put("/tables/lookalikes", `{"replace":{"夕":"タ","力":"カ"}}`).status() == 204
+
   _ = submit(seller, "{name} book")
+  _ = submit(seller, "{name} グッチ風")
+  referred = give_verdict(screener, submit(seller, "グッチの財布", "sold by {name}"), "refer")
+  expect give_verdict(authenticator, referred, "counterfeit").status() == 200
   Customer {
     people: [seller],
-    staff: [admin, appoint("{name}-screener", "screener")],
-    staff_only: ["/members/*", "/tables/*", "/normalize", "/terms/*"],
+    staff: [admin, screener, authenticator],
+    staff_only: [
+      "/members/*",
+      "/tables/*",
+      "/normalize",
+      "/terms/*",
+      "/queues/*",
+      "/listings/:id/decisions",
+    ],
     leavers: [(spare, spare.new_request("POST", "/logout", ""))],
   }
 }
 
 test "each route keeps sellers apart" with scenarios {
   set_time_limit(5m)
-  access_test.run(with_server, set_up_customer)
+  access_test.run(with_brand, set_up_customer)
 }
 
 // This sends thousands of generated requests, and fails if one breaks a rule in state.stet, causes
 // a panic or gets a 500.
 test "no sequence of requests breaks a rule" (seed: request_search.Seed) with scenarios {
-  request_search.run(with_server, seed, set_up_customer)
+  request_search.run(with_brand, seed, set_up_customer)
 }

@@ -6,10 +6,13 @@ import server/store
 import ./listing { Listing }
 import ./rulebook { Rulebook }
 
-pub data ListingIndexes { seller: store.Index<Text> }
+pub data ListingIndexes { seller: store.Index<Text>, status: store.Index<Text> }
 
 pub ListingIndexes is store.Indexes<Text, Private<Listing>> {
-  fn add_keys(edit self, _id: Text, stored: Private<Listing>) { @seller.add(stored.owner) }
+  fn add_keys(edit self, _id: Text, stored: Private<Listing>) {
+    @seller.add(stored.owner)
+    @status.add(stored.read_for_index(@status).status.name)
+  }
 }
 
 pub type State {

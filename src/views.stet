@@ -1,7 +1,8 @@
 // Listings as clients see them.
 import json { Json }
+import ./access { Viewer }
 import ./flags { Flag }
-import ./listing { Listing, Status }
+import ./listing { Decision, Listing, Status, Verdict }
 import ./spelling { Span, text_of }
 import ./terms { TermKind }
 
@@ -17,8 +18,12 @@ pub data ListingView is Json {
   description: Text,
   status: Status,
   submitted_at: Moment,
+  version: Int,
   flags: List<FlagView>,
+  decisions: List<DecisionView>,
 }
+
+pub data DecisionView { verdict: Verdict, note: Text, at: Moment, staff: Text? }
 
 pub type FlagKind = prohibited | brand
 pub data FlagView { kind: FlagKind, term: Text? = none, passages: List<Passage> }
@@ -28,7 +33,7 @@ pub type Field = title | description
 // `start` and `end` count Unicode code points, and `text` is what's between them.
 pub data Passage { field: Field, start: Int, end: Int, text: Text }
 
-pub fn view(id: Str, shown: Listing) -> ListingView {
+pub fn view(viewer: Viewer, id: Str, shown: Listing) -> ListingView {
   title = shown.wording.title.char_list()
   description = shown.wording.description.char_list()
   ListingView {
@@ -37,8 +42,15 @@ pub fn view(id: Str, shown: Listing) -> ListingView {
     description: shown.wording.description,
     status: shown.status,
     submitted_at: shown.submitted_at,
+    version: shown.version,
     flags: shown.flags.map(flag => flag_view(flag, title, description)),
+    decisions: shown.decisions.map(decision => decision_view(viewer, decision)),
   }
+}
+
+fn decision_view(viewer: Viewer, decision: Decision) -> DecisionView {
+  Decision { verdict, note, staff, at } = decision
+  DecisionView { verdict, note, at, staff: if viewer.is_staff() { staff } else { none } }
 }
 
 fn flag_view(flag: Flag, title: [Char], description: [Char]) -> FlagView {

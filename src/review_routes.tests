@@ -1,0 +1,74 @@
+import tasks
+import server/scenarios
+import ./helpers { Market, give_verdict, path_of, submit, with_market }
+
+with scenarios
+
+test "a screener's verdict moves a held listing, and its seller sees the note but not who wrote it" {
+  with_market((Market { screener, ann, .. }) => {
+    for (verdict, status) in [
+      ("pass", "published"),
+      ("request_correction", "needs_correction"),
+      ("refer", "referred"),
+      ("reject", "rejected"),
+    ] {
+      held = submit(ann, "象牙の箸")
+      expect screener.get("/queues/held").text_at("items.0.id") == held.text_at("id")
+      decided = give_verdict(screener, held, verdict, "材質について")
+      expect decided.text_at("decisions.0.staff") != ""
+      expect screener.get("/queues/held").int_at("items.size") == 0
+      expect screener.get("/queues/{status}").int_at("items.size") == 1
+
+      seen = ann.get(path_of(held))
+      expect seen.text_at("status") == status and seen.text_at("decisions.0.note") == "材質について"
+      expect not seen.contains(decided.text_at("decisions.0.staff"))
+    }
+  })
+}
+
+test "only an authenticator settles a referred listing" {
+  with_market((Market { admin, screener, authenticator, ann }) => {
+    held = submit(ann, "グッチの財布")
+    expect give_verdict(authenticator, held, "genuine").status() == 404
+    expect authenticator.get("/queues/held").status() == 403
+
+    referred = give_verdict(screener, held, "refer")
+    for other in [screener, admin] {
+      expect give_verdict(other, referred, "pass").text_at("error") == "wrong_status"
+      expect give_verdict(other, referred, "genuine").status() == 403
+    }
+
+    expect give_verdict(authenticator, referred, "pass").status() == 403
+    expect authenticator.get("/queues/referred").int_at("items.size") == 1
+    (verdict, status) = each(("genuine", "published"), ("counterfeit", "counterfeit"))
+    expect give_verdict(authenticator, referred, verdict).text_at("status") == status
+  })
+}
+
+test "a genuine item with a prohibited term goes back to the screeners" {
+  with_market((Market { screener, authenticator, ann, .. }) => {
+    referred = give_verdict(screener, submit(ann, "グッチの象牙ケース"), "refer")
+    expect give_verdict(authenticator, referred, "genuine").text_at("status") == "held"
+  })
+}
+
+test "nobody decides about their own listing" {
+  with_market((Market { screener, ann, .. }) => {
+    expect give_verdict(ann, submit(ann, "象牙"), "pass").status() == 403
+    expect give_verdict(screener, submit(screener, "象牙"), "pass").text_at("error")
+      == "own_listing"
+  })
+}
+
+test "when two screeners decide at once, only one verdict counts" {
+  with_market((Market { admin, screener, ann, .. }) => {
+    held = submit(ann, "象牙の箸")
+    attempts = [(admin, "request_correction"), (screener, "reject")]
+    statuses = simulate(only: [], () => {
+      tasks.map_index(2, i => give_verdict(attempts[i].0, held, attempts[i].1).status())
+    })
+
+    expect statuses.has(200) and statuses.has(409)
+    expect ann.get(path_of(held)).int_at("decisions.size") == 1
+  })
+}
