@@ -58,6 +58,16 @@ pub fn find_listing(state: State, viewer: Viewer, id: Str) -> Listing {
   error.found(read_listing(viewer, error.found(state.listings.get(id))))
 }
 
+pub fn find_own_listing(state: State, viewer: Viewer, id: Str) -> Listing {
+  stored = error.found(state.listings.get(id))
+  found = error.found(read_listing(viewer, stored))
+  if stored.owner != viewer.id {
+    fail error.forbidden("only its seller may", code: "not_allowed")
+  }
+
+  found
+}
+
 // Changes another member's listing, for a viewer who has that duty, and returns it as it now is.
 pub fn review_listing(
   edit state: State,

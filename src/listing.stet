@@ -10,7 +10,16 @@ pub type Note = Text where it.char_count() <= 2_000
 
 pub data Wording { title: Title, description: Description = "" }
 
-pub type Status = published | held | needs_correction | referred | rejected | counterfeit
+// A seller can't edit or withdraw a listing to escape an authenticator or a rejection.
+pub table Status   | is_editable: Bool {
+  published        | true
+  held             | true
+  needs_correction | true
+  referred         | false
+  rejected         | false
+  counterfeit      | false
+}
+
 pub Status is Json
 
 pub table Verdict    | duty: Duty {
@@ -43,6 +52,28 @@ pub fn Listing.new(take wording: Wording, take flags: List<Flag>, now: Moment) -
 
 fn first_status(flags: [Flag]) -> Status {
   if flags.is_empty() { :published } else { :held }
+}
+
+pub fn Listing.check_editable(self) {
+  if not @status.is_editable { fail wrong_status(@status) }
+}
+
+fn wrong_status(status: Status) -> error.Error {
+  error.conflict("the listing is {status}", code: "wrong_status")
+}
+
+// New words start afresh, and get nothing from a pass that the old ones had.
+pub fn Listing.reword(edit self, take wording: Wording, take flags: List<Flag>) {
+  claim fails == not (old @status).is_editable
+  claim if succeeds {
+    @version > old @version and (@status is :published) == flags.is_empty()
+  }
+
+  @check_editable()
+  @wording = wording
+  @status = first_status(flags)
+  @flags = flags
+  @version += 1
 }
 
 // Whoever acts on a listing says which version they read, so that nobody passes unseen words.
@@ -79,7 +110,7 @@ pub fn Listing.decide(edit self, seen: Int, take decision: Decision) {
 
   @check_version(seen)
   @status = status_after(@status, decision.verdict, @flags.all(flag => flag.is_brand()))
-    else fail error.conflict("the listing is {@status}", code: "wrong_status")
+    else fail wrong_status(@status)
 
   @decisions.push(decision)
   @version += 1

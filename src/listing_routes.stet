@@ -14,6 +14,8 @@ pub fn add_routes(edit router: http.Router<Text>) {
   router.write("POST /listings", create)
   router.read("GET /listings", list)
   router.read("GET /listings/:id", show)
+  router.write("PUT /listings/:id", reword)
+  router.write("DELETE /listings/:id", withdraw)
 }
 
 data Draft is Json { title: Title, description: Description = "" }
@@ -44,5 +46,23 @@ fn show(caller: SignedIn<Text>, request: Request, id: Str) -> ListingView {
   database.read(request, state => {
     viewer = access.viewer_for(caller)
     view(viewer, id, access.find_listing(state, viewer, id))
+  })
+}
+
+fn reword(caller: SignedIn<Text>, request: Request, id: Str, draft: Draft) -> Response {
+  database.write(request, caller, (state, tx) => {
+    viewer = access.writer_for(tx)
+    var own = access.find_own_listing(state, viewer, id)
+    own.reword(draft.wording(), screen(state.rulebook, draft.wording()))
+    state.listings.put(id, Private(viewer.id, own))
+    http.json_of(200, view(viewer, id, own))
+  })
+}
+
+fn withdraw(caller: SignedIn<Text>, request: Request, id: Str) -> Response {
+  database.write(request, caller, (state, tx) => {
+    access.find_own_listing(state, access.writer_for(tx), id).check_editable()
+    state.listings.remove(id)
+    http.empty(204)
   })
 }

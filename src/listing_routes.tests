@@ -1,5 +1,9 @@
+import tasks
 import server/scenarios { anonymous, kill, start }
-import ./helpers { appoint, log_in, restrict, sign_up, submit, with_server, wording }
+import ./helpers {
+  Market, appoint, give_verdict, log_in, path_of, restrict, sign_up, submit, with_market,
+  with_server, wording,
+}
 
 with scenarios
 
@@ -61,5 +65,53 @@ test "a listing with a restricted term is held, and its seller is shown each pas
     expect held.json_at("flags.0.passages.1")
       == `{"field":"description","start":5,"end":8,"text":"たばこ"}`
     expect ann.get("/listings/{held.text_at("id")}").body == held.body
+  })
+}
+
+test "a correction is screened again" {
+  with_market((Market { screener, ann, .. }) => {
+    path = path_of(give_verdict(screener, submit(ann, "象牙の箸"), "request_correction"))
+    disguised = ann.put(path, wording("箸、象★牙"))
+    expect disguised.text_at("status") == "held"
+    expect disguised.text_at("flags.0.passages.0.text") == "象★牙"
+    expect ann.put(path, wording("樹脂の箸")).text_at("status") == "published"
+  })
+}
+
+test "a pass doesn't carry over to new words" {
+  with_market((Market { screener, ann, .. }) => {
+    path = path_of(give_verdict(screener, submit(ann, "象牙色の箸"), "pass"))
+    expect ann.put(path, wording("象牙の箸")).text_at("status") == "held"
+  })
+}
+
+test "a screener can't pass words that the seller swaps in at the same time" {
+  with_market((Market { screener, ann, .. }) => {
+    held = submit(ann, "象牙色の箸")
+    _ = simulate(only: [], () => tasks.map_index(2, i => {
+      if i == 0 {
+        give_verdict(screener, held, "pass")
+      } else {
+        ann.put(path_of(held), wording("象牙の箸"))
+      }
+    }))
+
+    now = ann.get(path_of(held))
+    expect now.text_at("title") == "象牙の箸" and now.text_at("status") == "held"
+  })
+}
+
+test "only its seller edits or withdraws a listing, and not once it's referred or rejected" {
+  with_market((Market { screener, ann, .. }) => {
+    path = path_of(submit(ann, "象牙の箸"))
+    for (other, status) in [(screener, 403), (sign_up("bo"), 404)] {
+      expect other.put(path, wording("箸")).status() == status
+        and other.delete(path).status() == status
+    }
+
+    expect ann.delete(path).status() == 204 and ann.get(path).status() == 404
+
+    frozen = path_of(give_verdict(screener, submit(ann, "グッチ"), each("refer", "reject")))
+    expect ann.put(frozen, wording("財布")).status() == 409 and ann.delete(frozen).status() == 409
   })
 }
