@@ -20,8 +20,8 @@ import ./rulebook_routes
 import ./starting_tables
 import ./state { database }
 
-// A saved listing can only be opened by the function that checks who is asking.
-claim never uses private_rows.read_as except [access.read_listing]
+// A saved listing can only be opened by the function that checks who is asking, and by the rules.
+claim never uses private_rows.read_as except [access.read_listing, state.State.rules]
 
 fn add_routes(edit router: http.Router<Text>) {
   accounts.add_routes(edit router)

@@ -3,7 +3,8 @@
 import server/private_rows { Private }
 import server/saved_state { Tx }
 import server/store
-import ./listing { Listing }
+import ./listing { Listing, Status }
+import ./roles { Role }
 import ./rulebook { Rulebook }
 
 pub data ListingIndexes { seller: store.Index<Text>, status: store.Index<Text> }
@@ -35,8 +36,26 @@ pub State is saved_state.Stored {
   fn rules(before: State, after: State, edit tx: Tx) {
     State { listings, rulebook: _ } = after
 
-    true_seller = listings.all_new_values(before.listings, row => row.owner, id => id == tx.user_id)
-    tx.guard_rule("a listing belongs to the seller who wrote it", true_seller)
+    only_seller = listings.all_changes(before.listings, (_, was, now) => {
+      changes_only_review(was, now) or (is_own(was, tx) and is_own(now, tx))
+    })
+
+    kept_only_seller = tx.keeps_rule("only its seller writes or removes a listing", only_seller)
+    proved require kept_only_seller
+
+    was_passed =
+      listings.all_changes(before.listings, (_, was, now) => { is_published_fairly(was, now, tx) })
+    kept_was_passed = tx.keeps_rule("flagged words are published only by other staff", was_passed)
+    proved require kept_was_passed
+
+    referral_holds = listings.all_changes(before.listings, (_, was, now) => {
+      status_of(was) != some(:referred)
+        or status_of(now) == some(:referred)
+        or tx.role == Role.authenticator.rank
+    })
+
+    kept_referral_holds = tx.keeps_rule("only an authenticator settles a referral", referral_holds)
+    proved require kept_referral_holds
 
     within_quota = listings.all_new_values(
       before.listings,
@@ -49,4 +68,30 @@ pub State is saved_state.Stored {
       message: "You have too many listings.",
     )
   }
+}
+
+// The rules have to see every seller's rows. main.stet keeps other code from using this.
+fn opened(row: Private<Listing>?) -> read Listing? {
+  stored = try row
+  stored.read(private_rows.read_as(stored.owner))
+}
+
+fn status_of(row: Private<Listing>?) -> Status? { opened(row)?.status }
+
+// True also if there's no such row.
+fn is_own(row: Private<Listing>?, tx: Tx) -> Bool { row is none or row?.owner == some(tx.user_id) }
+
+// Whether the listing is still there, with the same seller and the same words.
+fn changes_only_review(was: Private<Listing>?, now: Private<Listing>?) -> Bool {
+  opened(was) is some(earlier)
+    and opened(now) is some(later)
+    and earlier.wording == later.wording
+    and was?.owner == now?.owner
+}
+
+fn is_published_fairly(was: Private<Listing>?, now: Private<Listing>?, tx: Tx) -> Bool {
+  later = opened(now) else return true
+  if later.status is not :published or later.flags.is_empty() { return true }
+  is_other_staff = tx.role != Role.seller.rank and not is_own(now, tx)
+  changes_only_review(was, now) and (status_of(was) == some(:published) or is_other_staff)
 }

@@ -1,10 +1,11 @@
 // These tests break each rule in `State.rules` on purpose. The routes never do, so nothing else
 // would notice if a rule were weakened or removed.
+import ./flags { Flag, Reason, TermFound }
 import ./listing { Wording }
 
 // Returns whether the rules let `user_id` make this edit to `before`.
-fn is_allowed(before: State, user_id: Str, make_edit: fn(edit State)) -> Bool {
-  var after = copy before, tx = saved_state.fake_tx(user_id, Moment.epoch())
+fn is_allowed(before: State, user_id: Str, role: Role, make_edit: fn(edit State)) -> Bool {
+  var after = copy before, tx = saved_state.fake_tx(user_id, Moment.epoch(), role.rank)
   make_edit(edit after)
   saved_state.run_rules(before, after, edit tx)
   tx.broken_rule is none
@@ -12,14 +13,48 @@ fn is_allowed(before: State, user_id: Str, make_edit: fn(edit State)) -> Bool {
 
 fn book() -> Listing { Listing(Wording { title: "本" }, [], Moment.epoch()) }
 
-test "a listing belongs to the seller who wrote it" {
-  expect is_allowed(State {}, "ann", state => state.listings.put("1", Private("ann", book())))
-  expect not is_allowed(State {}, "bo", state => state.listings.put("1", Private("ann", book())))
+// Ann's flagged listing.
+fn row(status: Status, title: Str = "象牙", owner: Str = "ann") -> Private<Listing> {
+  reason = Reason.term(TermFound { id: "1", text: "象牙", kind: :prohibited })
+  flag = Flag { reason, in_title: [], in_description: [] }
+  Private(owner, Listing { ..book(), wording: Wording { title }, status, flags: [flag] })
+}
+
+fn may_change(user_id: Str, role: Role, was: Private<Listing>?, now: Private<Listing>?) -> Bool {
+  var before = State {}
+  if was is some(stored) { before.listings.put("1", stored) }
+  is_allowed(before, user_id, role, state => {
+    if now is some(stored) { state.listings.put("1", stored) } else { state.listings.remove("1") }
+  })
+}
+
+test "only its seller writes or removes a listing" {
+  (was, now) = each<(Private<Listing>?, Private<Listing>?)>(
+    (none, some(row(:held))),
+    (some(row(:held)), some(row(:held, "本象牙"))),
+    (some(row(:held)), none),
+  )
+  expect may_change("ann", :seller, was, now) and not may_change("bo", :admin, was, now)
+  expect not may_change(each("ann", "bo"), :seller, row(:held), row(:held, owner: "bo"))
+}
+
+test "flagged words are published only by other staff" {
+  expect may_change("sato", :screener, row(:held), row(:published))
+  expect not may_change("bo", :seller, row(:held), row(:published))
+  expect not may_change("ann", :screener, row(:held), row(:published))
+  expect not may_change("ann", :seller, none, row(:published))
+  expect not may_change("ann", :seller, row(:published), row(:published, "本象牙"))
+}
+
+test "only an authenticator settles a referral" {
+  expect may_change("abe", :authenticator, row(:referred), row(:published))
+  expect not may_change("sato", each(Role.screener, Role.admin), row(:referred), row(:published))
+  expect not may_change("ann", :seller, row(:referred), none)
 }
 
 test "a seller has at most 5,000 listings" {
   count = each(5_000, 5_001)
-  allowed = is_allowed(State {}, "ann", state => {
+  allowed = is_allowed(State {}, "ann", :seller, state => {
     for number in 0..count { state.listings.put("{number}", Private("ann", book())) }
   })
 
