@@ -1,0 +1,106 @@
+// How much a listing resembles one that was rejected.
+//
+// Japanese has no spaces between words, so texts are compared by their *fragments*: the short runs
+// of letters that begin at each position. Reordering sentences or changing particles leaves most of
+// those as they were.
+import xxh
+import ./spelling { Span, is_voicing_mark }
+
+// A listing that scores this many percent is held. Rewriting every sentence of a description
+// leaves about this much.
+pub const threshold = 40
+
+// A shorter rejection could turn up inside a long, unrelated listing by chance.
+const min_fragments_to_contain = 12
+
+// A fragment is about as telling as two kanji, three kana or five Latin letters.
+const fragment_weight = 5
+
+table weight(letter: Char) -> Int {
+  '\u{0}'..='\u{2fff}'     => 1
+  '\u{3099}' or '\u{309a}' => 0
+  '\u{3000}'..='\u{30ff}'  => 2
+  _                        => 3
+}
+
+data Fragment { run: Span, hash: u32 }
+
+// A text that's too short for a fragment counts as one.
+fn fragments(letters: [Char]) -> List<Fragment> {
+  var found = List<Fragment>()
+  for start, letter in letters {
+    if is_voicing_mark(letter) { continue }
+    end = fragment_end(letters, start) else break
+    found.push(Fragment { run: Span { start, end }, hash: hash_of(letters[start..end]) })
+  }
+
+  if found.is_empty() and not letters.is_empty() {
+    found.push(Fragment { run: Span { start: 0, end: letters.size }, hash: hash_of(letters) })
+  }
+
+  found
+}
+
+// Returns none if too few letters are left. A fragment never parts a kana from its voicing mark.
+fn fragment_end(letters: [Char], start: Size) -> Size? {
+  var total = 0
+  for at in start..letters.size {
+    if total >= fragment_weight and not is_voicing_mark(letters[at]) { return at }
+    total += weight(letters[at])
+  }
+
+  if total >= fragment_weight { letters.size } else { none }
+}
+
+// Fingerprints are stored, so a change to the fragments or their hash needs them all made again.
+fn hash_of(letters: [Char]) -> u32 { xxh.xxh32(spelling.text_of(letters)) }
+
+// The hashes of a listing's fragments, in order and without repeats.
+pub type Fingerprint = List<u32>
+
+pub fn fingerprint(title: [Char], description: [Char]) -> Fingerprint {
+  var hashes = (fragments(title) + fragments(description)).map(fragment => fragment.hash)
+  hashes.sort()
+  hashes.dedup()
+  hashes
+}
+
+// A new listing's fingerprint, made ready to be compared with many others.
+pub type Probe { hashes: Set<u32> }
+
+pub fn Probe.new(print: Fingerprint) -> Probe { Probe { hashes: Set.of(print) } }
+
+pub fn Probe.percent_like(self, rejected: Fingerprint) -> Int {
+  percent(rejected.count(hash => @hashes.has(hash)), rejected.size, @hashes.size)
+}
+
+// The higher of two scores: how much of the two texts is common to both (Dice's coefficient), and
+// how much of the rejected text is in the new one, which padding can't lower.
+fn percent(in_both: Size, in_rejected: Size, in_new: Size) -> Int {
+  require in_both <= in_rejected and in_both <= in_new
+  claim 0 <= result <= 100
+  claim if in_both == in_rejected == in_new { result == 100 }
+  claim if in_rejected >= 12 and 5 * in_both >= 2 * in_rejected { result >= threshold }
+  claim if result >= threshold { 5 * in_both >= in_rejected }
+
+  if in_rejected + in_new == 0 { return 100 }  // Both are nothing but symbols.
+  common = 200 * in_both / (in_rejected + in_new)
+  if in_rejected < min_fragments_to_contain { return common }
+  max(common, 100 * in_both / in_rejected)
+}
+
+// The runs of `letters` that a rejected listing has too, joined where they touch.
+pub fn shared_runs(letters: [Char], rejected: Fingerprint) -> List<Span> {
+  hashes = Set.of(rejected)
+  var runs = List<Span>()
+  for Fragment { run, hash } in fragments(letters) {
+    if not hashes.has(hash) { continue }
+    if edit runs.last() is some(last) and run.start <= last.end {
+      last.end = run.end
+    } else {
+      runs.push(run)
+    }
+  }
+
+  runs
+}
