@@ -5,13 +5,12 @@ import ./terms { TermKind }
 // The term's text and kind are copied, so the flag still reads well if the term is removed.
 pub data TermFound { id: Text, text: Text, kind: TermKind }
 
-pub type Reason = term(TermFound)
+// `rejection` is the id of the closest rejection, and `listing` is the listing that got it.
+pub data Likeness { rejection: Text, listing: Text, percent: Int }
+
+pub type Reason = term(TermFound) | resemblance(Likeness)
 
 // The spans count the characters that the seller typed.
 pub data Flag { reason: Reason, in_title: List<Span>, in_description: List<Span> }
 
-pub fn Flag.is_brand(self) -> Bool {
-  match @reason {
-    :term(found) => found.kind is :brand
-  }
-}
+pub fn Flag.is_brand(self) -> Bool { @reason is :term(found) and found.kind is :brand }

@@ -35,6 +35,10 @@ fn decide(staff: Staff<Text>, request: Request, id: Str, new: NewDecision) -> Re
       found.decide(new.version, decision)
     })
 
+    if decided.status.is_rejection() {
+      state.rulebook.add_rejection(tx.new_id(), id, decided.wording)
+    }
+
     http.json_of(200, view(viewer, id, decided))
   })
 }

@@ -72,3 +72,28 @@ test "when two screeners decide at once, only one verdict counts" {
     expect ann.get(path_of(held)).int_at("decisions.size") == 1
   })
 }
+
+const seal = "祖父の遺品整理で出てきた実印です。直径15mm、ワニ革のケース付き。"
+
+test "a rejected item is held when another seller lists it in new words" {
+  with_market((Market { screener, authenticator, ann, .. }) => {
+    bo = helpers.sign_up("bo")
+    expect submit(bo, "白い印鑑", seal).text_at("status") == "published"
+
+    original = submit(ann, "象牙の印鑑", seal)
+    if each(true, false) {
+      _ = give_verdict(screener, original, "reject")
+    } else {
+      _ = give_verdict(authenticator, give_verdict(screener, original, "refer"), "counterfeit")
+    }
+
+    again = submit(bo, "白いハンコ", "希少！ﾜﾆ革ノｹｰｽ付ｷ。他、祖父の遺品整理で出てきた物")
+    expect again.text_at("status") == "held" and again.text_at("flags.0.kind") == "resemblance"
+    expect again.text_at("flags.0.passages.0.text") == "ﾜﾆ革ノｹｰｽ付ｷ"
+    expect again.text_at("flags.0.passages.1.text") == "祖父の遺品整理で出てきた"
+    expect not again.contains(original.text_at("id"))
+    expect screener.get(path_of(again)).text_at("flags.0.rejected_listing")
+      == original.text_at("id")
+    expect submit(bo, "文庫本", "書き込みはありません。").text_at("status") == "published"
+  })
+}

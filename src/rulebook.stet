@@ -1,7 +1,9 @@
-// The stored tables and terms that listings are screened against. Only this module can edit them,
-// so what's derived from the spelling tables can't be left out of date.
+// The stored tables, terms and rejections that listings are screened against. Only this module can
+// edit them, so what's derived from the spelling tables can't be left out of date.
 import error
 import server/store
+import ./listing { Wording }
+import ./resemblance { Fingerprint }
 import ./spelling { Normalizer, text_of }
 import ./tables { SpellingTable }
 import ./terms { Term, TermKind, TermText, Word }
@@ -19,10 +21,14 @@ pub TermIndexes is store.Indexes<Text, Term> {
   fn add_keys(edit self, _id: Text, term: Term) { @letters.add(text_of(term.letters)) }
 }
 
+// `fingerprint` is that of `wording`, normalized by the current tables.
+pub data Rejection { listing: Text, wording: Wording, fingerprint: Fingerprint }
+
 pub type Rulebook {
   pub readonly spelling_tables: store.Table<Text, SpellingTable> = store.Table(),
   merged: store.Table<Int, Frozen<Normalizer>> = store.Table(),
   pub readonly terms: store.Table<Text, Term, store.InMemory, TermIndexes> = store.Table(),
+  pub readonly rejections: store.Table<Text, Rejection> = store.Table(),
 }
 
 pub Rulebook is store.Tables
@@ -65,6 +71,13 @@ fn Rulebook.merge_tables(edit self) {
     if letters != term.letters { @terms.put(id, Term { ..term, letters }) }
   }
 
+  for (id, rejection) in @rejections.all().to_list() {
+    fingerprint = fingerprint_of(normalizer, rejection.wording)
+    if fingerprint != rejection.fingerprint {
+      @rejections.put(id, Rejection { ..rejection, fingerprint })
+    }
+  }
+
   @merged.put(only, Frozen.of(normalizer))
 }
 
@@ -84,4 +97,14 @@ pub fn Rulebook.add_term(edit self, id: Str, text: TermText, kind: TermKind) -> 
 pub fn Rulebook.remove_term(edit self, id: Str) {
   if not @terms.has(id) { fail error.not_found() }
   @terms.remove(id)
+}
+
+pub fn Rulebook.add_rejection(edit self, id: Str, listing: Str, wording: Wording) {
+  fingerprint = fingerprint_of(@normalizer(), wording)
+  @rejections.insert(id, Rejection { listing, wording, fingerprint })
+}
+
+fn fingerprint_of(normalizer: Normalizer, wording: Wording) -> Fingerprint {
+  title = normalizer.letters_of(wording.title)
+  resemblance.fingerprint(title, normalizer.letters_of(wording.description))
 }

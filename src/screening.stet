@@ -1,7 +1,8 @@
 // Screens a listing's words against the rulebook. The deciding is done on normalized letters alone,
 // and only then traced back to what was typed.
-import ./flags { Flag, Reason, TermFound }
+import ./flags { Flag, Likeness, Reason, TermFound }
 import ./listing { Wording }
+import ./resemblance { Probe }
 import ./rulebook { Rulebook }
 import ./spelling { Span, Traced }
 import ./terms { Term }
@@ -28,6 +29,7 @@ fn findings(book: Rulebook, title: [Char], description: [Char]) -> List<Finding>
     }
   }
 
+  if resemblance_finding(book, title, description) is some(finding) { found.push(finding) }
   found
 }
 
@@ -39,5 +41,23 @@ fn term_finding(id: Str, term: Term, title: [Char], description: [Char]) -> Find
     reason: :term(TermFound { id, text: term.text, kind: term.kind }),
     in_title,
     in_description,
+  }
+}
+
+// Only the closest rejection is reported, or the earliest of those that tie.
+fn resemblance_finding(book: Rulebook, title: [Char], description: [Char]) -> Finding? {
+  probe = Probe(resemblance.fingerprint(title, description))
+  var closest: Text? = none, best = resemblance.threshold - 1
+  for row in book.rejections.all() {
+    percent = probe.percent_like(row.value().fingerprint)
+    if percent > best { (closest, best) = (some(row.key()), percent) }
+  }
+
+  id = try closest
+  rejection = book.rejections.get(id) else panic("it was just found")
+  Finding {
+    reason: :resemblance(Likeness { rejection: id, listing: rejection.listing, percent: best }),
+    in_title: resemblance.shared_runs(title, rejection.fingerprint),
+    in_description: resemblance.shared_runs(description, rejection.fingerprint),
   }
 }

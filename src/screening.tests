@@ -1,4 +1,4 @@
-import ./listing { Description }
+import ./listing { Description, Title }
 import ./spelling { text_of }
 import ./starting_tables
 
@@ -55,4 +55,24 @@ test "however a term is disguised, and whatever is around it, its exact characte
   flags_found = screen(book_with(["たばこ"]), Wording { title: "品", description })
   start = before.char_count()
   expect flags_found[0].in_description.has(Span { start, end: start + disguised.char_count() })
+}
+
+fn resembled(book: Rulebook, title: Title) -> Text? {
+  :resemblance(likeness) = (try screen(book, Wording { title }).last()).reason else return none
+  likeness.listing
+}
+
+test "the closest rejection is reported, and the earliest if they tie" {
+  var book = book_with([])
+  book.add_rejection("1", "near", Wording { title: "鼈甲の眼鏡枠、昭和初期" })
+  book.add_rejection("2", "same", Wording { title: "鼈甲の眼鏡枠、大正時代" })
+  book.add_rejection("3", "later", Wording { title: "鼈甲の眼鏡枠、大正時代" })
+  expect resembled(book, "鼈甲ノ眼鏡枠★大正時代") == some("same")
+}
+
+test "a rejection is still recognized after the tables change" {
+  var book = book_with([])
+  book.add_rejection("1", "old", Wording { title: "ベッコウ" })
+  book.remove_table("kana")
+  expect resembled(book, "ベッコウ") == some("old")
 }

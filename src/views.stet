@@ -1,7 +1,7 @@
 // Listings as clients see them.
 import json { Json }
 import ./access { Viewer }
-import ./flags { Flag }
+import ./flags { Flag, Likeness }
 import ./listing { Decision, Listing, Status, Verdict }
 import ./spelling { Span, text_of }
 import ./terms { TermKind }
@@ -25,8 +25,16 @@ pub data ListingView is Json {
 
 pub data DecisionView { verdict: Verdict, note: Text, at: Moment, staff: Text? }
 
-pub type FlagKind = prohibited | brand
-pub data FlagView { kind: FlagKind, term: Text? = none, passages: List<Passage> }
+pub type FlagKind = prohibited | brand | resemblance
+
+// The rejected listing may be another seller's, so only staff are told which it is and how close.
+pub data FlagView {
+  kind: FlagKind,
+  term: Text? = none,
+  rejected_listing: Text? = none,
+  percent: Int? = none,
+  passages: List<Passage>,
+}
 
 pub type Field = title | description
 
@@ -43,7 +51,7 @@ pub fn view(viewer: Viewer, id: Str, shown: Listing) -> ListingView {
     status: shown.status,
     submitted_at: shown.submitted_at,
     version: shown.version,
-    flags: shown.flags.map(flag => flag_view(flag, title, description)),
+    flags: shown.flags.map(flag => flag_view(viewer, flag, title, description)),
     decisions: shown.decisions.map(decision => decision_view(viewer, decision)),
   }
 }
@@ -53,11 +61,15 @@ fn decision_view(viewer: Viewer, decision: Decision) -> DecisionView {
   DecisionView { verdict, note, at, staff: if viewer.is_staff() { staff } else { none } }
 }
 
-fn flag_view(flag: Flag, title: [Char], description: [Char]) -> FlagView {
+fn flag_view(viewer: Viewer, flag: Flag, title: [Char], description: [Char]) -> FlagView {
   passages = flag.in_title.map(span => passage(:title, title, span))
     + flag.in_description.map(span => passage(:description, description, span))
   match flag.reason {
     :term(found) => FlagView { kind: flag_kind(found.kind), term: found.text, passages }
+    :resemblance(Likeness { listing, percent, .. }) if viewer.is_staff() => {
+      FlagView { kind: :resemblance, rejected_listing: listing, percent, passages }
+    }
+    :resemblance(_) => FlagView { kind: :resemblance, passages }
   }
 }
 
