@@ -51,7 +51,10 @@ fn main() {
   http_config.validate(host)
   with saved_state.Store = database.open() {
     members.add_admin_from_env("ADMIN_NAME", "ADMIN_PASSWORD", database, role: Role.admin.rank)
-    database.change(rules.no_caller(), (state, _) => state.rulebook.start_with(starting_tables.all))
+    database.change(rules.no_caller(), (state, tx) => {
+      state.rulebook.start_with(starting_tables.all, tx.now)
+    })
+
     cores.each(config.core_count(port), _ => {
       http.serve(
         host,

@@ -11,6 +11,9 @@ import ./terms { Term, TermKind, TermText, Word }
 const max_tables = 50
 const max_terms = 10_000
 
+// How much rejected text one change fingerprints again, while other writers wait.
+const bytes_per_refresh = 200_000
+
 // The key of a table that has a single row.
 const only = 0
 
@@ -21,14 +24,23 @@ pub TermIndexes is store.Indexes<Text, Term> {
   fn add_keys(edit self, _id: Text, term: Term) { @letters.add(text_of(term.letters)) }
 }
 
-// `fingerprint` is that of `wording`, normalized by the current tables.
+// `fingerprint` is that of `wording`, normalized by the current tables once any Refresh is over.
 pub data Rejection { listing: Text, wording: Wording, fingerprint: Fingerprint }
+
+// The tables have changed, and the rejections after this id still have their old fingerprints.
+pub data Refresh { after: Text, due: Moment }
+pub data RefreshIndexes { due: store.Due }
+
+pub RefreshIndexes is store.Indexes<Int, Refresh> {
+  fn add_keys(edit self, _key: Int, refresh: Refresh) { @due.add(refresh.due) }
+}
 
 pub type Rulebook {
   pub readonly spelling_tables: store.Table<Text, SpellingTable> = store.Table(),
   merged: store.Table<Int, Frozen<Normalizer>> = store.Table(),
   pub readonly terms: store.Table<Text, Term, store.InMemory, TermIndexes> = store.Table(),
   pub readonly rejections: store.Table<Text, Rejection> = store.Table(),
+  pub readonly refresh: store.Table<Int, Refresh, store.InMemory, RefreshIndexes> = store.Table(),
 }
 
 pub Rulebook is store.Tables
@@ -36,29 +48,29 @@ pub Rulebook is store.Tables
 pub fn Rulebook.new() -> Rulebook { Rulebook {} }
 
 // Does nothing unless the store is new, so a starting table that staff removed stays removed.
-pub fn Rulebook.start_with(edit self, starting: [(Text, SpellingTable)]) {
+pub fn Rulebook.start_with(edit self, starting: [(Text, SpellingTable)], now: Moment) {
   if @merged.has(only) { return }
   for (name, spelling_table) in starting { @spelling_tables.put(name, spelling_table) }
-  @merge_tables()
+  @merge_tables(now)
 }
 
 pub fn Rulebook.normalizer(self) -> Frozen<Normalizer> {
   @merged.get(only) else panic("main calls start_with before it serves")
 }
 
-pub fn Rulebook.put_table(edit self, name: Str, take spelling_table: SpellingTable) {
+pub fn Rulebook.put_table(edit self, name: Str, take spelling_table: SpellingTable, now: Moment) {
   @spelling_tables.put(name, spelling_table)
   if @spelling_tables.size() > max_tables { fail error.conflict(code: "too_many_tables") }
-  @merge_tables()
+  @merge_tables(now)
 }
 
-pub fn Rulebook.remove_table(edit self, name: Str) {
+pub fn Rulebook.remove_table(edit self, name: Str, now: Moment) {
   if not @spelling_tables.has(name) { fail error.not_found() }
   @spelling_tables.remove(name)
-  @merge_tables()
+  @merge_tables(now)
 }
 
-fn Rulebook.merge_tables(edit self) {
+fn Rulebook.merge_tables(edit self, now: Moment) {
   normalizer = tables.merge(@spelling_tables.all().values()) catch bad {
     refusal = error.conflict("{bad.fault.reason}", code: "{bad.fault}")
     fail error.with_field(refusal, "replace.{bad.character}")
@@ -71,14 +83,8 @@ fn Rulebook.merge_tables(edit self) {
     if letters != term.letters { @terms.put(id, Term { ..term, letters }) }
   }
 
-  for (id, rejection) in @rejections.all().to_list() {
-    fingerprint = fingerprint_of(normalizer, rejection.wording)
-    if fingerprint != rejection.fingerprint {
-      @rejections.put(id, Rejection { ..rejection, fingerprint })
-    }
-  }
-
   @merged.put(only, Frozen.of(normalizer))
+  @refresh_after(none, now)
 }
 
 pub fn Rulebook.add_term(edit self, id: Str, text: TermText, kind: TermKind) -> Term {
@@ -102,6 +108,40 @@ pub fn Rulebook.remove_term(edit self, id: Str) {
 pub fn Rulebook.add_rejection(edit self, id: Str, listing: Str, wording: Wording) {
   fingerprint = fingerprint_of(@normalizer(), wording)
   @rejections.insert(id, Rejection { listing, wording, fingerprint })
+}
+
+// Screening against old fingerprints could miss a rejected item, so it has to wait.
+pub fn Rulebook.check_refreshed(self) {
+  if @refresh.has(only) {
+    fail error.with_retry_after(error.unavailable(code: "refreshing"), 1s)
+  }
+}
+
+// The background job's step.
+pub fn Rulebook.continue_refresh(edit self) {
+  refresh = @refresh.get(only) else panic("the job only runs when a refresh is due")
+  @refresh_after(refresh.after, refresh.due + 1ms)
+}
+
+// Fingerprints one batch of rejections, and schedules the next if any are left.
+fn Rulebook.refresh_after(edit self, after: Text?, due: Moment) {
+  normalizer = @normalizer()
+  var last = after, bytes = 0
+  while @rejections.all().after(last).limit(1).to_list() is [(id, rejection)] {
+    if bytes >= bytes_per_refresh and last is some(done) {
+      return @refresh.put(only, Refresh { after: done, due })
+    }
+
+    fingerprint = fingerprint_of(normalizer, rejection.wording)
+    if fingerprint != rejection.fingerprint {
+      @rejections.put(id, Rejection { ..rejection, fingerprint })
+    }
+
+    bytes += id.size + rejection.wording.title.size + rejection.wording.description.size
+    last = id
+  }
+
+  @refresh.remove(only)
 }
 
 fn fingerprint_of(normalizer: Normalizer, wording: Wording) -> Fingerprint {

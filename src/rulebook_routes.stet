@@ -2,6 +2,7 @@
 import error
 import json { Json }
 import server/http { Created, Reply, Request, Response, Staff }
+import server/jobs
 import server/verbs { Verbs }
 import ./access
 import ./listing { Description }
@@ -21,6 +22,13 @@ pub fn add_routes(edit router: http.Router<Text>) {
   )
   router.write("DELETE /tables/:name", remove_table)
   router.read("POST /normalize", normalize)
+  router.background(
+    () => jobs.when_due(
+      database,
+      state => state.rulebook.refresh.times(it => it.due),
+      (state, _, _) => state.rulebook.continue_refresh(),
+    )
+  )
 
   router.read("GET /terms", list_terms)
   router.write("POST /terms", add_term)
@@ -48,16 +56,16 @@ fn put_table(
   new: SpellingTable,
 ) -> Response {
   access.permit(staff, :configure)
-  database.write(request, staff, (state, _) => {
-    state.rulebook.put_table(name, new)
+  database.write(request, staff, (state, tx) => {
+    state.rulebook.put_table(name, new, tx.now)
     http.empty(204)
   })
 }
 
 fn remove_table(staff: Staff<Text>, request: Request, name: TableName) -> Response {
   access.permit(staff, :configure)
-  database.write(request, staff, (state, _) => {
-    state.rulebook.remove_table(name)
+  database.write(request, staff, (state, tx) => {
+    state.rulebook.remove_table(name, tx.now)
     http.empty(204)
   })
 }

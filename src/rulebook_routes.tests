@@ -1,5 +1,8 @@
-import server/scenarios { TestClient, kill, start }
-import ./helpers { appoint, log_in, restrict, sign_up, with_server }
+import server/scenarios { TestClient, kill, start, wait }
+import ./helpers {
+  Market, appoint, give_verdict, log_in, restrict, sign_up, submit, with_market, with_server,
+  wording,
+}
 
 with scenarios
 
@@ -72,5 +75,27 @@ test "terms follow the tables, and no table may erase one" {
     expect admin.get("/terms").text_at("items.0.normalized") == "じゆう"
     expect admin.put("/tables/readings", `{"replace":{"銃":"☆"}}`).text_at("error") == "erases_term"
     expect normalized(admin, "銃") == "じゆう"
+  })
+}
+
+test "whatever fails while the tables change, no rejection is missed" {
+  set_time_limit(120s)
+  with_market((Market { admin, screener, ann, .. }) => {
+    // These are more than one batch, so the last rejection is left to the background job.
+    for _ in 0..11 {
+      _ = give_verdict(screener, submit(ann, "象牙", "😀".repeat(5_000)), "reject")
+    }
+
+    _ = give_verdict(screener, submit(ann, "象牙", "ハンコケースセット"), "reject")
+
+    again = wording("ハンコケースセット")
+    during = simulate(() => {
+      _ = admin.delete("/tables/kana")
+      ann.post("/listings", again)
+    })
+
+    if during.end is :status(201) { expect during.text_at("status") == "held" }
+    wait(1m)
+    expect ann.post("/listings", again).text_at("flags.0.kind") == "resemblance"
   })
 }

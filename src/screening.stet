@@ -11,6 +11,7 @@ import ./terms { Term }
 data Finding { reason: Reason, in_title: List<Span>, in_description: List<Span> }
 
 pub fn screen(book: Rulebook, wording: Wording) -> List<Flag> {
+  book.check_refreshed()
   normalizer = book.normalizer()
   title = Traced(normalizer, wording.title)
   description = Traced(normalizer, wording.description)

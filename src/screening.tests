@@ -1,3 +1,4 @@
+import error
 import ./listing { Description, Title }
 import ./spelling { text_of }
 import ./starting_tables
@@ -5,7 +6,7 @@ import ./starting_tables
 // A rulebook with the starting tables and these terms. Each term's id is its text.
 pub fn book_with(restricted: [Str]) -> Rulebook {
   var book = Rulebook.new()
-  book.start_with(starting_tables.all)
+  book.start_with(starting_tables.all, Moment.epoch())
   for text in restricted { _ = book.add_term(text, text, :prohibited) }
   book
 }
@@ -73,6 +74,24 @@ test "the closest rejection is reported, and the earliest if they tie" {
 test "a rejection is still recognized after the tables change" {
   var book = book_with([])
   book.add_rejection("1", "old", Wording { title: "ベッコウ" })
-  book.remove_table("kana")
+  book.remove_table("kana", Moment.epoch())
   expect resembled(book, "ベッコウ") == some("old")
+}
+
+test "nothing is screened until every rejection has caught up with the latest tables" {
+  var book = book_with([])
+  for number in 10..50 {
+    book.add_rejection("{number}", "long", Wording { title: "本", description: "ホ".repeat(5_000) })
+  }
+
+  book.add_rejection("99", "last", Wording { title: "ﾍﾞｯｺｳ" })
+  book.remove_table("kana", Moment.epoch())
+  book.continue_refresh()
+  book.remove_table("width", Moment.epoch())
+  while book.refresh.size() > 0 {
+    expect resembled(book, "ﾍﾞｯｺｳ") fails error.Error { status: 503, .. }
+    book.continue_refresh()
+  }
+
+  expect resembled(book, "ﾍﾞｯｺｳ") == some("last")
 }
