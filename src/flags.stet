@@ -10,6 +10,14 @@ pub data Likeness { rejection: Text, listing: Text, percent: Int }
 
 pub type Reason = term(TermFound) | resemblance(Likeness)
 
+// The id of the term or the rejection.
+pub fn Reason.subject(self) -> Str {
+  match self {
+    :term(found) => found.id
+    :resemblance(likeness) => likeness.rejection
+  }
+}
+
 // The spans count the characters that the seller typed.
 pub data Flag { reason: Reason, in_title: List<Span>, in_description: List<Span> }
 

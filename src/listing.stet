@@ -6,6 +6,7 @@ import ./roles { Duty }
 
 pub type Title = Text where 1 <= it.char_count() <= 200
 pub type Description = Text where it.char_count() <= 5_000
+pub type Phrase = Text where 1 <= it.char_count() <= 200
 pub type Note = Text where it.char_count() <= 2_000
 
 pub data Wording { title: Title, description: Description = "" }

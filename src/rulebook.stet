@@ -1,7 +1,8 @@
-// The stored tables, terms and rejections that listings are screened against. Only this module can
-// edit them, so what's derived from the spelling tables can't be left out of date.
+// The stored tables, terms, rejections and exceptions that listings are screened against. Only this
+// module can edit them, so what's derived from the spelling tables can't be left out of date.
 import error
 import server/store
+import ./exceptions { Exception }
 import ./listing { Wording }
 import ./resemblance { Fingerprint }
 import ./spelling { Normalizer, text_of }
@@ -35,12 +36,22 @@ pub RefreshIndexes is store.Indexes<Int, Refresh> {
   fn add_keys(edit self, _key: Int, refresh: Refresh) { @due.add(refresh.due) }
 }
 
+pub data ExceptionIndexes { subject: store.Index<Text> }
+
+pub ExceptionIndexes is store.Indexes<Text, Exception> {
+  fn add_keys(edit self, _id: Text, exception: Exception) {
+    @subject.add(exception.reason.subject())
+  }
+}
+
 pub type Rulebook {
   pub readonly spelling_tables: store.Table<Text, SpellingTable> = store.Table(),
   merged: store.Table<Int, Frozen<Normalizer>> = store.Table(),
   pub readonly terms: store.Table<Text, Term, store.InMemory, TermIndexes> = store.Table(),
   pub readonly rejections: store.Table<Text, Rejection> = store.Table(),
   pub readonly refresh: store.Table<Int, Refresh, store.InMemory, RefreshIndexes> = store.Table(),
+  pub readonly exceptions: store.Table<Text, Exception, store.InMemory, ExceptionIndexes> =
+    store.Table(),
 }
 
 pub Rulebook is store.Tables
@@ -147,4 +158,22 @@ fn Rulebook.refresh_after(edit self, after: Text?, due: Moment) {
 fn fingerprint_of(normalizer: Normalizer, wording: Wording) -> Fingerprint {
   title = normalizer.letters_of(wording.title)
   resemblance.fingerprint(title, normalizer.letters_of(wording.description))
+}
+
+// The exceptions that were won against one term or rejection.
+pub fn Rulebook.exceptions_to(self, subject: Str) -> List<Exception> {
+  @exceptions.all_with_key(it => it.subject, subject).values()
+}
+
+// One that's already granted isn't added again, so revoking it once is enough.
+pub fn Rulebook.grant(edit self, id: Str, take exception: Exception) {
+  normalizer = @normalizer()
+  granted = @exceptions_to(exception.reason.subject())
+  if granted.any(other => other.scope.is_same_as(exception.scope, normalizer)) { return }
+  @exceptions.insert(id, exception)
+}
+
+pub fn Rulebook.revoke(edit self, id: Str) {
+  if not @exceptions.has(id) { fail error.not_found() }
+  @exceptions.remove(id)
 }

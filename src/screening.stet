@@ -25,7 +25,7 @@ pub fn screen(book: Rulebook, wording: Wording) -> List<Flag> {
 fn findings(book: Rulebook, title: [Char], description: [Char]) -> List<Finding> {
   var found = List<Finding>()
   for row in book.terms.all() {
-    if term_finding(row.key(), row.value(), title, description) is some(finding) {
+    if term_finding(book, row.key(), row.value(), title, description) is some(finding) {
       found.push(finding)
     }
   }
@@ -34,9 +34,25 @@ fn findings(book: Rulebook, title: [Char], description: [Char]) -> List<Finding>
   found
 }
 
-fn term_finding(id: Str, term: Term, title: [Char], description: [Char]) -> Finding? {
-  in_title = terms.occurrences(title, term.letters)
-  in_description = terms.occurrences(description, term.letters)
+fn term_finding(
+  book: Rulebook,
+  id: Str,
+  term: Term,
+  title: [Char],
+  description: [Char],
+) -> Finding? {
+  var in_title = terms.occurrences(title, term.letters)
+  var in_description = terms.occurrences(description, term.letters)
+  if in_title.is_empty() and in_description.is_empty() { return none }
+
+  normalizer = book.normalizer()
+  for exception in book.exceptions_to(id) {
+    if exception.scope.is_wording(normalizer, title, description) { return none }
+    in_title = exception.scope.unsheltered(normalizer, title, term.letters, in_title)
+    in_description =
+      exception.scope.unsheltered(normalizer, description, term.letters, in_description)
+  }
+
   if in_title.is_empty() and in_description.is_empty() { return none }
   Finding {
     reason: :term(TermFound { id, text: term.text, kind: term.kind }),
@@ -51,7 +67,10 @@ fn resemblance_finding(book: Rulebook, title: [Char], description: [Char]) -> Fi
   var closest: Text? = none, best = resemblance.threshold - 1
   for row in book.rejections.all() {
     percent = probe.percent_like(row.value().fingerprint)
-    if percent > best { (closest, best) = (some(row.key()), percent) }
+    if percent <= best { continue }
+    is_excused = book.exceptions_to(row.key())
+      .any(exception => exception.scope.is_wording(book.normalizer(), title, description))
+    if not is_excused { (closest, best) = (some(row.key()), percent) }
   }
 
   id = try closest

@@ -1,7 +1,9 @@
 import error
+import ./exceptions { Exception, Scope }
 import ./listing { Description, Title }
 import ./spelling { text_of }
 import ./starting_tables
+import ./tables
 
 // A rulebook with the starting tables and these terms. Each term's id is its text.
 pub fn book_with(restricted: [Str]) -> Rulebook {
@@ -94,4 +96,63 @@ test "nothing is screened until every rejection has caught up with the latest ta
   }
 
   expect resembled(book, "ﾍﾞｯｺｳ") == some("last")
+}
+
+fn excuse(edit book: Rulebook, reason: Reason, scope: Scope) {
+  exception = Exception { reason, scope, listing: "appealed", staff: "sato", at: Moment.epoch() }
+  book.grant("{book.exceptions.size()}", exception)
+}
+
+fn term(text: Str) -> Reason { :term(TermFound { id: text, text, kind: :prohibited }) }
+
+test "an exception excuses its term inside its phrase, however that's spelled, and nowhere else" {
+  var book = book_with(["象牙", "タバコ"])
+  excuse(edit book, term("象牙"), :phrase("象牙色"))
+  expect flagged(book, "象牙色の箸、象☆牙☆色の皿").is_empty()
+  expect flagged(book, "象牙色の箱に本象・牙の箸") == ["象・牙"]
+  expect flagged(book, "象牙色のﾀﾊﾞｺ") == ["ﾀﾊﾞｺ"]
+}
+
+test "an exception doesn't excuse another term, even inside its own phrase or wording" {
+  var book = book_with(["象牙", "タバコ", "象牙色"])
+  whole = Wording { title: "品", description: "象牙色のタバコ入れ" }
+  excuse(edit book, term("象牙"), each(Scope.phrase("象牙色のタバコ入れ"), Scope.wording(whole)))
+  expect flagged(book, whole.description) == ["タバコ", "象牙色"]
+}
+
+test "an exception doesn't excuse an occurrence that only overlaps its phrase" {
+  var book = book_with(["ああ"])
+  excuse(edit book, term("ああ"), :phrase("いああ"))
+  expect flagged(book, "いあ・あ★あ") == ["あ★あ"]
+}
+
+test "a phrase that a new table cuts down to its term excuses nothing" {
+  var book = book_with(["象牙"])
+  excuse(edit book, term("象牙"), :phrase("象牙色"))
+  book.put_table(
+    "more",
+    tables.SpellingTable { replace: Map.of_pairs([("色", "")]) },
+    Moment.epoch(),
+  )
+  expect flagged(book, "本物の象牙") == ["象牙"]
+}
+
+test "an exception to a rejection covers one wording and that rejection alone" {
+  var book = book_with([])
+  book.add_rejection("1", "first", Wording { title: "鼈甲の眼鏡枠、大正時代" })
+  likeness = Likeness { rejection: "1", listing: "first", percent: 70 }
+  excuse(edit book, :resemblance(likeness), :wording(Wording { title: "木の眼鏡枠、大正時代" }))
+  expect resembled(book, "木ノ眼鏡枠★大正時代") is none
+  expect resembled(book, "亀の眼鏡枠、大正時代") == some("first")
+  book.add_rejection("2", "second", Wording { title: "象の眼鏡枠、大正時代" })
+  expect resembled(book, "木の眼鏡枠、大正時代") == some("second")
+}
+
+test "the same exception is only kept once" {
+  var book = book_with(["象牙"])
+  for phrase in ["象牙色", "象・牙・色", "象牙風"] {
+    excuse(edit book, term("象牙"), :phrase(phrase))
+  }
+
+  expect book.exceptions.size() == 2
 }

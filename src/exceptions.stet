@@ -1,0 +1,46 @@
+// What a successful appeal excuses from then on.
+import ./flags { Reason }
+import ./listing { Phrase, Wording }
+import ./spelling { Normalizer, Span }
+import ./terms { Word, occurrences }
+
+// A term is excused inside a longer phrase, or a flag is excused for one exact title and
+// description. Both are kept as typed, so they follow the tables.
+pub type Scope = phrase(Phrase) | wording(Wording)
+
+// It only ever excuses the one term or rejection in `reason`. The other fields say who won it.
+pub data Exception { reason: Reason, scope: Scope, listing: Text, staff: Text, at: Moment }
+
+pub fn Scope.is_wording(self, normalizer: Normalizer, title: [Char], description: [Char]) -> Bool {
+  self is :wording(excused)
+    and normalizer.letters_of(excused.title) == title
+    and normalizer.letters_of(excused.description) == description
+}
+
+// Returns the runs, each an occurrence of `word`, that aren't inside the scope's phrase. A phrase
+// that's no longer than the word shelters nothing, or it would excuse the term everywhere.
+pub fn Scope.unsheltered(
+  self,
+  normalizer: Normalizer,
+  letters: [Char],
+  word: Word,
+  take runs: List<Span>,
+) -> List<Span> {
+  :phrase(typed) = self else return runs
+  phrase = Word.of(normalizer.letters_of(typed)) else return runs
+  if phrase.size <= word.size { return runs }
+  shelters = occurrences(letters, phrase)
+  runs.filter(
+    run => not shelters.any(shelter => shelter.start <= run.start and run.end <= shelter.end)
+  )
+}
+
+pub fn Scope.is_same_as(self, other: Scope, normalizer: Normalizer) -> Bool {
+  match other {
+    :phrase(typed) =>
+      self is :phrase(own) and normalizer.letters_of(own) == normalizer.letters_of(typed)
+    :wording(Wording { title, description }) => {
+      @is_wording(normalizer, normalizer.letters_of(title), normalizer.letters_of(description))
+    }
+  }
+}
