@@ -68,22 +68,14 @@ pub fn find_own_listing(state: State, viewer: Viewer, id: Str) -> Listing {
   found
 }
 
-// Changes another member's listing, for a viewer who has that duty, and returns it as it now is.
-pub fn review_listing(
-  edit state: State,
-  viewer: Viewer,
-  id: Str,
-  duty: Duty,
-  change: fn(edit Listing) fails error.Error,
-) -> Listing {
+// Returns another member's listing and its seller, for a viewer who has that duty.
+pub fn find_to_review(state: State, viewer: Viewer, id: Str, duty: Duty) -> (Text, Listing) {
   viewer.permit(duty)
   stored = error.found(state.listings.get(id))
-  var found = error.found(read_listing(viewer, stored))
+  found = error.found(read_listing(viewer, stored))
   if stored.owner == viewer.id {
     fail error.forbidden("nobody decides about their own listing", code: "own_listing")
   }
 
-  change(edit found)
-  state.listings.put(id, Private(stored.owner, found))
-  found
+  (stored.owner, found)
 }

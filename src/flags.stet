@@ -5,16 +5,16 @@ import ./terms { TermKind }
 // The term's text and kind are copied, so the flag still reads well if the term is removed.
 pub data TermFound { id: Text, text: Text, kind: TermKind }
 
-// `rejection` is the id of the closest rejection, and `listing` is the listing that got it.
-pub data Likeness { rejection: Text, listing: Text, percent: Int }
+// `listing` is the id of the closest rejected listing.
+pub data Likeness { listing: Text, percent: Int }
 
 pub type Reason = term(TermFound) | resemblance(Likeness)
 
-// The id of the term or the rejection.
+// The id of the term or the rejected listing.
 pub fn Reason.subject(self) -> Str {
   match self {
     :term(found) => found.id
-    :resemblance(likeness) => likeness.rejection
+    :resemblance(likeness) => likeness.listing
   }
 }
 

@@ -23,8 +23,6 @@ pub table Status   | is_editable: Bool {
 
 pub Status is Json
 
-pub fn Status.is_rejection(self) -> Bool { self is :rejected | :counterfeit }
-
 pub table Verdict    | duty: Duty {
   pass               | :screen
   request_correction | :screen

@@ -30,15 +30,16 @@ data NewDecision is Json { version: Int, verdict: Verdict, note: Note = "" }
 fn decide(staff: Staff<Text>, request: Request, id: Str, new: NewDecision) -> Response {
   database.write(request, staff, (state, tx) => {
     viewer = access.writer_for(tx)
-    decision = Decision { verdict: new.verdict, note: new.note, staff: viewer.id, at: tx.now }
-    decided = access.review_listing(edit state, viewer, id, new.verdict.duty, found => {
-      found.decide(new.version, decision)
+    (seller, found) = access.find_to_review(state, viewer, id, new.verdict.duty)
+    var decided = copy found
+    decided.decide(new.version, Decision {
+      verdict: new.verdict,
+      note: new.note,
+      staff: viewer.id,
+      at: tx.now,
     })
 
-    if decided.status.is_rejection() {
-      state.rulebook.add_rejection(tx.new_id(), id, decided.wording)
-    }
-
+    state.save_reviewed(id, seller, decided)
     http.json_of(200, view(viewer, id, decided))
   })
 }

@@ -26,7 +26,7 @@ pub TermIndexes is store.Indexes<Text, Term> {
 }
 
 // `fingerprint` is that of `wording`, normalized by the current tables once any Refresh is over.
-pub data Rejection { listing: Text, wording: Wording, fingerprint: Fingerprint }
+pub data Rejection { wording: Wording, fingerprint: Fingerprint }
 
 // The tables have changed, and the rejections after this id still have their old fingerprints.
 pub data Refresh { after: Text, due: Moment }
@@ -48,7 +48,7 @@ pub type Rulebook {
   pub readonly spelling_tables: store.Table<Text, SpellingTable> = store.Table(),
   merged: store.Table<Int, Frozen<Normalizer>> = store.Table(),
   pub readonly terms: store.Table<Text, Term, store.InMemory, TermIndexes> = store.Table(),
-  pub readonly rejections: store.Table<Text, Rejection> = store.Table(),
+  pub readonly rejections: store.Table<Text, Rejection> = store.Table(),  // by listing
   pub readonly refresh: store.Table<Int, Refresh, store.InMemory, RefreshIndexes> = store.Table(),
   pub readonly exceptions: store.Table<Text, Exception, store.InMemory, ExceptionIndexes> =
     store.Table(),
@@ -114,11 +114,19 @@ pub fn Rulebook.add_term(edit self, id: Str, text: TermText, kind: TermKind) -> 
 pub fn Rulebook.remove_term(edit self, id: Str) {
   if not @terms.has(id) { fail error.not_found() }
   @terms.remove(id)
+  @revoke_all_to(id)
 }
 
-pub fn Rulebook.add_rejection(edit self, id: Str, listing: Str, wording: Wording) {
-  fingerprint = fingerprint_of(@normalizer(), wording)
-  @rejections.insert(id, Rejection { listing, wording, fingerprint })
+pub fn Rulebook.add_rejection(edit self, listing: Str, wording: Wording) {
+  @rejections.put(listing, Rejection {
+    wording,
+    fingerprint: fingerprint_of(@normalizer(), wording),
+  })
+}
+
+pub fn Rulebook.lift_rejection(edit self, listing: Str) {
+  @rejections.remove(listing)
+  @revoke_all_to(listing)
 }
 
 // Screening against old fingerprints could miss a rejected item, so it has to wait.
@@ -165,12 +173,19 @@ pub fn Rulebook.exceptions_to(self, subject: Str) -> List<Exception> {
   @exceptions.all_with_key(it => it.subject, subject).values()
 }
 
-// One that's already granted isn't added again, so revoking it once is enough.
+// One that's already granted isn't added again, so revoking it once is enough. Nor is one whose
+// term or rejection has gone since it was flagged.
 pub fn Rulebook.grant(edit self, id: Str, take exception: Exception) {
+  subject = exception.reason.subject()
+  if not @terms.has(subject) and not @rejections.has(subject) { return }
   normalizer = @normalizer()
-  granted = @exceptions_to(exception.reason.subject())
+  granted = @exceptions_to(subject)
   if granted.any(other => other.scope.is_same_as(exception.scope, normalizer)) { return }
   @exceptions.insert(id, exception)
+}
+
+fn Rulebook.revoke_all_to(edit self, subject: Str) {
+  for id in @exceptions.all_with_key(it => it.subject, subject).keys() { @exceptions.remove(id) }
 }
 
 pub fn Rulebook.revoke(edit self, id: Str) {

@@ -61,7 +61,7 @@ fn term_finding(
   }
 }
 
-// Only the closest rejection is reported, or the earliest of those that tie.
+// Only the closest rejection is reported, or the first submitted of those that tie.
 fn resemblance_finding(book: Rulebook, title: [Char], description: [Char]) -> Finding? {
   probe = Probe(resemblance.fingerprint(title, description))
   var closest: Text? = none, best = resemblance.threshold - 1
@@ -76,7 +76,7 @@ fn resemblance_finding(book: Rulebook, title: [Char], description: [Char]) -> Fi
   id = try closest
   rejection = book.rejections.get(id) else panic("it was just found")
   Finding {
-    reason: :resemblance(Likeness { rejection: id, listing: rejection.listing, percent: best }),
+    reason: :resemblance(Likeness { listing: id, percent: best }),
     in_title: resemblance.shared_runs(title, rejection.fingerprint),
     in_description: resemblance.shared_runs(description, rejection.fingerprint),
   }

@@ -67,15 +67,15 @@ fn resembled(book: Rulebook, title: Title) -> Text? {
 
 test "the closest rejection is reported, and the earliest if they tie" {
   var book = book_with([])
-  book.add_rejection("1", "near", Wording { title: "鼈甲の眼鏡枠、昭和初期" })
-  book.add_rejection("2", "same", Wording { title: "鼈甲の眼鏡枠、大正時代" })
-  book.add_rejection("3", "later", Wording { title: "鼈甲の眼鏡枠、大正時代" })
+  book.add_rejection("near", Wording { title: "鼈甲の眼鏡枠、昭和初期" })
+  book.add_rejection("same", Wording { title: "鼈甲の眼鏡枠、大正時代" })
+  book.add_rejection("tied", Wording { title: "鼈甲の眼鏡枠、大正時代" })
   expect resembled(book, "鼈甲ノ眼鏡枠★大正時代") == some("same")
 }
 
 test "a rejection is still recognized after the tables change" {
   var book = book_with([])
-  book.add_rejection("1", "old", Wording { title: "ベッコウ" })
+  book.add_rejection("old", Wording { title: "ベッコウ" })
   book.remove_table("kana", Moment.epoch())
   expect resembled(book, "ベッコウ") == some("old")
 }
@@ -83,10 +83,10 @@ test "a rejection is still recognized after the tables change" {
 test "nothing is screened until every rejection has caught up with the latest tables" {
   var book = book_with([])
   for number in 10..50 {
-    book.add_rejection("{number}", "long", Wording { title: "本", description: "ホ".repeat(5_000) })
+    book.add_rejection("{number}", Wording { title: "本", description: "ホ".repeat(5_000) })
   }
 
-  book.add_rejection("99", "last", Wording { title: "ﾍﾞｯｺｳ" })
+  book.add_rejection("last", Wording { title: "ﾍﾞｯｺｳ" })
   book.remove_table("kana", Moment.epoch())
   book.continue_refresh()
   book.remove_table("width", Moment.epoch())
@@ -139,12 +139,12 @@ test "a phrase that a new table cuts down to its term excuses nothing" {
 
 test "an exception to a rejection covers one wording and that rejection alone" {
   var book = book_with([])
-  book.add_rejection("1", "first", Wording { title: "鼈甲の眼鏡枠、大正時代" })
-  likeness = Likeness { rejection: "1", listing: "first", percent: 70 }
+  book.add_rejection("first", Wording { title: "鼈甲の眼鏡枠、大正時代" })
+  likeness = Likeness { listing: "first", percent: 70 }
   excuse(edit book, :resemblance(likeness), :wording(Wording { title: "木の眼鏡枠、大正時代" }))
   expect resembled(book, "木ノ眼鏡枠★大正時代") is none
   expect resembled(book, "亀の眼鏡枠、大正時代") == some("first")
-  book.add_rejection("2", "second", Wording { title: "象の眼鏡枠、大正時代" })
+  book.add_rejection("second", Wording { title: "象の眼鏡枠、大正時代" })
   expect resembled(book, "木の眼鏡枠、大正時代") == some("second")
 }
 

@@ -26,6 +26,17 @@ pub State is store.Tables
 
 pub const database = saved_state.Database<State>.new()
 
+// Saves a listing that staff have decided about, and keeps the rejections in step with it.
+pub fn State.save_reviewed(edit self, id: Str, seller: Str, reviewed: Listing) {
+  @listings.put(id, Private(seller, reviewed))
+  match reviewed.status {
+    :rejected | :counterfeit => @rulebook.add_rejection(id, reviewed.wording)
+    // A counterfeit that's sent back stays rejected until an authenticator clears it.
+    :referred => {}
+    :published | :held | :needs_correction => @rulebook.lift_rejection(id)
+  }
+}
+
 const max_listings_per_seller = 5_000
 
 pub State is saved_state.Stored {
@@ -34,7 +45,7 @@ pub State is saved_state.Stored {
   // This runs after every change, whichever route or job made it. If a rule is broken, nothing is
   // saved.
   fn rules(before: State, after: State, edit tx: Tx) {
-    State { listings, rulebook: _ } = after
+    State { listings, rulebook: book } = after
 
     only_seller = listings.all_changes(before.listings, (_, was, now) => {
       changes_only_review(was, now) or (is_own(was, tx) and is_own(now, tx))
@@ -57,6 +68,16 @@ pub State is saved_state.Stored {
     kept_referral_holds = tx.keeps_rule("only an authenticator settles a referral", referral_holds)
     proved require kept_referral_holds
 
+    is_remembered = listings.all_changes(before.listings, (id, _, now) => {
+      not is_rejected(now) or book.rejections.has(id)
+    })
+      and book.rejections.all_changes(before.rulebook.rejections, (id, _, now) => {
+        now is not none or not is_rejected(listings.get(id))
+      })
+
+    kept_is_remembered = tx.keeps_rule("a rejected listing is remembered", is_remembered)
+    proved require kept_is_remembered
+
     within_quota = listings.all_new_values(
       before.listings,
       row => row.owner,
@@ -77,6 +98,8 @@ fn opened(row: Private<Listing>?) -> read Listing? {
 }
 
 fn status_of(row: Private<Listing>?) -> Status? { opened(row)?.status }
+
+fn is_rejected(row: Private<Listing>?) -> Bool { status_of(row) is some(:rejected | :counterfeit) }
 
 // True also if there's no such row.
 fn is_own(row: Private<Listing>?, tx: Tx) -> Bool { row is none or row?.owner == some(tx.user_id) }

@@ -52,6 +52,16 @@ test "only an authenticator settles a referral" {
   expect not may_change("ann", :seller, row(:referred), none)
 }
 
+test "a rejected listing is remembered" {
+  status = each(Status.rejected, Status.counterfeit)
+  expect not may_change("sato", :screener, row(:held), row(status))
+
+  var before = State {}
+  before.rulebook.start_with([], Moment.epoch())
+  before.save_reviewed("1", "ann", Listing { ..book(), status })
+  expect not is_allowed(before, "sato", :admin, state => state.rulebook.lift_rejection("1"))
+}
+
 test "a seller has at most 5,000 listings" {
   count = each(5_000, 5_001)
   allowed = is_allowed(State {}, "ann", :seller, state => {
