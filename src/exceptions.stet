@@ -35,6 +35,17 @@ pub fn Scope.unsheltered(
   )
 }
 
+// Whether the scope shelters at least one occurrence of the term in this wording.
+pub fn Scope.shelters_any(self, normalizer: Normalizer, wording: Wording, term: Str) -> Bool {
+  word = Word.of(normalizer.letters_of(term)) else return false
+  [normalizer.letters_of(wording.title), normalizer.letters_of(wording.description)].any(
+    letters => {
+      runs = occurrences(letters, word)
+      @unsheltered(normalizer, letters, word, runs).size < runs.size
+    }
+  )
+}
+
 pub fn Scope.is_same_as(self, other: Scope, normalizer: Normalizer) -> Bool {
   match other {
     :phrase(typed) =>

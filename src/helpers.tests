@@ -47,6 +47,11 @@ pub fn give_verdict(staff: TestClient, listing: Reply, verdict: Str, note: Str =
   staff.post("{path_of(listing)}/decisions", body.put("note", note).finish())
 }
 
+pub fn appeal(seller: TestClient, listing: Reply, flag: Int, phrase: Text? = none) -> Reply {
+  body = json.object().put("version", listing.int_at("version")).put("flag", flag)
+  seller.post("{path_of(listing)}/appeals", body.put("phrase", phrase).finish())
+}
+
 pub data Market {
   admin: TestClient,
   screener: TestClient,

@@ -1,7 +1,7 @@
 // A listing, and how it moves through review.
 import error
 import json { Json }
-import ./flags { Flag }
+import ./flags { Flag, Reason }
 import ./roles { Duty }
 
 pub type Title = Text where 1 <= it.char_count() <= 200
@@ -36,6 +36,9 @@ pub Verdict is Json
 
 pub data Decision { verdict: Verdict, note: Note, staff: Text, at: Moment }
 
+// With no phrase, the seller asks to have the flag excused for the listing's exact wording.
+pub data Appeal { reason: Reason, phrase: Phrase?, statement: Note, at: Moment }
+
 pub data Listing {
   wording: Wording,
   submitted_at: Moment,
@@ -43,6 +46,7 @@ pub data Listing {
   flags: List<Flag>,  // the result of the latest screening
   version: Int = 1,   // goes up with every change
   decisions: List<Decision> = [],
+  open_appeal: Appeal? = none,
 }
 
 pub fn Listing.new(take wording: Wording, take flags: List<Flag>, now: Moment) -> Listing {
@@ -63,7 +67,8 @@ fn wrong_status(status: Status) -> error.Error {
   error.conflict("the listing is {status}", code: "wrong_status")
 }
 
-// New words start afresh, and get nothing from a pass that the old ones had.
+// New words start afresh, and get nothing from a pass that the old ones had. An open appeal was
+// about the old ones too.
 pub fn Listing.reword(edit self, take wording: Wording, take flags: List<Flag>) {
   claim fails == not (old @status).is_editable
   claim if succeeds {
@@ -74,6 +79,7 @@ pub fn Listing.reword(edit self, take wording: Wording, take flags: List<Flag>) 
   @wording = wording
   @status = first_status(flags)
   @flags = flags
+  @open_appeal = none
   @version += 1
 }
 
@@ -114,5 +120,14 @@ pub fn Listing.decide(edit self, seen: Int, take decision: Decision) {
     else fail wrong_status(@status)
 
   @decisions.push(decision)
+  @version += 1
+}
+
+pub fn Listing.appeal(edit self, take appeal: Appeal) {
+  if @open_appeal is not none {
+    fail error.conflict("the listing already has an open appeal", code: "already_appealed")
+  }
+
+  @open_appeal = appeal
   @version += 1
 }

@@ -13,6 +13,7 @@ import server/rules
 import server/saved_state
 import ./access
 import ./accounts
+import ./appeal_routes
 import ./listing_routes
 import ./review_routes
 import ./roles { Role }
@@ -27,6 +28,7 @@ fn add_routes(edit router: http.Router<Text>) {
   accounts.add_routes(edit router)
   listing_routes.add_routes(edit router)
   review_routes.add_routes(edit router)
+  appeal_routes.add_routes(edit router)
   rulebook_routes.add_routes(edit router)
   router.health("/healthz", () => true)
 }

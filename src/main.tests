@@ -2,7 +2,7 @@
 import server/access_test { Customer }
 import server/request_search
 import server/scenarios
-import ./helpers { appoint, give_verdict, log_in, restrict, sign_up, submit, with_server }
+import ./helpers { appeal, appoint, give_verdict, log_in, restrict, sign_up, submit, with_server }
 
 fn with_brand(scene: fn()) {
   with_server(() => {
@@ -19,7 +19,8 @@ fn set_up_customer(name: Str) -> Customer {
   expect admin.put("/tables/lookalikes", `{"replace":{"夕":"タ","力":"カ"}}`).status() == 204
 
   _ = submit(seller, "{name} book")
-  _ = submit(seller, "{name} グッチ風")
+  _ = submit(seller, "{name} グッチ")
+  expect appeal(seller, submit(seller, "グッチ風 {name}"), 0, "グッチ風").status() == 201
   referred = give_verdict(screener, submit(seller, "グッチの財布", "sold by {name}"), "refer")
   expect give_verdict(authenticator, referred, "counterfeit").status() == 200
   Customer {

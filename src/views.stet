@@ -1,8 +1,9 @@
 // Listings as clients see them.
+import format { Flat }
 import json { Json }
 import ./access { Viewer }
-import ./flags { Flag, Likeness }
-import ./listing { Decision, Listing, Status, Verdict }
+import ./flags { Flag, Likeness, Reason }
+import ./listing { Appeal, Decision, Listing, Status, Verdict }
 import ./spelling { Span, text_of }
 import ./terms { TermKind }
 
@@ -21,20 +22,23 @@ pub data ListingView is Json {
   version: Int,
   flags: List<FlagView>,
   decisions: List<DecisionView>,
+  open_appeal: AppealView?,
 }
 
 pub data DecisionView { verdict: Verdict, note: Text, at: Moment, staff: Text? }
 
-pub type FlagKind = prohibited | brand | resemblance
+pub type ReasonKind = prohibited | brand | resemblance
 
 // The rejected listing may be another seller's, so only staff are told which it is and how close.
-pub data FlagView {
-  kind: FlagKind,
+pub data ReasonView {
+  kind: ReasonKind,
   term: Text? = none,
   rejected_listing: Text? = none,
   percent: Int? = none,
-  passages: List<Passage>,
 }
+
+pub data FlagView { reason: Flat<ReasonView>, passages: List<Passage> }
+pub data AppealView { reason: Flat<ReasonView>, phrase: Text?, statement: Text, at: Moment }
 
 pub type Field = title | description
 
@@ -53,6 +57,7 @@ pub fn view(viewer: Viewer, id: Str, shown: Listing) -> ListingView {
     version: shown.version,
     flags: shown.flags.map(flag => flag_view(viewer, flag, title, description)),
     decisions: shown.decisions.map(decision => decision_view(viewer, decision)),
+    open_appeal: shown.open_appeal.map(appeal => appeal_view(viewer, appeal)),
   }
 }
 
@@ -64,16 +69,27 @@ fn decision_view(viewer: Viewer, decision: Decision) -> DecisionView {
 fn flag_view(viewer: Viewer, flag: Flag, title: [Char], description: [Char]) -> FlagView {
   passages = flag.in_title.map(span => passage(:title, title, span))
     + flag.in_description.map(span => passage(:description, description, span))
-  match flag.reason {
-    :term(found) => FlagView { kind: flag_kind(found.kind), term: found.text, passages }
-    :resemblance(Likeness { listing, percent, .. }) if viewer.is_staff() => {
-      FlagView { kind: :resemblance, rejected_listing: listing, percent, passages }
-    }
-    :resemblance(_) => FlagView { kind: :resemblance, passages }
-  }
+  FlagView { reason: reason_view(viewer, flag.reason), passages }
 }
 
-table flag_kind(kind: TermKind) -> FlagKind {
+fn appeal_view(viewer: Viewer, appeal: Appeal) -> AppealView {
+  Appeal { reason, phrase, statement, at } = appeal
+  AppealView { reason: reason_view(viewer, reason), phrase, statement, at }
+}
+
+fn reason_view(viewer: Viewer, reason: Reason) -> Flat<ReasonView> {
+  value = match reason {
+    :term(found) => ReasonView { kind: reason_kind(found.kind), term: found.text }
+    :resemblance(Likeness { listing, percent }) if viewer.is_staff() => {
+      ReasonView { kind: :resemblance, rejected_listing: listing, percent }
+    }
+    :resemblance(_) => ReasonView { kind: :resemblance }
+  }
+
+  Flat { value }
+}
+
+table reason_kind(kind: TermKind) -> ReasonKind {
   :prohibited => :prohibited
   :brand      => :brand
 }
