@@ -1,19 +1,23 @@
-// The routes for appealing a flag.
+// The routes for appealing a flag, and for ruling on appeals.
 import error
 import json { Json }
-import server/http { Created, Reply, Request, Response, SignedIn }
+import server/http { Created, Reply, Request, Response, SignedIn, Staff }
 import server/private_rows { Private }
 import server/verbs { Verbs }
 import ./access
-import ./exceptions
+import ./exceptions { Exception, Scope }
 import ./flags { Reason }
-import ./listing { Appeal, Note, Phrase, Wording }
+import ./listing { Appeal, Note, Outcome, Phrase, Ruling, Wording }
+import ./pages { Page, Wanted }
+import ./screening { screen }
 import ./spelling { Normalizer }
 import ./state { database }
-import ./views { view }
+import ./views { Summary, summary, view }
 
 pub fn add_routes(edit router: http.Router<Text>) {
   router.write("POST /listings/:id/appeals", file_appeal)
+  router.read("GET /appeals", list_appealed)
+  router.write("POST /listings/:id/rulings", rule)
 }
 
 // `flag` is a position in that version's flags.
@@ -39,11 +43,56 @@ fn file_appeal(caller: SignedIn<Text>, request: Request, id: Str, new: NewAppeal
 // A seller can only ask to have words excused that they really used.
 fn check_phrase(normalizer: Normalizer, wording: Wording, reason: Reason, phrase: Phrase) {
   :term(found) = reason else fail bad_phrase("can only be given for a restricted term")
-  if not exceptions.Scope.phrase(phrase).shelters_any(normalizer, wording, found.text) {
+  if not Scope.phrase(phrase).shelters_any(normalizer, wording, found.text) {
     fail bad_phrase("must be words from the listing that hold the flagged term, and more than it")
   }
 }
 
 fn bad_phrase(why: Literal) -> error.Error {
   error.with_field(error.bad_request("{why}", code: "bad_phrase"), "phrase")
+}
+
+// The listings that have an open appeal, longest waiting first.
+fn list_appealed(staff: Staff<Text>, request: Request, wanted: Wanted) -> Page<Summary> {
+  database.read(request, state => {
+    viewer = access.viewer_for(http.caller_of_staff(staff))
+    viewer.permit(:screen)
+    rows = state.listings.all_by(it => it.appealed_at)
+    Page(rows.page(wanted.from, wanted.limit, (id, stored) => {
+      summary(id, try access.read_listing(viewer, stored))
+    }))
+  })
+}
+
+data NewRuling is Json { version: Int, outcome: Outcome, note: Note = "" }
+
+fn rule(staff: Staff<Text>, request: Request, id: Str, new: NewRuling) -> Response {
+  database.write(request, staff, (state, tx) => {
+    viewer = access.writer_for(tx)
+    (seller, found) = access.find_to_review(state, viewer, id, :screen)
+    var ruled = copy found
+    ruling = Ruling { outcome: new.outcome, note: new.note, staff: viewer.id, at: tx.now }
+    appeal = ruled.close_appeal(new.version, ruling)
+    if new.outcome is :upheld {
+      scope: Scope = if appeal.phrase is some(phrase) {
+        :phrase(phrase)
+      } else {
+        :wording(ruled.wording)
+      }
+
+      exception = Exception {
+        reason: appeal.reason,
+        scope,
+        listing: id,
+        staff: viewer.id,
+        at: tx.now,
+      }
+
+      state.rulebook.grant(tx.new_id(), exception)
+      ruled.rescreen(screen(state.rulebook, ruled.wording, own_id: id))
+    }
+
+    state.save_reviewed(id, seller, ruled)
+    http.json_of(200, view(viewer, id, ruled))
+  })
 }

@@ -1,5 +1,7 @@
 import server/scenarios
-import ./helpers { Market, appeal, path_of, sign_up, submit, with_market, wording }
+import ./helpers {
+  Market, appeal, give_verdict, path_of, rule_on, sign_up, submit, with_market, wording,
+}
 
 with scenarios
 
@@ -28,5 +30,74 @@ test "only its seller appeals, one flag at a time, and an edit drops the appeal"
     expect appeal(ann, held, 1).text_at("error") == "stale_version"
     expect appeal(ann, appealed, 1).text_at("error") == "already_appealed"
     expect not ann.put(path_of(held), wording("象牙の箸")).contains("open_appeal")
+  })
+}
+
+test "a successful appeal publishes the listing, and excuses that phrase alone for every seller" {
+  with_market((Market { screener, ann, .. }) => {
+    appealed = appeal(ann, submit(ann, "象牙色の箸"), 0, "象牙色")
+    expect screener.get("/appeals").text_at("items.0.id") == appealed.text_at("id")
+    upheld = rule_on(screener, appealed, "upheld")
+    expect upheld.text_at("status") == "published" and upheld.int_at("flags.size") == 0
+    expect screener.get("/appeals").int_at("items.size") == 0
+    seen = ann.get(path_of(upheld))
+    expect seen.text_at("closed_appeals.0.ruling.outcome") == "upheld"
+    expect not seen.contains(upheld.text_at("closed_appeals.0.ruling.staff"))
+
+    bo = sign_up("bo")
+    expect submit(bo, "象・牙・色の皿").text_at("status") == "published"
+    expect submit(bo, "象牙の皿").text_at("status") == "held"
+    expect submit(bo, "象牙色のﾀﾊﾞｺ").text_at("flags.0.term") == "タバコ"
+  })
+}
+
+test "a denied appeal changes nothing, and only another screener can rule" {
+  with_market((Market { screener, authenticator, ann, .. }) => {
+    appealed = appeal(ann, submit(ann, "象牙色の箸"), 0, "象牙色")
+    for other in [ann, authenticator] {
+      expect rule_on(other, appealed, "upheld").status() == 403
+        and other.get("/appeals").status() == 403
+    }
+
+    denied = rule_on(screener, appealed, "denied")
+    expect denied.text_at("status") == "held"
+    expect rule_on(screener, denied, "upheld").text_at("error") == "no_appeal"
+
+    own = submit(screener, "象牙色の箸")
+    expect rule_on(screener, appeal(screener, own, 0), "upheld").text_at("error") == "own_listing"
+  })
+}
+
+test "a rejection is lifted only when every flag has been excused" {
+  with_market((Market { screener, ann, .. }) => {
+    rejected = give_verdict(screener, submit(ann, "象牙色のタバコ柄シャツ"), "reject")
+    one_left = rule_on(screener, appeal(ann, rejected, 0, "象牙色"), "upheld")
+    expect one_left.text_at("status") == "rejected" and one_left.int_at("flags.size") == 1
+    expect submit(ann, "象牙色の葉柄シャツ").text_at("flags.0.kind") == "resemblance"
+
+    expect rule_on(screener, appeal(ann, one_left, 0, "タバコ柄"), "upheld").text_at("status")
+      == "published"
+    expect submit(ann, "象牙色の葉柄シャツ").text_at("status") == "published"
+  })
+}
+
+test "an appeal can't get a counterfeit, or a copy of it, past the authenticator" {
+  with_market((Market { screener, authenticator, ann, .. }) => {
+    referred = give_verdict(screener, submit(ann, "グッチの長財布"), "refer")
+    fake = give_verdict(authenticator, referred, "counterfeit")
+    again = rule_on(screener, appeal(ann, fake, 0), "upheld")
+    expect again.text_at("status") == "referred"
+    expect submit(ann, "グッチの長財布").text_at("flags.0.kind") == "resemblance"
+    expect give_verdict(authenticator, again, "genuine").text_at("status") == "published"
+  })
+}
+
+test "a resemblance is appealed for the whole wording" {
+  with_market((Market { screener, ann, .. }) => {
+    _ = give_verdict(screener, submit(ann, "象牙の箸置き五個組"), "reject")
+    held = submit(ann, "陶器の箸置き五個組")
+    expect appeal(ann, held, 0, "箸置き").text_at("error") == "bad_phrase"
+    expect rule_on(screener, appeal(ann, held, 0), "upheld").text_at("status") == "published"
+    expect submit(ann, "白い箸置き五個組").text_at("status") == "held"
   })
 }

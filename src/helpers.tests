@@ -52,6 +52,11 @@ pub fn appeal(seller: TestClient, listing: Reply, flag: Int, phrase: Text? = non
   seller.post("{path_of(listing)}/appeals", body.put("phrase", phrase).finish())
 }
 
+pub fn rule_on(staff: TestClient, listing: Reply, outcome: Str) -> Reply {
+  body = json.object().put("version", listing.int_at("version")).put("outcome", outcome)
+  staff.post("{path_of(listing)}/rulings", body.finish())
+}
+
 pub data Market {
   admin: TestClient,
   screener: TestClient,

@@ -39,6 +39,11 @@ pub data Decision { verdict: Verdict, note: Note, staff: Text, at: Moment }
 // With no phrase, the seller asks to have the flag excused for the listing's exact wording.
 pub data Appeal { reason: Reason, phrase: Phrase?, statement: Note, at: Moment }
 
+pub type Outcome = upheld | denied
+pub Outcome is Json
+
+pub data Ruling { outcome: Outcome, note: Note, staff: Text, at: Moment }
+
 pub data Listing {
   wording: Wording,
   submitted_at: Moment,
@@ -47,6 +52,7 @@ pub data Listing {
   version: Int = 1,   // goes up with every change
   decisions: List<Decision> = [],
   open_appeal: Appeal? = none,
+  closed_appeals: List<(Appeal, Ruling)> = [],
 }
 
 pub fn Listing.new(take wording: Wording, take flags: List<Flag>, now: Moment) -> Listing {
@@ -130,4 +136,31 @@ pub fn Listing.appeal(edit self, take appeal: Appeal) {
 
   @open_appeal = appeal
   @version += 1
+}
+
+// Returns the appeal that was ruled on.
+pub fn Listing.close_appeal(edit self, seen: Int, take ruling: Ruling) -> Appeal {
+  @check_version(seen)
+  closed = @open_appeal.take()
+    else fail error.conflict("the listing has no open appeal", code: "no_appeal")
+
+  @closed_appeals.push((closed, ruling))
+  @version += 1
+  closed
+}
+
+// Takes the flags that are left after a successful appeal. If there are none, the screeners'
+// verdict is overturned, but an authenticator still has the last word on a brand.
+pub fn Listing.rescreen(edit self, take flags: List<Flag>) {
+  claim if not flags.is_empty() { @status == old @status }
+  claim if (old @status) is :referred | :counterfeit { @status is :referred | :counterfeit }
+
+  if flags.is_empty() {
+    @status = match @status {
+      :published | :held | :needs_correction | :rejected => :published
+      :referred | :counterfeit => :referred
+    }
+  }
+
+  @flags = flags
 }

@@ -2,7 +2,9 @@
 import server/access_test { Customer }
 import server/request_search
 import server/scenarios
-import ./helpers { appeal, appoint, give_verdict, log_in, restrict, sign_up, submit, with_server }
+import ./helpers {
+  appeal, appoint, give_verdict, log_in, restrict, rule_on, sign_up, submit, with_server,
+}
 
 fn with_brand(scene: fn()) {
   with_server(() => {
@@ -20,6 +22,8 @@ fn set_up_customer(name: Str) -> Customer {
 
   _ = submit(seller, "{name} book")
   _ = submit(seller, "{name} グッチ")
+  denied = rule_on(screener, appeal(seller, submit(seller, "グッチ製 {name}"), 0), "denied")
+  expect rule_on(screener, appeal(seller, denied, 0), "upheld").status() == 200
   expect appeal(seller, submit(seller, "グッチ風 {name}"), 0, "グッチ風").status() == 201
   referred = give_verdict(screener, submit(seller, "グッチの財布", "sold by {name}"), "refer")
   expect give_verdict(authenticator, referred, "counterfeit").status() == 200
@@ -32,7 +36,9 @@ fn set_up_customer(name: Str) -> Customer {
       "/normalize",
       "/terms/*",
       "/queues/*",
+      "/appeals",
       "/listings/:id/decisions",
+      "/listings/:id/rulings",
     ],
     leavers: [(spare, spare.new_request("POST", "/logout", ""))],
   }

@@ -10,19 +10,20 @@ import ./terms { Term }
 // A flag whose spans still count letters.
 data Finding { reason: Reason, in_title: List<Span>, in_description: List<Span> }
 
-pub fn screen(book: Rulebook, wording: Wording) -> List<Flag> {
+// `own_id` is for a listing that may have been rejected, and would resemble itself.
+pub fn screen(book: Rulebook, wording: Wording, own_id: Str = "") -> List<Flag> {
   book.check_refreshed()
   normalizer = book.normalizer()
   title = Traced(normalizer, wording.title)
   description = Traced(normalizer, wording.description)
-  findings(book, title.letters, description.letters).map(finding => Flag {
+  findings(book, title.letters, description.letters, own_id).map(finding => Flag {
     reason: finding.reason,
     in_title: finding.in_title.map(run => title.typed_span(run)),
     in_description: finding.in_description.map(run => description.typed_span(run)),
   })
 }
 
-fn findings(book: Rulebook, title: [Char], description: [Char]) -> List<Finding> {
+fn findings(book: Rulebook, title: [Char], description: [Char], own_id: Str) -> List<Finding> {
   var found = List<Finding>()
   for row in book.terms.all() {
     if term_finding(book, row.key(), row.value(), title, description) is some(finding) {
@@ -30,7 +31,7 @@ fn findings(book: Rulebook, title: [Char], description: [Char]) -> List<Finding>
     }
   }
 
-  if resemblance_finding(book, title, description) is some(finding) { found.push(finding) }
+  if resemblance_finding(book, title, description, own_id) is some(finding) { found.push(finding) }
   found
 }
 
@@ -62,12 +63,17 @@ fn term_finding(
 }
 
 // Only the closest rejection is reported, or the first submitted of those that tie.
-fn resemblance_finding(book: Rulebook, title: [Char], description: [Char]) -> Finding? {
+fn resemblance_finding(
+  book: Rulebook,
+  title: [Char],
+  description: [Char],
+  own_id: Str,
+) -> Finding? {
   probe = Probe(resemblance.fingerprint(title, description))
   var closest: Text? = none, best = resemblance.threshold - 1
   for row in book.rejections.all() {
     percent = probe.percent_like(row.value().fingerprint)
-    if percent <= best { continue }
+    if percent <= best or row.key() == own_id { continue }
     is_excused = book.exceptions_to(row.key())
       .any(exception => exception.scope.is_wording(book.normalizer(), title, description))
     if not is_excused { (closest, best) = (some(row.key()), percent) }

@@ -7,12 +7,19 @@ import ./listing { Listing, Status }
 import ./roles { Role }
 import ./rulebook { Rulebook }
 
-pub data ListingIndexes { seller: store.Index<Text>, status: store.Index<Text> }
+pub data ListingIndexes {
+  seller: store.Index<Text>,
+  status: store.Index<Text>,
+  appealed_at: store.Index<Moment>,
+}
 
 pub ListingIndexes is store.Indexes<Text, Private<Listing>> {
   fn add_keys(edit self, _id: Text, stored: Private<Listing>) {
     @seller.add(stored.owner)
     @status.add(stored.read_for_index(@status).status.name)
+    if stored.read_for_index(@appealed_at).open_appeal is some(appeal) {
+      @appealed_at.add(appeal.at)
+    }
   }
 }
 

@@ -3,7 +3,7 @@ import format { Flat }
 import json { Json }
 import ./access { Viewer }
 import ./flags { Flag, Likeness, Reason }
-import ./listing { Appeal, Decision, Listing, Status, Verdict }
+import ./listing { Appeal, Decision, Listing, Outcome, Ruling, Status, Verdict }
 import ./spelling { Span, text_of }
 import ./terms { TermKind }
 
@@ -23,6 +23,7 @@ pub data ListingView is Json {
   flags: List<FlagView>,
   decisions: List<DecisionView>,
   open_appeal: AppealView?,
+  closed_appeals: List<ClosedAppealView>,
 }
 
 pub data DecisionView { verdict: Verdict, note: Text, at: Moment, staff: Text? }
@@ -39,6 +40,9 @@ pub data ReasonView {
 
 pub data FlagView { reason: Flat<ReasonView>, passages: List<Passage> }
 pub data AppealView { reason: Flat<ReasonView>, phrase: Text?, statement: Text, at: Moment }
+
+pub data ClosedAppealView { appeal: Flat<AppealView>, ruling: RulingView }
+pub data RulingView { outcome: Outcome, note: Text, at: Moment, staff: Text? }
 
 pub type Field = title | description
 
@@ -58,12 +62,21 @@ pub fn view(viewer: Viewer, id: Str, shown: Listing) -> ListingView {
     flags: shown.flags.map(flag => flag_view(viewer, flag, title, description)),
     decisions: shown.decisions.map(decision => decision_view(viewer, decision)),
     open_appeal: shown.open_appeal.map(appeal => appeal_view(viewer, appeal)),
+    closed_appeals: shown.closed_appeals.map(((appeal, ruling)) => ClosedAppealView {
+      appeal: Flat(appeal_view(viewer, appeal)),
+      ruling: ruling_view(viewer, ruling),
+    }),
   }
 }
 
 fn decision_view(viewer: Viewer, decision: Decision) -> DecisionView {
   Decision { verdict, note, staff, at } = decision
   DecisionView { verdict, note, at, staff: if viewer.is_staff() { staff } else { none } }
+}
+
+fn ruling_view(viewer: Viewer, ruling: Ruling) -> RulingView {
+  Ruling { outcome, note, staff, at } = ruling
+  RulingView { outcome, note, at, staff: if viewer.is_staff() { staff } else { none } }
 }
 
 fn flag_view(viewer: Viewer, flag: Flag, title: [Char], description: [Char]) -> FlagView {
@@ -78,7 +91,7 @@ fn appeal_view(viewer: Viewer, appeal: Appeal) -> AppealView {
 }
 
 fn reason_view(viewer: Viewer, reason: Reason) -> Flat<ReasonView> {
-  value = match reason {
+  shown = match reason {
     :term(found) => ReasonView { kind: reason_kind(found.kind), term: found.text }
     :resemblance(Likeness { listing, percent }) if viewer.is_staff() => {
       ReasonView { kind: :resemblance, rejected_listing: listing, percent }
@@ -86,7 +99,7 @@ fn reason_view(viewer: Viewer, reason: Reason) -> Flat<ReasonView> {
     :resemblance(_) => ReasonView { kind: :resemblance }
   }
 
-  Flat { value }
+  Flat(shown)
 }
 
 table reason_kind(kind: TermKind) -> ReasonKind {
