@@ -1,4 +1,4 @@
-// The routes for appealing a flag, and for ruling on appeals.
+// The routes for appealing a flag, ruling on appeals, and managing the exceptions that they win.
 import error
 import json { Json }
 import server/http { Created, Reply, Request, Response, SignedIn, Staff }
@@ -12,12 +12,14 @@ import ./pages { Page, Wanted }
 import ./screening { screen }
 import ./spelling { Normalizer }
 import ./state { database }
-import ./views { Summary, summary, view }
+import ./views { ExceptionView, Summary, exception_view, summary, view }
 
 pub fn add_routes(edit router: http.Router<Text>) {
   router.write("POST /listings/:id/appeals", file_appeal)
   router.read("GET /appeals", list_appealed)
   router.write("POST /listings/:id/rulings", rule)
+  router.read("GET /exceptions", list_exceptions)
+  router.write("DELETE /exceptions/:id", revoke)
 }
 
 // `flag` is a position in that version's flags.
@@ -94,5 +96,23 @@ fn rule(staff: Staff<Text>, request: Request, id: Str, new: NewRuling) -> Respon
 
     state.save_reviewed(id, seller, ruled)
     http.json_of(200, view(viewer, id, ruled))
+  })
+}
+
+fn list_exceptions(staff: Staff<Text>, request: Request, wanted: Wanted) -> Page<ExceptionView> {
+  database.read(request, state => {
+    viewer = access.viewer_for(http.caller_of_staff(staff))
+    viewer.permit(:screen)
+    Page(state.rulebook.exceptions.all().page(wanted.from, wanted.limit, (id, exception) => {
+      exception_view(viewer, id, exception)
+    }))
+  })
+}
+
+fn revoke(staff: Staff<Text>, request: Request, id: Str) -> Response {
+  access.permit(staff, :screen)
+  database.write(request, staff, (state, _) => {
+    state.rulebook.revoke(id)
+    http.empty(204)
   })
 }

@@ -1,3 +1,4 @@
+import tasks
 import server/scenarios
 import ./helpers {
   Market, appeal, give_verdict, path_of, rule_on, sign_up, submit, with_market, wording,
@@ -99,5 +100,42 @@ test "a resemblance is appealed for the whole wording" {
     expect appeal(ann, held, 0, "箸置き").text_at("error") == "bad_phrase"
     expect rule_on(screener, appeal(ann, held, 0), "upheld").text_at("status") == "published"
     expect submit(ann, "白い箸置き五個組").text_at("status") == "held"
+  })
+}
+
+test "screeners can see and revoke an exception, and it goes when its term does" {
+  with_market((Market { admin, screener, ann, .. }) => {
+    _ = rule_on(screener, appeal(ann, submit(ann, "象牙色の箸"), 0, "象牙色"), "upheld")
+    _ = rule_on(screener, appeal(ann, submit(ann, "象牙", "という題の詩集"), 0), "upheld")
+    granted = screener.get("/exceptions")
+    expect granted.text_at("items.0.term") == "象牙"
+      and granted.text_at("items.0.phrase") == "象牙色"
+    expect granted.text_at("items.1.description") == "という題の詩集"
+    expect submit(ann, "象牙", "という素材").text_at("status") == "held"
+
+    path = "/exceptions/{granted.text_at("items.0.id")}"
+    expect ann.get("/exceptions").status() == 403 and ann.delete(path).status() == 403
+    expect screener.delete(path).status() == 204 and screener.delete(path).status() == 404
+    expect submit(ann, "象牙色の皿").text_at("status") == "held"
+
+    expect admin.delete("/terms/{admin.get("/terms").text_at("items.0.id")}").status() == 204
+    expect screener.get("/exceptions").int_at("items.size") == 0
+  })
+}
+
+test "whatever fails, and whoever rules at once, an exception is saved just when its appeal is upheld" {
+  set_time_limit(120s)
+  with_market((Market { admin, screener, ann, .. }) => {
+    appealed = appeal(ann, submit(ann, "象牙色の箸"), 0, "象牙色")
+    attempts = [(screener, "upheld"), (admin, "denied")]
+    replies =
+      simulate(() => tasks.map_index(2, i => rule_on(attempts[i].0, appealed, attempts[i].1)))
+
+    now = ann.get(path_of(appealed))
+    is_published = now.text_at("status") == "published"
+    expect now.int_at("closed_appeals.size") <= 1
+    expect screener.get("/exceptions").int_at("items.size") == if is_published { 1 } else { 0 }
+    if replies[0].end is :status(200) { expect is_published }
+    if replies[1].end is :status(200) { expect now.contains("denied") and not is_published }
   })
 }

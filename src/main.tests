@@ -37,6 +37,7 @@ fn set_up_customer(name: Str) -> Customer {
       "/terms/*",
       "/queues/*",
       "/appeals",
+      "/exceptions/*",
       "/listings/:id/decisions",
       "/listings/:id/rulings",
     ],

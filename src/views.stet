@@ -1,7 +1,8 @@
-// Listings as clients see them.
+// Listings and exceptions as clients see them.
 import format { Flat }
 import json { Json }
 import ./access { Viewer }
+import ./exceptions { Exception }
 import ./flags { Flag, Likeness, Reason }
 import ./listing { Appeal, Decision, Listing, Outcome, Ruling, Status, Verdict }
 import ./spelling { Span, text_of }
@@ -109,4 +110,29 @@ table reason_kind(kind: TermKind) -> ReasonKind {
 
 fn passage(field: Field, typed: [Char], span: Span) -> Passage {
   Passage { field, start: span.start, end: span.end, text: text_of(typed[span.start..span.end]) }
+}
+
+// It has either a `phrase`, or a `title` and a `description`.
+pub data ExceptionView is Json {
+  id: Text,
+  reason: Flat<ReasonView>,
+  phrase: Text? = none,
+  title: Text? = none,
+  description: Text? = none,
+  listing: Text,
+  staff: Text,
+  at: Moment,
+}
+
+pub fn exception_view(viewer: Viewer, id: Str, exception: Exception) -> ExceptionView {
+  Exception { reason, scope, listing, staff, at } = exception
+  common = ExceptionView { id, reason: reason_view(viewer, reason), listing, staff, at }
+  match scope {
+    :phrase(phrase) => ExceptionView { ..common, phrase }
+    :wording(words) => ExceptionView {
+      ..common,
+      title: words.title,
+      description: words.description,
+    }
+  }
 }
