@@ -3,6 +3,7 @@
 // Japanese has no spaces between words, so texts are compared by their *fragments*: the short runs
 // of letters that begin at each position. Reordering sentences or changing particles leaves most of
 // those as they were.
+import bitset { BitSet }
 import xxh
 import ./spelling { Span, is_voicing_mark }
 
@@ -22,6 +23,10 @@ table weight(letter: Char) -> Int {
   '\u{3000}'..='\u{30ff}'  => 2
   _                        => 3
 }
+
+// Hashes are short enough for a bit set. Even with the longest listing, only about 1% of another's
+// fragments would match by accident.
+const hash_bits = 22
 
 data Fragment { run: Span, hash: u32 }
 
@@ -53,7 +58,7 @@ fn fragment_end(letters: [Char], start: Size) -> Size? {
 }
 
 // Fingerprints are stored, so a change to the fragments or their hash needs them all made again.
-fn hash_of(letters: [Char]) -> u32 { xxh.xxh32(spelling.text_of(letters)) }
+fn hash_of(letters: [Char]) -> u32 { xxh.xxh32(spelling.text_of(letters)) >> (32 - hash_bits) }
 
 // The hashes of a listing's fragments, in order and without repeats.
 pub type Fingerprint = List<u32>
@@ -66,12 +71,14 @@ pub fn fingerprint(title: [Char], description: [Char]) -> Fingerprint {
 }
 
 // A new listing's fingerprint, made ready to be compared with many others.
-pub type Probe { hashes: Set<u32> }
+pub type Probe { hashes: BitSet, size: Size }
 
-pub fn Probe.new(print: Fingerprint) -> Probe { Probe { hashes: Set.of(print) } }
+pub fn Probe.new(print: Fingerprint) -> Probe {
+  Probe { hashes: BitSet.of(print.map(hash => Size(hash))), size: print.size }
+}
 
 pub fn Probe.percent_like(self, rejected: Fingerprint) -> Int {
-  percent(rejected.count(hash => @hashes.has(hash)), rejected.size, @hashes.size)
+  percent(rejected.count(hash => @hashes.has(hash)), rejected.size, @size)
 }
 
 // The higher of two scores: how much of the two texts is common to both (Dice's coefficient), and

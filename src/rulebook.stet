@@ -5,7 +5,7 @@ import server/store
 import ./exceptions { Exception }
 import ./listing { Wording }
 import ./resemblance { Fingerprint }
-import ./spelling { Normalizer, text_of }
+import ./spelling { Normalizer }
 import ./tables { SpellingTable }
 import ./terms { Term, TermKind, TermText, Word }
 
@@ -18,11 +18,10 @@ const bytes_per_refresh = 200_000
 // The key of a table that has a single row.
 const only = 0
 
-pub data TermIndexes { letters: store.Index<Text> }
+pub data TermIndexes { opening: store.Index<Int> }
 
-// A new table can make two terms normalize alike, so this index isn't unique.
 pub TermIndexes is store.Indexes<Text, Term> {
-  fn add_keys(edit self, _id: Text, term: Term) { @letters.add(text_of(term.letters)) }
+  fn add_keys(edit self, _id: Text, term: Term) { @opening.add(terms.opening_of(term.letters)) }
 }
 
 // `fingerprint` is that of `wording`, normalized by the current tables once any Refresh is over.
@@ -48,7 +47,9 @@ pub type Rulebook {
   pub readonly spelling_tables: store.Table<Text, SpellingTable> = store.Table(),
   merged: store.Table<Int, Frozen<Normalizer>> = store.Table(),
   pub readonly terms: store.Table<Text, Term, store.InMemory, TermIndexes> = store.Table(),
-  pub readonly rejections: store.Table<Text, Rejection> = store.Table(),  // by listing
+
+  // By listing. Each screening reads them all, and the store needn't unpack a Frozen row.
+  pub readonly rejections: store.Table<Text, Frozen<Rejection>> = store.Table(),
   pub readonly refresh: store.Table<Int, Refresh, store.InMemory, RefreshIndexes> = store.Table(),
   pub readonly exceptions: store.Table<Text, Exception, store.InMemory, ExceptionIndexes> =
     store.Table(),
@@ -101,7 +102,10 @@ fn Rulebook.merge_tables(edit self, now: Moment) {
 pub fn Rulebook.add_term(edit self, id: Str, text: TermText, kind: TermKind) -> Term {
   word = Word.of(@normalizer().letters_of(text))
   letters = error.check_field("text", word, "has only characters that the tables ignore")
-  if @terms.count_by(it => it.letters, text_of(letters)) > 0 {
+  if @terms
+      .all_with_key(it => it.opening, terms.opening_of(letters))
+      .values()
+      .any(other => other.letters == letters) {
     fail error.conflict("another term normalizes to the same letters", code: "duplicate_term")
   }
 
@@ -118,10 +122,8 @@ pub fn Rulebook.remove_term(edit self, id: Str) {
 }
 
 pub fn Rulebook.add_rejection(edit self, listing: Str, wording: Wording) {
-  @rejections.put(listing, Rejection {
-    wording,
-    fingerprint: fingerprint_of(@normalizer(), wording),
-  })
+  fingerprint = fingerprint_of(@normalizer(), wording)
+  @rejections.put(listing, Frozen.of(Rejection { wording, fingerprint }))
 }
 
 pub fn Rulebook.lift_rejection(edit self, listing: Str) {
@@ -153,7 +155,7 @@ fn Rulebook.refresh_after(edit self, after: Text?, due: Moment) {
 
     fingerprint = fingerprint_of(normalizer, rejection.wording)
     if fingerprint != rejection.fingerprint {
-      @rejections.put(id, Rejection { ..rejection, fingerprint })
+      @rejections.put(id, Frozen.of(Rejection { ..rejection.value, fingerprint }))
     }
 
     bytes += id.size + rejection.wording.title.size + rejection.wording.description.size
@@ -191,4 +193,15 @@ fn Rulebook.revoke_all_to(edit self, subject: Str) {
 pub fn Rulebook.revoke(edit self, id: Str) {
   if not @exceptions.has(id) { fail error.not_found() }
   @exceptions.remove(id)
+}
+
+// The terms that could occur in these texts, oldest first. The rest needn't be searched for.
+pub fn Rulebook.candidate_terms(self, title: [Char], description: [Char]) -> List<(Text, Term)> {
+  var found = List<(Text, Term)>()
+  for opening in terms.openings_in(title).union(terms.openings_in(description)) {
+    found.append(@terms.all_with_key(it => it.opening, opening).to_list())
+  }
+
+  found.sort_by(((id, _)) => id[..])
+  found
 }

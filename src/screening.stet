@@ -25,10 +25,8 @@ pub fn screen(book: Rulebook, wording: Wording, own_id: Str = "") -> List<Flag> 
 
 fn findings(book: Rulebook, title: [Char], description: [Char], own_id: Str) -> List<Finding> {
   var found = List<Finding>()
-  for row in book.terms.all() {
-    if term_finding(book, row.key(), row.value(), title, description) is some(finding) {
-      found.push(finding)
-    }
+  for (id, term) in book.candidate_terms(title, description) {
+    if term_finding(book, id, term, title, description) is some(finding) { found.push(finding) }
   }
 
   if resemblance_finding(book, title, description, own_id) is some(finding) { found.push(finding) }
@@ -72,7 +70,7 @@ fn resemblance_finding(
   probe = Probe(resemblance.fingerprint(title, description))
   var closest: Text? = none, best = resemblance.threshold - 1
   for row in book.rejections.all() {
-    percent = probe.percent_like(row.value().fingerprint)
+    percent = row.read(rejection => probe.percent_like(rejection.fingerprint))
     if percent <= best or row.key() == own_id { continue }
     is_excused = book.exceptions_to(row.key())
       .any(exception => exception.scope.is_wording(book.normalizer(), title, description))

@@ -42,3 +42,21 @@ pub fn occurrences(letters: [Char], word: Word) -> List<Span> {
 
   found
 }
+
+// A number for a word's first two letters, or its only one, by which terms are indexed.
+pub fn opening_of(word: [Char]) -> Int {
+  require word.size > 0
+
+  if word.size == 1 { Int(word[0]) } else { (Int(word[0]) + 1) * 0x20_0000 + Int(word[1]) }
+}
+
+// The opening of every word that occurs in the text.
+pub fn openings_in(letters: [Char]) -> Set<Int> {
+  var found = Set<Int>()
+  for start in 0..letters.size {
+    found.add(opening_of(letters[start..start + 1]))
+    found.add(opening_of(letters[start..]))
+  }
+
+  found
+}

@@ -1,31 +1,135 @@
-// Checks the built server, for what a simulation can't show: real sockets and files, and speed.
+// Runs the built server at its largest sizes, on real sockets and files, and prints the times.
 // It starts in an empty folder, with the program's path in PROGRAM and its address in URL.
 import exec
 import json { Json }
+import random
 import settings
+import tasks
 import web
 
 data Login is Json { name: Text, password: Text }
 data Joined is Json { token: Text }
-data Wording is Json { title: Text, description: Text }
+data NewTerm is Json { text: Text, kind: Text = "prohibited" }
+data Table is Json { replace: Map<Text, Text> }
+data Draft is Json { title: Text, description: Text }
+data Decision is Json { version: Int, verdict: Text }
+data Passage is Json { start: Int, end: Int, text: Text }
+data Flag is Json { kind: Text, passages: List<Passage> }
+data Listing is Json { id: Text, status: Text, version: Int, flags: List<Flag> }
+data Ignored is Json {}
+
+const term_count = 10_000
+const rejection_count = 1_000
+const admin_login = Login { name: "admin", password: "the admin's password" }
 
 // Starts the server, and waits until it says that it's ready.
 fn start() -> exec.Child {
   program = settings.program("PROGRAM") else panic("PROGRAM isn't set")
-  options = exec.Start { output: :pipe, error: :inherit, overrides: exec.any_environment() }
+  options = exec.Start {
+    output: :pipe,
+    settings: [
+      exec.EnvVar { name: "ADMIN_NAME", value: "admin" },
+      exec.EnvVar { name: "ADMIN_PASSWORD", value: "the admin's password" },
+    ],
+    overrides: exec.any_environment(),
+  }
+
   :started(server) = exec.start(program, options) else panic("the server didn't start")
   if Exec.stream(server, :output)?.next() is none { panic("the server didn't start") }
   server
 }
 
-fn main() {
+fn signed_in(path: Url, login: Login) -> web.Client {
   url = settings.url("URL") else panic("URL isn't set")
-  var api = web.Client { site: web.site(url) }
-  server = start()
-  login = Login { name: "ann", password: "a long password" }
-  token = api.post_json<Joined>("/join", json.encode(login)).token
-  api.auth = web.bearer_from_secret(copy token, url)
-  longest = Wording { title: "本".repeat(200), description: "本".repeat(5_000) }
-  if api.post_json<Wording>("/listings", json.encode(longest)) != longest { panic("it changed") }
+  token = web.Client { site: web.site(url) }.post_json<Joined>(path, json.encode(login)).token
+  web.Client { site: web.site(url), auth: web.bearer_from_secret(token, url) }
+}
+
+fn character(code: Int) -> Char { Char.of(u32(code)) else panic("a surrogate") }
+
+// Half katakana and half kanji, so that most terms' first letters turn up in a listing.
+fn made_up_text(seed: Int, size: Int) -> Text {
+  var rng = random.new(u64(seed)), text = ""
+  for _ in 0..size {
+    text.push_char(
+      character(if rng.below(2) == 0 { 0x30a2 + rng.below(80) } else { 0x4e00 + rng.below(2_000) })
+    )
+  }
+
+  text
+}
+
+fn submit(seller: web.Client, title: Str, description: Str) -> Listing {
+  seller.post_json<Listing>("/listings", json.encode(Draft { title, description }))
+}
+
+fn rejected_text(number: Int) -> Text { made_up_text(term_count + number, 300) }
+
+fn timed<E>(what: Literal, step: fn() fails E) fails E {
+  began = Clock.monotonic()
+  step()
+  Console.print("{what}: {Clock.monotonic() - began}")
+}
+
+fn main() {
+  var server = start()
+  admin = signed_in("/login", admin_login)
+  ann = signed_in("/join", Login { name: "ann", password: "a long password" })
+
+  _ = admin.post_json<Ignored>("/terms", json.encode(NewTerm { text: "キロ" }))
+  timed("adding the most terms", () => {
+    _ = tasks.map_index(term_count - 1, max_tasks: 16, number => {
+      admin.post_json<Ignored>("/terms", json.encode(NewTerm { text: made_up_text(number, 8) }))
+    })
+  })
+
+  timed("submitting and rejecting listings", () => {
+    _ = tasks.map_index(rejection_count, max_tasks: 16, number => {
+      held = submit(ann, "キロ", rejected_text(number))
+      decision = Decision { version: held.version, verdict: "reject" }
+      admin.post_json<Ignored>("/listings/{held.id}/decisions", json.encode(decision))
+    })
+  })
+
+  timed("screening a usual listing", () => {
+    if submit(ann, "本", made_up_text(1 << 40, 300)).status != "published" { panic("it's held") }
+  })
+
+  timed("screening the longest listing", () => {
+    _ = submit(ann, made_up_text(1 << 41, 200), made_up_text(1 << 42, 5_000))
+  })
+
+  timed("screening the listing with the most letters and passages", () => {
+    passages = submit(ann, "㌕".repeat(200), "㌕".repeat(5_000)).flags[0].passages
+    last = Passage { start: 4_999, end: 5_000, text: "㌕" }
+    if passages.size != 5_200 or passages[5_199] != last { panic("the passages are wrong") }
+  })
+
+  // This changes every term and fingerprint, and the kill comes before they've all been made again.
+  timed("saving the largest table", () => {
+    var largest = Table { replace: Map() }
+    for offset in 0..10_000 {
+      largest.replace["{character(0x4e00 + offset)}"] = "{character(0x20000 + offset)}"
+    }
+
+    _ = admin.request("/tables/largest", web.Request {
+      method: "PUT",
+      body: :json(json.encode(largest)),
+    })
+  })
+
+  _ = exec.stop(server, :kill, 0s)
+  timed("restarting, and recognizing the last rejection", () => {
+    server = start()
+    patient = web.Client {
+      ..ann,
+      headers: [("idempotency-key", "again")],
+      retry: web.Retry { max_attempts: 20 },
+    }
+
+    again = submit(patient, "本", rejected_text(rejection_count - 1))
+    if not again.flags.any(flag => flag.kind == "resemblance") { panic("the rejection is lost") }
+  })
+
   if exec.stop(server, :term, 10s) is not :exited(0) { panic("the server didn't stop cleanly") }
 }
