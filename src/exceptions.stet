@@ -2,7 +2,7 @@
 import ./flags { Reason }
 import ./listing { Phrase, Wording }
 import ./spelling { Normalizer, Span }
-import ./terms { Word, occurrences }
+import ./terms { Word, occurrences, occurs_at }
 
 // A term is excused inside a longer phrase, or a flag is excused for one exact title and
 // description. Both are kept as typed, so they follow the tables.
@@ -11,14 +11,42 @@ pub type Scope = phrase(Phrase) | wording(Wording)
 // It only ever excuses the one term or rejection in `reason`. The other fields say who won it.
 pub data Exception { reason: Reason, scope: Scope, listing: Text, staff: Text, at: Moment }
 
+pub spec fn Scope.names_wording(
+  self,
+  normalizer: Normalizer,
+  title: [Char],
+  description: [Char],
+) -> Bool {
+  self is :wording(excused)
+    and normalizer.normal(excused.title.char_list()) == title
+    and normalizer.normal(excused.description.char_list()) == description
+}
+
 pub fn Scope.is_wording(self, normalizer: Normalizer, title: [Char], description: [Char]) -> Bool {
+  claim result == @names_wording(normalizer, title, description)
+
   self is :wording(excused)
     and normalizer.letters_of(excused.title) == title
     and normalizer.letters_of(excused.description) == description
 }
 
-// Returns the runs, each an occurrence of `word`, that aren't inside the scope's phrase. A phrase
-// that's no longer than the word shelters nothing, or it would excuse the term everywhere.
+// Whether the `size` letters at `start` lie inside an occurrence of the scope's phrase. A phrase
+// that's no longer than they are shelters nothing, or it would excuse its term everywhere.
+pub spec fn Scope.shelters(
+  self,
+  normalizer: Normalizer,
+  letters: [Char],
+  start: Int,
+  size: Int,
+) -> Bool {
+  :phrase(typed) = self else return false
+  phrase = normalizer.normal(typed.char_list())
+  phrase.size > size and any at in 0..letters.size {
+    occurs_at(letters, phrase, at) and at <= start and start + size <= at + phrase.size
+  }
+}
+
+// Returns the runs, each an occurrence of `word`, that the scope doesn't shelter.
 pub fn Scope.unsheltered(
   self,
   normalizer: Normalizer,
@@ -26,6 +54,12 @@ pub fn Scope.unsheltered(
   word: Word,
   take runs: List<Span>,
 ) -> List<Span> {
+  proved require every run in runs { run.end == run.start + word.size }
+  claim every run: Span {
+    result.has(run)
+      == ((old runs).has(run) and not @shelters(normalizer, letters, run.start, word.size))
+  }
+
   :phrase(typed) = self else return runs
   phrase = Word.of(normalizer.letters_of(typed)) else return runs
   if phrase.size <= word.size { return runs }

@@ -131,9 +131,11 @@ pub fn Rulebook.lift_rejection(edit self, listing: Str) {
   @revoke_all_to(listing)
 }
 
+pub fn Rulebook.is_refreshing(self) -> Bool { @refresh.has(only) }
+
 // Screening against old fingerprints could miss a rejected item, so it has to wait.
 pub fn Rulebook.check_refreshed(self) {
-  if @refresh.has(only) {
+  if @is_refreshing() {
     fail error.with_retry_after(error.unavailable(code: "refreshing"), 1s)
   }
 }
@@ -172,6 +174,17 @@ fn fingerprint_of(normalizer: Normalizer, wording: Wording) -> Fingerprint {
 
 // The exceptions that were won against one term or rejection.
 pub fn Rulebook.exceptions_to(self, subject: Str) -> List<Exception> {
+  claim every exception in result {
+    exception.reason.subject() == subject
+      and any id: Text { @exceptions.row(id) == some(exception) }
+  }
+
+  claim every id: Text {
+    if @exceptions.row(id) is some(exception) and exception.reason.subject() == subject {
+      result.has(exception)
+    }
+  }
+
   @exceptions.all_with_key(it => it.subject, subject).values()
 }
 
@@ -197,8 +210,26 @@ pub fn Rulebook.revoke(edit self, id: Str) {
 
 // The terms that could occur in these texts, oldest first. The rest needn't be searched for.
 pub fn Rulebook.candidate_terms(self, title: [Char], description: [Char]) -> List<(Text, Term)> {
+  claim every (id, term) in result { @terms.row(id) == some(term) }
+  claim every id: Text, start: Int {
+    if @terms.row(id) is some(term)
+        and (terms.occurs_at(title, term.letters, start)
+          or terms.occurs_at(description, term.letters, start)) {
+      result.has((id, term))
+    }
+  }
+
   var found = List<(Text, Term)>()
-  for opening in terms.openings_in(title).union(terms.openings_in(description)) {
+  openings = terms.openings_in(title).union(terms.openings_in(description))
+  for opening in openings {
+    invariant every id: Text {
+      if @terms.row(id) is some(term)
+          and openings.has(terms.opening_of(term.letters))
+          and not _rest.has(terms.opening_of(term.letters)) {
+        found.has((id, term))
+      }
+    }
+
     found.append(@terms.all_with_key(it => it.opening, opening).to_list())
   }
 

@@ -1,32 +1,107 @@
 // Screens a listing's words against the rulebook. The deciding is done on normalized letters alone,
 // and only then traced back to what was typed.
+part screening_claims
+
+import ./exceptions { Exception }
 import ./flags { Flag, Likeness, Reason, TermFound }
 import ./listing { Wording }
 import ./resemblance { Probe }
 import ./rulebook { Rulebook }
-import ./spelling { Span, Traced }
-import ./terms { Term }
+import ./spelling { Normalizer, Span, Traced }
+import ./terms { Term, Word, occurs_at }
 
 // A flag whose spans still count letters.
 data Finding { reason: Reason, in_title: List<Span>, in_description: List<Span> }
 
 // `own_id` is for a listing that may have been rejected, and would resemble itself.
 pub fn screen(book: Rulebook, wording: Wording, own_id: Str = "") -> List<Flag> {
+  claim fails == book.is_refreshing()
+  claim if succeeds {
+    every flag in result { is_right_flag(flag, book, wording) }
+  }
+
+  claim if succeeds {
+    every id: Text {
+      if book.terms.row(id) is some(term) and case_of(book, wording).has_offense(id, term) {
+        any flag in result { names_term(flag.reason, id) }
+      }
+    }
+  }
+
+  claim if succeeds {
+    result.map(flag => flag.reason)
+      == findings(
+        book,
+        book.normalizer().letters_of(wording.title),
+        book.normalizer().letters_of(wording.description),
+        own_id,
+      ).map(finding => finding.reason)
+  }
+
   book.check_refreshed()
   normalizer = book.normalizer()
   title = Traced(normalizer, wording.title)
   description = Traced(normalizer, wording.description)
-  findings(book, title.letters, description.letters, own_id).map(finding => Flag {
-    reason: finding.reason,
-    in_title: finding.in_title.map(run => title.typed_span(run)),
-    in_description: finding.in_description.map(run => description.typed_span(run)),
-  })
+  found = findings(book, title.letters, description.letters, own_id)
+  var flagged = List<Flag>()
+  for done, finding in found {
+    invariant flagged.size == done
+      and every at in 0..done { flagged[at].reason == found[at].reason }
+    invariant every flag in flagged { is_right_flag(flag, book, wording) }
+
+    in_title = typed_spans(title, finding.in_title)
+    in_description = typed_spans(description, finding.in_description)
+    prove is_right_flag(
+      Flag { reason: finding.reason, in_title, in_description },
+      book,
+      wording,
+    ) by {
+      if finding.reason is :term(TermFound { id, .. }) and book.terms.row(id) is some(term) {
+        case = case_of(book, wording)
+        traced_offenses_are_passages(case, in_title, finding.in_title, id, term, title.typed)
+        traced_offenses_are_passages(
+          case, in_description, finding.in_description, id, term, description.typed,
+        )
+      }
+    }
+
+    flagged.push(Flag { reason: finding.reason, in_title, in_description })
+  }
+
+  flagged
+}
+
+fn typed_spans(text: Traced, runs: [Span]) -> List<Span> {
+  claim are_traced(result, runs, text.normalizer, text.typed)
+
+  runs.map(run => text.typed_span(run))
 }
 
 fn findings(book: Rulebook, title: [Char], description: [Char], own_id: Str) -> List<Finding> {
+  spec case = Case { book, title, description }
+  claim every finding in result { case.is_right_finding(finding) }
+  claim every id: Text {
+    if book.terms.row(id) is some(term) and case.has_offense(id, term) {
+      any finding in result { names_term(finding.reason, id) }
+    }
+  }
+
   var found = List<Finding>()
-  for (id, term) in book.candidate_terms(title, description) {
-    if term_finding(book, id, term, title, description) is some(finding) { found.push(finding) }
+  candidates = book.candidate_terms(title, description)
+  for done, (id, term) in candidates {
+    invariant every finding in found { case.is_right_finding(finding) }
+    invariant every at in 0..done {
+      if case.has_offense(candidates[at].0, candidates[at].1) {
+        any finding in found { names_term(finding.reason, candidates[at].0) }
+      }
+    }
+
+    if term_finding(book, id, term, title, description) is some(finding) {
+      found.push(finding)
+    } else {
+      proof no_runs_means_no_offense(case, id, term, title)
+      proof no_runs_means_no_offense(case, id, term, description)
+    }
   }
 
   if resemblance_finding(book, title, description, own_id) is some(finding) { found.push(finding) }
@@ -40,12 +115,33 @@ fn term_finding(
   title: [Char],
   description: [Char],
 ) -> Finding? {
+  spec case = Case { book, title, description }
+  claim case.are_offenses(result?.in_title else [], id, term, title)
+  claim case.are_offenses(result?.in_description else [], id, term, description)
+  claim if result is some(finding) {
+    names_term(finding.reason, id) and finding.in_title.size + finding.in_description.size > 0
+  }
+
   var in_title = terms.occurrences(title, term.letters)
   var in_description = terms.occurrences(description, term.letters)
   if in_title.is_empty() and in_description.is_empty() { return none }
 
   normalizer = book.normalizer()
-  for exception in book.exceptions_to(id) {
+  granted = book.exceptions_to(id)
+  for done, exception in granted {
+    invariant every earlier in granted[..done] {
+      not earlier.scope.names_wording(normalizer, title, description)
+    }
+
+    invariant are_unsheltered(in_title, granted[..done], normalizer, title, term.letters)
+    invariant are_unsheltered(
+      in_description,
+      granted[..done],
+      normalizer,
+      description,
+      term.letters,
+    )
+
     if exception.scope.is_wording(normalizer, title, description) { return none }
     in_title = exception.scope.unsheltered(normalizer, title, term.letters, in_title)
     in_description =
@@ -67,6 +163,8 @@ fn resemblance_finding(
   description: [Char],
   own_id: Str,
 ) -> Finding? {
+  claim if result is some(finding) { finding.reason is :resemblance(_) }
+
   probe = Probe(resemblance.fingerprint(title, description))
   var closest: Text? = none, best = resemblance.threshold - 1
   for row in book.rejections.all() {

@@ -74,13 +74,23 @@ fn Normalizer.push_letters(self, edit letters: List<Char>, c: Char) {
   }
 }
 
-pub fn Normalizer.letters_of(self, text: Str) -> List<Char> { Traced(self, text).letters }
+pub fn Normalizer.letters_of(self, text: Str) -> List<Char> {
+  claim result == @normal(text.char_list())
+
+  Traced(self, text).letters
+}
 
 // Whether the letter at `position` comes from the typed character at `origin`: the characters
 // before that one don't reach the letter, and with it they do.
 pub spec fn Normalizer.is_origin(self, typed: [Char], origin: Int, position: Int) -> Bool {
   0 <= origin < typed.size
     and @normal(typed[..origin]).size <= position < @normal(typed[..origin + 1]).size
+}
+
+// Whether `span` runs from the character that gave the letter at `start` to the one that gave the
+// letter before `end`.
+pub spec fn Normalizer.was_typed_at(self, typed: [Char], span: Span, start: Int, end: Int) -> Bool {
+  @is_origin(typed, span.start, start) and @is_origin(typed, span.end - 1, end - 1)
 }
 
 // A normalized text that knows where each of its letters was typed.
@@ -110,12 +120,10 @@ pub fn Traced.new(normalizer: Normalizer, text: Str) -> Traced {
   Traced { normalizer, typed, letters, origins }
 }
 
-// Returns where a run of letters was typed: from the character that gave its first letter to the
-// one that gave its last, with whatever was inserted between them.
+// Returns where a run of letters was typed, with whatever was inserted between them.
 pub fn Traced.typed_span(self, run: Span) -> Span {
   require run.start < run.end <= @letters.size
-  claim @normalizer.is_origin(@typed, result.start, run.start)
-  claim @normalizer.is_origin(@typed, result.end - 1, run.end - 1)
+  claim @normalizer.was_typed_at(@typed, result, run.start, run.end)
 
   Span { start: @origins[run.start], end: @origins[run.end - 1] + 1 }
 }

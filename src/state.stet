@@ -75,11 +75,12 @@ pub State is saved_state.Stored {
     kept_referral_holds = tx.keeps_rule("only an authenticator settles a referral", referral_holds)
     proved require kept_referral_holds
 
-    is_remembered = listings.all_changes(before.listings, (id, _, now) => {
-      not is_rejected(now) or book.rejections.has(id)
+    // A proof starts from any rows at all, so this says that no change is the one that forgets.
+    is_remembered = listings.all_changes(before.listings, (id, _, _) => {
+      not after.has_forgotten(id) or before.has_forgotten(id)
     })
-      and book.rejections.all_changes(before.rulebook.rejections, (id, _, now) => {
-        now is not none or not is_rejected(listings.get(id))
+      and book.rejections.all_changes(before.rulebook.rejections, (id, _, _) => {
+        not after.has_forgotten(id) or before.has_forgotten(id)
       })
 
     kept_is_remembered = tx.keeps_rule("a rejected listing is remembered", is_remembered)
@@ -106,7 +107,10 @@ fn opened(row: Private<Listing>?) -> read Listing? {
 
 fn status_of(row: Private<Listing>?) -> Status? { opened(row)?.status }
 
-fn is_rejected(row: Private<Listing>?) -> Bool { status_of(row) is some(:rejected | :counterfeit) }
+fn State.has_forgotten(self, id: Str) -> Bool {
+  status_of(@listings.get(id)) is some(:rejected | :counterfeit)
+    and not @rulebook.rejections.has(id)
+}
 
 // True also if there's no such row.
 fn is_own(row: Private<Listing>?, tx: Tx) -> Bool { row is none or row?.owner == some(tx.user_id) }

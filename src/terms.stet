@@ -52,6 +52,10 @@ pub fn opening_of(word: [Char]) -> Int {
 
 // The opening of every word that occurs in the text.
 pub fn openings_in(letters: [Char]) -> Set<Int> {
+  claim every word: Word, start: Int {
+    if occurs_at(letters, word, start) { result.has(opening_of(word)) }
+  }
+
   var found = Set<Int>()
   for start in 0..letters.size {
     found.add(opening_of(letters[start..start + 1]))
