@@ -23,6 +23,10 @@ test "a listing needs a signed-in seller, and words within the limits" {
     expect ann.post("/listings", wording("本".repeat(201))).status() == 400
     expect ann.post("/listings", wording("本", "本".repeat(5_001))).status() == 400
     _ = submit(ann, "本".repeat(200), "本".repeat(5_000))
+
+    escaped = `\ud842\udfb7`
+    longest = `{"title":"T","description":"D"}`.replace("T", escaped.repeat(200))
+    expect ann.post("/listings", longest.replace("D", escaped.repeat(5_000))).status() == 201
   })
 }
 

@@ -10,6 +10,7 @@ import ./tables { SpellingTable }
 import ./terms { Term, TermKind, TermText, Word }
 
 const max_tables = 50
+const max_entries = 50_000  // in all tables together, so that one change has time to merge them
 const max_terms = 10_000
 
 // How much rejected text one change fingerprints again, while other writers wait.
@@ -83,7 +84,12 @@ pub fn Rulebook.remove_table(edit self, name: Str, now: Moment) {
 }
 
 fn Rulebook.merge_tables(edit self, now: Moment) {
-  normalizer = tables.merge(@spelling_tables.all().values()) catch bad {
+  all_tables = @spelling_tables.all().values()
+  if all_tables.sum(spelling_table => spelling_table.replace.size) > max_entries {
+    fail error.conflict(code: "too_many_entries")
+  }
+
+  normalizer = tables.merge(all_tables) catch bad {
     refusal = error.conflict("{bad.fault.reason}", code: "{bad.fault}")
     fail error.with_field(refusal, "replace.{bad.character}")
   }

@@ -63,6 +63,18 @@ fn submit(seller: web.Client, title: Str, description: Str) -> Listing {
   seller.post_json<Listing>("/listings", json.encode(Draft { title, description }))
 }
 
+// Table 0 replaces the kanji that listings use, and the others replace rare ones.
+fn put_table(admin: web.Client, number: Int, size: Int) -> Int? {
+  first = if number == 0 { 0x4e00 } else { 0x20000 + number * 10_000 }
+  var largest = Table { replace: Map() }
+  for offset in 0..size {
+    largest.replace["{character(first + offset)}"] = "{character(0x20000 + offset)}"
+  }
+
+  request = web.Request { method: "PUT", body: :json(json.encode(largest)) }
+  admin.send("/tables/{number}", request).status().map(status => Int(status))
+}
+
 fn rejected_text(number: Int) -> Text { made_up_text(term_count + number, 300) }
 
 fn timed<E>(what: Literal, step: fn() fails E) fails E {
@@ -105,19 +117,15 @@ fn main() {
     if passages.size != 5_200 or passages[5_199] != last { panic("the passages are wrong") }
   })
 
-  // This changes every term and fingerprint, and the kill comes before they've all been made again.
-  timed("saving the largest table", () => {
-    var largest = Table { replace: Map() }
-    for offset in 0..10_000 {
-      largest.replace["{character(0x4e00 + offset)}"] = "{character(0x20000 + offset)}"
-    }
+  for number in 1..=3 { _ = put_table(admin, number, 10_000) }
+  _ = put_table(admin, 4, 6_000)
 
-    _ = admin.request("/tables/largest", web.Request {
-      method: "PUT",
-      body: :json(json.encode(largest)),
-    })
+  // This changes every term and fingerprint.
+  timed("saving the largest table, with almost the most entries in all", () => {
+    if put_table(admin, 0, 10_000) != some(204) { panic("the table was refused") }
   })
 
+  if put_table(admin, 4, 10_000) != some(409) { panic("there's no limit on entries") }
   _ = exec.stop(server, :kill, 0s)
   timed("restarting, and recognizing the last rejection", () => {
     server = start()
