@@ -3,19 +3,51 @@
 ## Open questions about the spec
 - **Whom does an exception cover?** Every seller, since spellings that normalize alike have to get
   the same result. It's kept narrow by naming one term and one phrase that's longer than the term.
+  An appeal with no phrase wins an exception for that exact title and description.
 - **Who rejects a listing?** The spec speaks of earlier rejections, but doesn't say who makes them.
   A screener can reject, and an authenticator's finding of a counterfeit is a rejection too.
 - **Does a new term or table reach listings that are already published?** No. A listing is screened
   when it's submitted, when it's edited, and when an appeal about it is upheld.
+- **How alike is "the same item"?** Texts are cut into fragments of about two kanji, three kana or
+  five Latin letters. A listing is held if 40% of the two texts' fragments are common to both, or if
+  it has 40% of those of a rejection with at least 12. That was tuned on a few made-up listings. It
+  misses a rewrite that shares few words, and shared boilerplate can hold an innocent listing.
+- **Can a seller appeal a verdict, or only a flag?** Only a flag. The verdict falls once none is left.
 
 ## Rules that must always hold
 1. Every flagged passage points to the exact characters that I typed.
 2. Spellings that normalize alike get the same screening result.
 3. An exception won for one phrase never excuses a different restricted term, or the same term
    outside that phrase.
-4. A flagged listing isn't published until staff have passed the very words that it has now, and
-   nobody decides about their own listing.
+4. A flagged listing isn't published until staff have passed the very words that it has now or
+   excused every flag, and nobody decides about their own listing.
 5. Once a listing is referred, only an authenticator can settle it.
 6. A rejected item that comes back in much the same words is held, whoever lists it, and however the
    tables have changed since.
 7. No other seller can see or change my listings and appeals.
+
+## Other rules that a user would notice
+- The starting tables ignore case, accents, the size of kana and the long vowel mark. So コーチ is
+  found in こちら, until someone wins an exception for that.
+- Spaces and punctuation are ignored too, so a term or an excused phrase can span two sentences. It
+  can't span the title and the description.
+- Voicing counts: バッグ isn't バック, and たばこ゛ isn't たばこ. A voicing mark that can't voice the
+  letter before it is dropped.
+- A spelling of several characters, such as a kanji's reading, has to be added as a term of its own.
+- A table is refused if it contradicts another, loops, turns a character into more than 8 letters or
+  leaves a term with none. A term is refused if it has no letters, or normalizes like another.
+- After the tables change, submitting, editing and upholding get 503 with Retry-After until the
+  rejections have caught up. With up to a few hundred rejections there's no wait.
+- Only the closest rejection is flagged. Sellers aren't told which it is, or who made a decision.
+- Listings that are nothing but ignored characters all resemble each other.
+- An edit is screened like a new listing, so a clean correction is published without a second look.
+  It drops any open appeal. A referred, rejected or counterfeit listing can't be edited or withdrawn.
+- A listing has one open appeal at a time. Its phrase has to be in the listing, around the term.
+- When an upheld appeal leaves no flags, the listing is published and its rejection is lifted. But a
+  referred or counterfeit listing goes to an authenticator, and its rejection stands until then.
+- Revoking an exception doesn't unpublish anything. Removing a term, or lifting a rejection, removes
+  its exceptions.
+- An admin can't change their own role or another admin's, and can't act as an authenticator.
+- Limits, in characters: title 200, description 5,000, term 100, phrase 200, note or statement 2,000.
+- Quotas: 5,000 listings for each seller, 10,000 terms, and 50 tables with up to 10,000 replacements
+  each and 50,000 in all.
