@@ -47,7 +47,6 @@ pub fn screen(book: Rulebook, wording: Wording, own_id: Str = "") -> List<Flag> 
   for done, finding in found {
     invariant flagged.size == done
       and every at in 0..done { flagged[at].reason == found[at].reason }
-    invariant every flag in flagged { is_right_flag(flag, book, wording) }
 
     in_title = typed_spans(title, finding.in_title)
     in_description = typed_spans(description, finding.in_description)

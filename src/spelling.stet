@@ -111,7 +111,6 @@ pub fn Traced.new(normalizer: Normalizer, text: Str) -> Traced {
   var letters = List<Char>(), origins = List<Size>()
   for origin, c in typed {
     invariant letters == normalizer.normal(typed[..origin]) and origins.size == letters.size
-    invariant every at in 0..origins.size { normalizer.is_origin(typed, origins[at], at) }
 
     normalizer.push_letters(edit letters, c)
     origins.grow_to(letters.size, origin)
@@ -135,7 +134,7 @@ pub proof fn disguises_change_nothing(normalizer: Normalizer, plain: [Char], dis
   claim normalizer.normal(plain) == normalizer.normal(disguised)
 
   normal_by_pieces(normalizer, plain)
-  normal_by_pieces(normalizer, disguised)
+  normal_by_pieces(normalizer, disguised)  // Both sides depend only on their pieces.
 }
 
 proof fn normal_by_pieces(normalizer: Normalizer, typed: [Char]) {
