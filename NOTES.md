@@ -39,6 +39,7 @@
 - After the tables change, submitting, editing and upholding get 503 with Retry-After until the
   rejections have caught up. With up to a few hundred rejections there's no wait.
 - Only the closest rejection is flagged. Sellers aren't told which it is, or who made a decision.
+  That goes for staff too, on their own listings.
 - Listings that are nothing but ignored characters all resemble each other.
 - An edit is screened like a new listing, so a clean correction is published without a second look.
   It drops any open appeal. A referred, rejected or counterfeit listing can't be edited or withdrawn.

@@ -29,8 +29,13 @@ pub fn Viewer.permit(self, duty: Duty) {
   if not @role.has_duty(duty) { fail error.forbidden(code: "not_allowed") }
 }
 
-// Staff see who made each decision. Sellers don't.
-pub fn Viewer.is_staff(self) -> Bool { @role is not :seller }
+// A reviewer is told who made each decision, and which rejection a listing resembles.
+pub type Audience = seller | reviewer
+
+// Staff can sell too, and on their own listings they're sellers like any other.
+pub fn Viewer.audience_for(self, seller: Str) -> Audience {
+  if @role is :seller or @id == seller { :seller } else { :reviewer }
+}
 
 fn Viewer.may_review(self, status: Status) -> Bool {
   @role.has_duty(:screen) or (@role.has_duty(:authenticate) and status is :referred)
@@ -53,9 +58,11 @@ pub fn read_listing(viewer: Viewer, stored: Private<Listing>) -> Listing? {
   if stored.owner == viewer.id or viewer.may_review(found.status) { found } else { none }
 }
 
-// A listing that the viewer may not see gets 404, as if it didn't exist.
-pub fn find_listing(state: State, viewer: Viewer, id: Str) -> Listing {
-  error.found(read_listing(viewer, error.found(state.listings.get(id))))
+// Returns a listing and its seller. One that the viewer may not see gets 404, as if it didn't
+// exist.
+pub fn find_listing(state: State, viewer: Viewer, id: Str) -> (Text, Listing) {
+  stored = error.found(state.listings.get(id))
+  (stored.owner, error.found(read_listing(viewer, stored)))
 }
 
 pub fn find_own_listing(state: State, viewer: Viewer, id: Str) -> Listing {

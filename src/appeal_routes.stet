@@ -38,7 +38,7 @@ fn file_appeal(caller: SignedIn<Text>, request: Request, id: Str, new: NewAppeal
 
     own.appeal(Appeal { reason, phrase: new.phrase, statement: new.statement, at: tx.now })
     state.listings.put(id, Private(viewer.id, own))
-    Created(view(viewer, id, own)).respond()
+    Created(view(viewer, id, viewer.id, own)).respond()
   })
 }
 
@@ -95,17 +95,15 @@ fn rule(staff: Staff<Text>, request: Request, id: Str, new: NewRuling) -> Respon
     }
 
     state.save_reviewed(id, seller, ruled)
-    http.json_of(200, view(viewer, id, ruled))
+    http.json_of(200, view(viewer, id, seller, ruled))
   })
 }
 
 fn list_exceptions(staff: Staff<Text>, request: Request, wanted: Wanted) -> Page<ExceptionView> {
+  access.permit(staff, :screen)
   database.read(request, state => {
-    viewer = access.viewer_for(http.caller_of_staff(staff))
-    viewer.permit(:screen)
-    Page(state.rulebook.exceptions.all().page(wanted.from, wanted.limit, (id, exception) => {
-      exception_view(viewer, id, exception)
-    }))
+    Page(state.rulebook.exceptions.all()
+      .page(wanted.from, wanted.limit, (id, exception) => { exception_view(id, exception) }))
   })
 }
 

@@ -28,7 +28,7 @@ fn create(caller: SignedIn<Text>, request: Request, draft: Draft) -> Response {
     id = tx.new_id()
     new = Listing(draft.wording(), screen(state.rulebook, draft.wording()), tx.now)
     state.listings.insert(id, Private(tx.user_id, new))
-    Created(view(access.writer_for(tx), id, new)).respond()
+    Created(view(access.writer_for(tx), id, tx.user_id, new)).respond()
   })
 }
 
@@ -45,7 +45,8 @@ fn list(caller: SignedIn<Text>, request: Request, wanted: Wanted) -> Page<Summar
 fn show(caller: SignedIn<Text>, request: Request, id: Str) -> ListingView {
   database.read(request, state => {
     viewer = access.viewer_for(caller)
-    view(viewer, id, access.find_listing(state, viewer, id))
+    (seller, found) = access.find_listing(state, viewer, id)
+    view(viewer, id, seller, found)
   })
 }
 
@@ -55,7 +56,7 @@ fn reword(caller: SignedIn<Text>, request: Request, id: Str, draft: Draft) -> Re
     var own = access.find_own_listing(state, viewer, id)
     own.reword(draft.wording(), screen(state.rulebook, draft.wording()))
     state.listings.put(id, Private(viewer.id, own))
-    http.json_of(200, view(viewer, id, own))
+    http.json_of(200, view(viewer, id, viewer.id, own))
   })
 }
 

@@ -40,6 +40,6 @@ fn decide(staff: Staff<Text>, request: Request, id: Str, new: NewDecision) -> Re
     })
 
     state.save_reviewed(id, seller, decided)
-    http.json_of(200, view(viewer, id, decided))
+    http.json_of(200, view(viewer, id, seller, decided))
   })
 }

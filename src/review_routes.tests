@@ -1,6 +1,6 @@
 import tasks
 import server/scenarios
-import ./helpers { Market, give_verdict, path_of, submit, with_market }
+import ./helpers { Market, appeal, give_verdict, path_of, rule_on, submit, with_market, wording }
 
 with scenarios
 
@@ -95,5 +95,23 @@ test "a rejected item is held when another seller lists it in new words" {
     expect screener.get(path_of(again)).text_at("flags.0.rejected_listing")
       == original.text_at("id")
     expect submit(bo, "文庫本", "書き込みはありません。").text_at("status") == "published"
+  })
+}
+
+test "staff who sell are told no more about their own listing than any seller is" {
+  with_market((Market { admin, screener, authenticator, ann }) => {
+    original = give_verdict(screener, submit(ann, "象牙の印鑑", seal), "reject")
+    seller = each(authenticator, admin, helpers.appoint("ito", "screener"))
+    submitted = submit(seller, "白い印鑑", seal)
+    edited = seller.put(path_of(submitted), wording("白いハンコ", seal))
+    appealed = appeal(seller, edited, 0)
+    referred = give_verdict(screener, rule_on(screener, appealed, "denied"), "refer")
+    expect referred.text_at("flags.0.rejected_listing") == original.text_at("id")
+
+    for reply in [submitted, edited, appealed, seller.get(path_of(submitted))] {
+      expect reply.text_at("flags.0.kind") == "resemblance"
+      expect not reply.contains(original.text_at("id")) and not reply.contains("percent")
+      expect not reply.contains(referred.text_at("decisions.0.staff"))
+    }
   })
 }

@@ -1,7 +1,7 @@
 // Listings and exceptions as clients see them.
 import format { Flat }
 import json { Json }
-import ./access { Viewer }
+import ./access { Audience, Viewer }
 import ./exceptions { Exception }
 import ./flags { Flag, Likeness, Reason }
 import ./listing { Appeal, Decision, Listing, Outcome, Ruling, Status, Verdict }
@@ -50,7 +50,8 @@ pub type Field = title | description
 // `start` and `end` count Unicode code points, and `text` is what's between them.
 pub data Passage { field: Field, start: Int, end: Int, text: Text }
 
-pub fn view(viewer: Viewer, id: Str, shown: Listing) -> ListingView {
+pub fn view(viewer: Viewer, id: Str, seller: Str, shown: Listing) -> ListingView {
+  audience = viewer.audience_for(seller)
   title = shown.wording.title.char_list()
   description = shown.wording.description.char_list()
   ListingView {
@@ -60,41 +61,41 @@ pub fn view(viewer: Viewer, id: Str, shown: Listing) -> ListingView {
     status: shown.status,
     submitted_at: shown.submitted_at,
     version: shown.version,
-    flags: shown.flags.map(flag => flag_view(viewer, flag, title, description)),
-    decisions: shown.decisions.map(decision => decision_view(viewer, decision)),
-    open_appeal: shown.open_appeal.map(appeal => appeal_view(viewer, appeal)),
+    flags: shown.flags.map(flag => flag_view(audience, flag, title, description)),
+    decisions: shown.decisions.map(decision => decision_view(audience, decision)),
+    open_appeal: shown.open_appeal.map(appeal => appeal_view(audience, appeal)),
     closed_appeals: shown.closed_appeals.map(((appeal, ruling)) => ClosedAppealView {
-      appeal: Flat(appeal_view(viewer, appeal)),
-      ruling: ruling_view(viewer, ruling),
+      appeal: Flat(appeal_view(audience, appeal)),
+      ruling: ruling_view(audience, ruling),
     }),
   }
 }
 
-fn decision_view(viewer: Viewer, decision: Decision) -> DecisionView {
+fn decision_view(audience: Audience, decision: Decision) -> DecisionView {
   Decision { verdict, note, staff, at } = decision
-  DecisionView { verdict, note, at, staff: if viewer.is_staff() { staff } else { none } }
+  DecisionView { verdict, note, at, staff: if audience is :reviewer { staff } else { none } }
 }
 
-fn ruling_view(viewer: Viewer, ruling: Ruling) -> RulingView {
+fn ruling_view(audience: Audience, ruling: Ruling) -> RulingView {
   Ruling { outcome, note, staff, at } = ruling
-  RulingView { outcome, note, at, staff: if viewer.is_staff() { staff } else { none } }
+  RulingView { outcome, note, at, staff: if audience is :reviewer { staff } else { none } }
 }
 
-fn flag_view(viewer: Viewer, flag: Flag, title: [Char], description: [Char]) -> FlagView {
+fn flag_view(audience: Audience, flag: Flag, title: [Char], description: [Char]) -> FlagView {
   passages = flag.in_title.map(span => passage(:title, title, span))
     + flag.in_description.map(span => passage(:description, description, span))
-  FlagView { reason: reason_view(viewer, flag.reason), passages }
+  FlagView { reason: reason_view(audience, flag.reason), passages }
 }
 
-fn appeal_view(viewer: Viewer, appeal: Appeal) -> AppealView {
+fn appeal_view(audience: Audience, appeal: Appeal) -> AppealView {
   Appeal { reason, phrase, statement, at } = appeal
-  AppealView { reason: reason_view(viewer, reason), phrase, statement, at }
+  AppealView { reason: reason_view(audience, reason), phrase, statement, at }
 }
 
-fn reason_view(viewer: Viewer, reason: Reason) -> Flat<ReasonView> {
+fn reason_view(audience: Audience, reason: Reason) -> Flat<ReasonView> {
   shown = match reason {
     :term(found) => ReasonView { kind: reason_kind(found.kind), term: found.text }
-    :resemblance(Likeness { listing, percent }) if viewer.is_staff() => {
+    :resemblance(Likeness { listing, percent }) if audience is :reviewer => {
       ReasonView { kind: :resemblance, rejected_listing: listing, percent }
     }
     :resemblance(_) => ReasonView { kind: :resemblance }
@@ -124,9 +125,9 @@ pub data ExceptionView is Json {
   at: Moment,
 }
 
-pub fn exception_view(viewer: Viewer, id: Str, exception: Exception) -> ExceptionView {
+pub fn exception_view(id: Str, exception: Exception) -> ExceptionView {
   Exception { reason, scope, listing, staff, at } = exception
-  common = ExceptionView { id, reason: reason_view(viewer, reason), listing, staff, at }
+  common = ExceptionView { id, reason: reason_view(:reviewer, reason), listing, staff, at }
   match scope {
     :phrase(phrase) => ExceptionView { ..common, phrase }
     :wording(words) => ExceptionView {
