@@ -46,6 +46,7 @@
 - A listing has one open appeal at a time. Its phrase has to be in the listing, around the term.
 - When an upheld appeal leaves no flags, the listing is published and its rejection is lifted. But a
   referred or counterfeit listing goes to an authenticator, and its rejection stands until then.
+- An exception that normalizes like one already granted for the same flag is kept only once.
 - Revoking an exception doesn't unpublish anything. Removing a term, or lifting a rejection, removes
   its exceptions.
 - An admin can't change their own role or another admin's, and can't act as an authenticator.

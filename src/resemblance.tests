@@ -42,6 +42,14 @@ test "Latin text doesn't match just by having the same letters" {
 
 test "any text matches itself in full" (text: Text) { expect score(text, text) == 100 }
 
+test "no padding hides a rejected text" (before: Text, after: Text) {
+  expect score(seal, before + seal + after) == 100
+}
+
+// 12 fragments are the fewest that can be found inside a longer text.
+expect score("一二三四五六七八九十百千万", "一二三四五六" + book) == 41
+expect score("一二三四五六七八九十百千", "一二三四五六" + book) < threshold
+
 test "the shared runs are joined, and leave out what's new" {
   letters = standard.letters_of("新品の直径15mm、長さ60mm、青色。遺品整理")
   runs = shared_runs(letters, print_of(seal))
