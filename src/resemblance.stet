@@ -32,6 +32,13 @@ data Fragment { run: Span, hash: u32 }
 
 // A text that's too short for a fragment counts as one.
 fn fragments(letters: [Char]) -> List<Fragment> {
+  claim every fragment in result {
+    fragment.run.start < fragment.run.end <= letters.size
+      and fragment.hash == hash_of(letters[fragment.run.start..fragment.run.end])
+  }
+
+  claim result.is_empty() == letters.is_empty()
+
   var found = List<Fragment>()
   for start, letter in letters {
     if is_voicing_mark(letter) { continue }
@@ -48,6 +55,8 @@ fn fragments(letters: [Char]) -> List<Fragment> {
 
 // Returns none if too few letters are left. A fragment never parts a kana from its voicing mark.
 fn fragment_end(letters: [Char], start: Size) -> Size? {
+  claim if result is some(end) { start < end <= letters.size }
+
   var total = 0
   for at in start..letters.size {
     if total >= fragment_weight and not is_voicing_mark(letters[at]) { return at }
@@ -64,21 +73,46 @@ fn hash_of(letters: [Char]) -> u32 { xxh.xxh32(spelling.text_of(letters)) >> (32
 pub type Fingerprint = List<u32>
 
 pub fn fingerprint(title: [Char], description: [Char]) -> Fingerprint {
+  claim every hash: u32 {
+    result.has(hash)
+      == (fragments(title).any(fragment => fragment.hash == hash)
+        or fragments(description).any(fragment => fragment.hash == hash))
+  }
+
+  claim result.all_distinct(hash => hash)
+
   var hashes = (fragments(title) + fragments(description)).map(fragment => fragment.hash)
   hashes.sort()
   hashes.dedup()
   hashes
 }
 
-// A new listing's fingerprint, made ready to be compared with many others.
-pub type Probe { hashes: BitSet, size: Size }
+// Whether a new listing is at least that many percent like a rejected one.
+pub spec fn scores(new: [u32], rejected: [u32], at_least: Int) -> Bool {
+  opaque
+  reaches(rejected.count(hash => new.has(hash)), rejected.size, new.size, at_least)
+}
 
-pub fn Probe.new(print: Fingerprint) -> Probe {
-  Probe { hashes: BitSet.of(print.map(hash => Size(hash))), size: print.size }
+spec fn reaches(in_both: Int, in_rejected: Int, in_new: Int, at_least: Int) -> Bool {
+  is_common = 100 * 2 * in_both >= at_least * (in_rejected + in_new)
+  is_contained = in_rejected >= 12 and 100 * in_both >= at_least * in_rejected
+  at_least <= 100 and (is_common or is_contained)
+}
+
+// A new listing's fingerprint, made ready to be compared with many others.
+pub type Probe { pub readonly print: Fingerprint, hashes: BitSet }
+  claim every hash: u32 { @hashes.has(hash) == @print.has(hash) }
+
+pub fn Probe.new(take print: Fingerprint) -> Probe {
+  claim result.print == print
+
+  Probe { hashes: BitSet.of(print.map(hash => Size(hash))), print }
 }
 
 pub fn Probe.percent_like(self, rejected: Fingerprint) -> Int {
-  percent(rejected.count(hash => @hashes.has(hash)), rejected.size, @size)
+  claim every at_least: Int { (result >= at_least) == scores(@print, rejected, at_least) }
+
+  percent(rejected.count(hash => @hashes.has(hash)), rejected.size, @print.size)
 }
 
 // The higher of two scores: how much of the two texts is common to both (Dice's coefficient), and
@@ -89,6 +123,9 @@ fn percent(in_both: Size, in_rejected: Size, in_new: Size) -> Int {
   claim if in_both == in_rejected == in_new { result == 100 }
   claim if in_rejected >= 12 and 5 * in_both >= 2 * in_rejected { result >= threshold }
   claim if result >= threshold { 5 * in_both >= in_rejected }
+  claim every at_least: Int {
+    (result >= at_least) == reaches(in_both, in_rejected, in_new, at_least)
+  }
 
   if in_rejected + in_new == 0 { return 100 }  // Both are nothing but symbols.
   common = 200 * in_both / (in_rejected + in_new)

@@ -173,7 +173,7 @@ fn Rulebook.refresh_after(edit self, after: Text?, due: Moment) {
   @refresh.remove(only)
 }
 
-fn fingerprint_of(normalizer: Normalizer, wording: Wording) -> Fingerprint {
+pub fn fingerprint_of(normalizer: Normalizer, wording: Wording) -> Fingerprint {
   title = normalizer.letters_of(wording.title)
   resemblance.fingerprint(title, normalizer.letters_of(wording.description))
 }

@@ -1,12 +1,12 @@
 // Screens a listing's words against the rulebook. The deciding is done on normalized letters alone,
 // and only then traced back to what was typed.
-part screening_claims
+part screening_claims, likeness_claims
 
 import ./exceptions { Exception }
 import ./flags { Flag, Likeness, Reason, TermFound }
 import ./listing { Wording }
 import ./resemblance { Probe }
-import ./rulebook { Rulebook }
+import ./rulebook { Rulebook, fingerprint_of }
 import ./spelling { Normalizer, Span, Traced }
 import ./terms { Term, Word, occurs_at }
 
@@ -24,6 +24,20 @@ pub fn screen(book: Rulebook, wording: Wording, own_id: Str = "") -> List<Flag> 
     every id: Text {
       if book.terms.row(id) is some(term) and case_of(book, wording).has_offense(id, term) {
         any flag in result { names_term(flag.reason, id) }
+      }
+    }
+  }
+
+  spec print = fingerprint_of(book.normalizer(), wording)
+  spec compared = Comparison { case: case_of(book, wording), print, own_id }
+  claim if succeeds {
+    every flag in result { compared.is_right_reason(flag.reason) }
+  }
+
+  claim if succeeds {
+    every id: Text {
+      if compared.resembles(id, 40) {
+        any flag in result { flag.reason is :resemblance(_) }
       }
     }
   }
@@ -85,10 +99,21 @@ fn findings(book: Rulebook, title: [Char], description: [Char], own_id: Str) -> 
     }
   }
 
+  spec compared = Comparison { case, print: resemblance.fingerprint(title, description), own_id }
+  claim every finding in result { compared.is_right_reason(finding.reason) }
+  claim every id: Text {
+    if compared.resembles(id, 40) {
+      any finding in result { finding.reason is :resemblance(_) }
+    }
+  }
+
   var found = List<Finding>()
   candidates = book.candidate_terms(title, description)
   for done, (id, term) in candidates {
-    invariant every finding in found { case.is_right_finding(finding) }
+    invariant every finding in found {
+      finding.reason is :term(_) and case.is_right_finding(finding)
+    }
+
     invariant every at in 0..done {
       if case.has_offense(candidates[at].0, candidates[at].1) {
         any finding in found { names_term(finding.reason, candidates[at].0) }
@@ -162,15 +187,36 @@ fn resemblance_finding(
   description: [Char],
   own_id: Str,
 ) -> Finding? {
-  claim if result is some(finding) { finding.reason is :resemblance(_) }
+  spec print = resemblance.fingerprint(title, description)
+  spec compared = Comparison { case: Case { book, title, description }, print, own_id }
+  claim if result is some(finding) {
+    finding.reason is :resemblance(_) and compared.is_right_reason(finding.reason)
+  } else {
+    every id: Text { not compared.resembles(id, 40) }
+  }
 
   probe = Probe(resemblance.fingerprint(title, description))
   var closest: Text? = none, best = resemblance.threshold - 1
   for row in book.rejections.all() {
+    invariant if closest is some(id) {
+      best >= 40 and compared.resembles(id, best)
+    } else {
+      best == 39
+    }
+
+    invariant every id: Text {
+      _rest.rows_left().has(id) or not compared.resembles(id, best + 1)
+    }
+
     percent = row.read(rejection => probe.percent_like(rejection.fingerprint))
+    prove book.rejections.row(row.key()) is some(rejection) and every at_least: Int {
+      (percent >= at_least) == resemblance.scores(print, rejection.fingerprint, at_least)
+    }
+
     if percent <= best or row.key() == own_id { continue }
     is_excused = book.exceptions_to(row.key())
       .any(exception => exception.scope.is_wording(book.normalizer(), title, description))
+    prove is_excused == compared.case.is_excused_from(row.key())
     if not is_excused { (closest, best) = (some(row.key()), percent) }
   }
 
