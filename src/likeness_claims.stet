@@ -29,3 +29,34 @@ spec fn Comparison.is_right_reason(self, reason: Reason) -> Bool {
     and @resembles(listing, percent)
     and every id: Text { not @resembles(id, percent + 1) }
 }
+
+// The harm itself, with no mention of scores or of what's stored: a rejected listing's words, in
+// any spelling that today's tables allow, get through only if someone has won an exception for
+// them.
+pub proof fn a_rejected_listing_cannot_come_back(
+  book: Rulebook,
+  id: Str,
+  again: Wording,
+  own_id: Str,
+) {
+  require book.follows_tables(), id != own_id
+  require book.rejections.row(id) is some(rejection)
+    and book.normalizer().letters_of(rejection.wording.title)
+      == book.normalizer().letters_of(again.title)
+    and book.normalizer().letters_of(rejection.wording.description)
+      == book.normalizer().letters_of(again.description)
+  require not case_of(book, again).is_excused_from(id)
+  claim if screen(book, again, own_id) returns flagged {
+    any flag in flagged { flag.reason is :resemblance(_) }
+  }
+
+  if screen(book, again, own_id) returns _
+      and book.normalizer() returns normalizer
+      and fingerprint_of(normalizer, again) returns print
+      and book.rejections.row(id) is some(rejection) {
+    prove book.rejections_follow(normalizer, none)
+    prove rejection.fingerprint == print
+    prove resemblance.scores(print, print, 40)
+    prove Comparison { case: case_of(book, again), print, own_id }.resembles(id, 40)
+  }
+}

@@ -1,5 +1,7 @@
 // The stored tables, terms, rejections and exceptions that listings are screened against. Only this
 // module can edit them, so what's derived from the spelling tables can't be left out of date.
+part rulebook_claims
+
 import error
 import server/store
 import ./exceptions { Exception }
@@ -62,6 +64,8 @@ pub fn Rulebook.new() -> Rulebook { Rulebook {} }
 
 // Does nothing unless the store is new, so a starting table that staff removed stays removed.
 pub fn Rulebook.start_with(edit self, starting: [(Text, SpellingTable)], now: Moment) {
+  claim if succeeds and (old self).follows_tables() { @follows_tables() }
+
   if @merged.has(only) { return }
   for (name, spelling_table) in starting { @spelling_tables.put(name, spelling_table) }
   @merge_tables(now)
@@ -83,18 +87,29 @@ pub fn Rulebook.remove_table(edit self, name: Str, now: Moment) {
   @merge_tables(now)
 }
 
-fn Rulebook.merge_tables(edit self, now: Moment) {
-  all_tables = @spelling_tables.all().values()
+fn merge_all(spelling_tables: store.Table<Text, SpellingTable>) -> Normalizer {
+  all_tables = spelling_tables.all().values()
   if all_tables.sum(spelling_table => spelling_table.replace.size) > max_entries {
     fail error.conflict(code: "too_many_entries")
   }
 
-  normalizer = tables.merge(all_tables) catch bad {
+  tables.merge(all_tables) catch bad {
     refusal = error.conflict("{bad.fault.reason}", code: "{bad.fault}")
     fail error.with_field(refusal, "replace.{bad.character}")
   }
+}
 
-  for (id, term) in @terms.all().to_list() {
+fn Rulebook.merge_tables(edit self, now: Moment) {
+  claim if succeeds { @follows_tables() }
+
+  normalizer = merge_all(@spelling_tables)
+  stored = @terms.all().to_list()
+  for done, (id, term) in stored {
+    invariant every key: Text {
+      letters_follow(normalizer, @terms.row(key))
+        or any at in done..stored.size { stored[at].0 == key }
+    }
+
     letters = Word.of(normalizer.letters_of(term.text))
       else fail error.conflict("a restricted term would have no letters left", code: "erases_term")
 
@@ -106,6 +121,8 @@ fn Rulebook.merge_tables(edit self, now: Moment) {
 }
 
 pub fn Rulebook.add_term(edit self, id: Str, text: TermText, kind: TermKind) -> Term {
+  claim if succeeds and (old self).follows_tables() { @follows_tables() }
+
   word = Word.of(@normalizer().letters_of(text))
   letters = error.check_field("text", word, "has only characters that the tables ignore")
   if @terms
@@ -122,17 +139,23 @@ pub fn Rulebook.add_term(edit self, id: Str, text: TermText, kind: TermKind) -> 
 }
 
 pub fn Rulebook.remove_term(edit self, id: Str) {
+  claim if (old self).follows_tables() { @follows_tables() }
+
   if not @terms.has(id) { fail error.not_found() }
   @terms.remove(id)
   @revoke_all_to(id)
 }
 
 pub fn Rulebook.add_rejection(edit self, listing: Str, wording: Wording) {
+  claim if (old self).follows_tables() { @follows_tables() }
+
   fingerprint = fingerprint_of(@normalizer(), wording)
   @rejections.put(listing, Frozen.of(Rejection { wording, fingerprint }))
 }
 
 pub fn Rulebook.lift_rejection(edit self, listing: Str) {
+  claim if (old self).follows_tables() { @follows_tables() }
+
   @rejections.remove(listing)
   @revoke_all_to(listing)
 }
@@ -148,15 +171,30 @@ pub fn Rulebook.check_refreshed(self) {
 
 // The background job's step.
 pub fn Rulebook.continue_refresh(edit self) {
+  claim if (old self).follows_tables() { @follows_tables() }
+
   refresh = @refresh.get(only) else panic("the job only runs when a refresh is due")
   @refresh_after(refresh.after, refresh.due + 1ms)
 }
 
 // Fingerprints one batch of rejections, and schedules the next if any are left.
 fn Rulebook.refresh_after(edit self, after: Text?, due: Moment) {
+  claim identical(self, Rulebook { ..old self, rejections: @rejections, refresh: @refresh })
+  claim if after is none or (old self).rejections_follow(@normalizer(), after) {
+    @rejections_follow(@normalizer(), @refresh.row(only)?.after)
+  }
+
+  claim every id: Text {
+    @rejections.row(id)?.wording == (old @rejections).row(id)?.wording
+  }
+
   normalizer = @normalizer()
   var last = after, bytes = 0
   while @rejections.all().after(last).limit(1).to_list() is [(id, rejection)] {
+    invariant if after is none or (old self).rejections_follow(normalizer, after) {
+      last is none or @rejections_follow(normalizer, last)
+    }
+
     if bytes >= bytes_per_refresh and last is some(done) {
       return @refresh.put(only, Refresh { after: done, due })
     }
@@ -197,6 +235,8 @@ pub fn Rulebook.exceptions_to(self, subject: Str) -> List<Exception> {
 // One that's already granted isn't added again, so revoking it once is enough. Nor is one whose
 // term or rejection has gone since it was flagged.
 pub fn Rulebook.grant(edit self, id: Str, take exception: Exception) {
+  claim if (old self).follows_tables() { @follows_tables() }
+
   subject = exception.reason.subject()
   if not @terms.has(subject) and not @rejections.has(subject) { return }
   normalizer = @normalizer()
@@ -210,6 +250,8 @@ fn Rulebook.revoke_all_to(edit self, subject: Str) {
 }
 
 pub fn Rulebook.revoke(edit self, id: Str) {
+  claim if (old self).follows_tables() { @follows_tables() }
+
   if not @exceptions.has(id) { fail error.not_found() }
   @exceptions.remove(id)
 }

@@ -96,6 +96,11 @@ pub State is saved_state.Stored {
       within_quota,
       message: "You have too many listings.",
     )
+
+    // Testing this would repeat each change's work, so it's only proved.
+    if not tx.skips_proof {
+      proved require if before.rulebook.follows_tables() { book.follows_tables() }
+    }
   }
 }
 
