@@ -30,6 +30,12 @@ spec fn Comparison.is_right_reason(self, reason: Reason) -> Bool {
     and every id: Text { not @resembles(id, percent + 1) }
 }
 
+// The stored fingerprint of the rejection that a reason names, if it names one.
+spec fn resembled_print(book: Rulebook, reason: Reason) -> Fingerprint? {
+  :resemblance(likeness) = reason else return none
+  book.rejections.row(likeness.listing)?.fingerprint
+}
+
 // The harm itself, with no mention of scores or of what's stored: a rejected listing's words, in
 // any spelling that today's tables allow, get through only if someone has won an exception for
 // them.

@@ -37,6 +37,10 @@ fn fragments(letters: [Char]) -> List<Fragment> {
       and fragment.hash == hash_of(letters[fragment.run.start..fragment.run.end])
   }
 
+  claim every later in 0..result.size {
+    every earlier in 0..later { result[earlier].run.start < result[later].run.start }
+  }
+
   claim result.is_empty() == letters.is_empty()
 
   var found = List<Fragment>()
@@ -135,12 +139,29 @@ fn percent(in_both: Size, in_rejected: Size, in_new: Size) -> Int {
 
 // The runs of `letters` that a rejected listing has too, joined where they touch.
 pub fn shared_runs(letters: [Char], rejected: Fingerprint) -> List<Span> {
+  claim every run in result { run.start < run.end <= letters.size }
+  claim every at in 1..result.size { result[at - 1].end < result[at].start }
+  claim every at: Int {
+    result.any(run => run.covers(at))
+      == fragments(letters).any(fragment => rejected.has(fragment.hash) and fragment.run.covers(at))
+  }
+
   hashes = Set.of(rejected)
   var runs = List<Span>()
-  for Fragment { run, hash } in fragments(letters) {
+  found = fragments(letters)
+  for done, Fragment { run, hash } in found {
+    invariant every later in done..found.size {
+      every joined in runs { joined.start < found[later].run.start }
+    }
+
+    invariant every at: Int {
+      runs.any(joined => joined.covers(at))
+        == found[..done].any(fragment => rejected.has(fragment.hash) and fragment.run.covers(at))
+    }
+
     if not hashes.has(hash) { continue }
     if edit runs.last() is some(last) and run.start <= last.end {
-      last.end = run.end
+      last.end = max(last.end, run.end)
     } else {
       runs.push(run)
     }

@@ -5,7 +5,7 @@ part screening_claims, likeness_claims
 import ./exceptions { Exception }
 import ./flags { Flag, Likeness, Reason, TermFound }
 import ./listing { Wording }
-import ./resemblance { Probe }
+import ./resemblance { Fingerprint, Probe }
 import ./rulebook { Rulebook, fingerprint_of }
 import ./spelling { Normalizer, Span, Traced }
 import ./terms { Term, Word, occurs_at }
@@ -42,14 +42,28 @@ pub fn screen(book: Rulebook, wording: Wording, own_id: Str = "") -> List<Flag> 
     }
   }
 
+  // A resemblance's passages are where the letters that it shares with the rejection were typed.
+  spec title_letters = book.normalizer().letters_of(wording.title)
+  spec description_letters = book.normalizer().letters_of(wording.description)
+  claim if succeeds {
+    every flag in result {
+      if resembled_print(book, flag.reason) is some(rejected) {
+        title_runs = resemblance.shared_runs(title_letters, rejected)
+        description_runs = resemblance.shared_runs(description_letters, rejected)
+        are_traced(flag.in_title, title_runs, book.normalizer(), wording.title.char_list())
+          and are_traced(
+            flag.in_description,
+            description_runs,
+            book.normalizer(),
+            wording.description.char_list(),
+          )
+      }
+    }
+  }
+
   claim if succeeds {
     result.map(flag => flag.reason)
-      == findings(
-        book,
-        book.normalizer().letters_of(wording.title),
-        book.normalizer().letters_of(wording.description),
-        own_id,
-      ).map(finding => finding.reason)
+      == findings(book, title_letters, description_letters, own_id).map(finding => finding.reason)
   }
 
   book.check_refreshed()
@@ -107,6 +121,13 @@ fn findings(book: Rulebook, title: [Char], description: [Char], own_id: Str) -> 
     }
   }
 
+  claim every finding in result {
+    if resembled_print(book, finding.reason) is some(rejected) {
+      finding.in_title == resemblance.shared_runs(title, rejected)
+        and finding.in_description == resemblance.shared_runs(description, rejected)
+    }
+  }
+
   var found = List<Finding>()
   candidates = book.candidate_terms(title, description)
   for done, (id, term) in candidates {
@@ -143,7 +164,11 @@ fn term_finding(
   claim case.are_offenses(result?.in_title else [], id, term, title)
   claim case.are_offenses(result?.in_description else [], id, term, description)
   claim if result is some(finding) {
-    names_term(finding.reason, id) and finding.in_title.size + finding.in_description.size > 0
+    finding.reason is :term(found)
+      and found.id == id
+      and found.text == term.text
+      and found.kind == term.kind
+      and finding.in_title.size + finding.in_description.size > 0
   }
 
   var in_title = terms.occurrences(title, term.letters)
@@ -193,6 +218,11 @@ fn resemblance_finding(
     finding.reason is :resemblance(_) and compared.is_right_reason(finding.reason)
   } else {
     every id: Text { not compared.resembles(id, 40) }
+  }
+
+  claim if result is some(finding) and resembled_print(book, finding.reason) is some(rejected) {
+    finding.in_title == resemblance.shared_runs(title, rejected)
+      and finding.in_description == resemblance.shared_runs(description, rejected)
   }
 
   probe = Probe(resemblance.fingerprint(title, description))

@@ -62,6 +62,7 @@ spec fn Case.are_passages(self, spans: [Span], id: Str, term: Term, typed: [Char
 spec fn Case.is_right_finding(self, finding: Finding) -> Bool {
   :term(found) = finding.reason else return true
   @book.terms.row(found.id) is some(term)
+    and (found.text == term.text and found.kind == term.kind)
     and finding.in_title.size + finding.in_description.size > 0
     and @are_offenses(finding.in_title, found.id, term, @title)
     and @are_offenses(finding.in_description, found.id, term, @description)
@@ -72,6 +73,7 @@ spec fn is_right_flag(flag: Flag, book: Rulebook, wording: Wording) -> Bool {
   :term(found) = flag.reason else return true
   case = case_of(book, wording)
   book.terms.row(found.id) is some(term)
+    and (found.text == term.text and found.kind == term.kind)
     and flag.in_title.size + flag.in_description.size > 0
     and case.are_passages(flag.in_title, found.id, term, wording.title.char_list())
     and case.are_passages(flag.in_description, found.id, term, wording.description.char_list())

@@ -16,6 +16,8 @@ pub data Normalizer { replacements: Map<Char, List<Char>> = Map(), ignored: List
 // The positions from `start` up to `end`, not including `end`.
 pub data Span { start: Size, end: Size }
 
+pub spec fn Span.covers(self, at: Int) -> Bool { @start <= at < @end }
+
 // The combining dakuten and handakuten.
 pub fn is_voicing_mark(c: Char) -> Bool { c == '\u{3099}' or c == '\u{309a}' }
 
@@ -154,8 +156,16 @@ proof fn followed_by_both(first: [Char], second: [Char]) {
 }
 
 pub fn text_of(chars: [Char]) -> Text {
+  claim utf8_chars(result) == chars.map(c => Int(u32(c)))
+
   var text = ""
-  for c in chars { text.push_char(c) }
+  for at, c in chars {
+    invariant utf8_chars(text) == chars[..at].map(earlier => Int(u32(earlier)))
+
+    proof utf8_push(text, Int(c))
+    text.push_char(c)
+  }
+
   text
 }
 
