@@ -72,6 +72,33 @@ test "a listing with a restricted term is held, and its seller is shown each pas
   })
 }
 
+type Padding = Text where it.char_count() <= 60
+
+test "whatever is typed around them, both kinds of passage are sent with their exact positions" (
+  before: Padding,
+  after: Padding,
+) {
+  with_market((Market { screener, ann, .. }) => {
+    _ = give_verdict(screener, submit(ann, "タバコ", "祖父の遺品整理で出てきた実印"), "reject")
+    copied = "祖父ノ遺品☆整理ﾃﾞ出ﾃｷﾀ実印"
+    held = submit(ann, "{before}象\n牙品{after}", "{after}品{copied}品{before}")
+
+    (term_at, copy_at) = (before.char_count(), after.char_count() + 1)
+    expect held.json_at("flags.0.passages").contains(passage("title", term_at, "象\n牙"))
+    last = held.int_at("flags.size") - 1
+    expect held.json_at("flags.{last}.passages").contains(passage("description", copy_at, copied))
+  })
+}
+
+fn passage(field: Str, start: Int, text: Str) -> Text {
+  json.object()
+    .put("field", field)
+    .put("start", start)
+    .put("end", start + text.char_count())
+    .put("text", text)
+    .finish()
+}
+
 test "a correction is screened again" {
   with_market((Market { screener, ann, .. }) => {
     path = path_of(give_verdict(screener, submit(ann, "象牙の箸"), "request_correction"))

@@ -14,18 +14,21 @@ pub fn summary(id: Str, shown: Listing) -> Summary {
   Summary { id, title: shown.wording.title, status: shown.status, submitted_at: shown.submitted_at }
 }
 
-pub data ListingView is Json {
-  id: Text,
-  title: Text,
-  description: Text,
-  status: Status,
-  submitted_at: Moment,
-  version: Int,
-  flags: List<FlagView>,
-  decisions: List<DecisionView>,
-  open_appeal: AppealView?,
-  closed_appeals: List<ClosedAppealView>,
+// Other modules can't build or edit one, so a route can only send what `view` made.
+pub type ListingView {
+  pub readonly id: Text,
+  pub readonly title: Text,
+  pub readonly description: Text,
+  pub readonly status: Status,
+  pub readonly submitted_at: Moment,
+  pub readonly version: Int,
+  pub readonly flags: List<FlagView>,
+  pub readonly decisions: List<DecisionView>,
+  pub readonly open_appeal: AppealView?,
+  pub readonly closed_appeals: List<ClosedAppealView>,
 }
+
+pub ListingView is Json
 
 pub data DecisionView { verdict: Verdict, note: Text, at: Moment, staff: Text? }
 
@@ -51,6 +54,18 @@ pub type Field = title | description
 pub data Passage { field: Field, start: Int, end: Int, text: Text }
 
 pub fn view(viewer: Viewer, id: Str, seller: Str, shown: Listing) -> ListingView {
+  claim result.title == shown.wording.title and result.description == shown.wording.description
+  claim result.status == shown.status and result.version == shown.version
+  claim result.flags.size == shown.flags.size
+  claim every at, flag in shown.flags {
+    shows_flag(
+      result.flags[at],
+      flag,
+      shown.wording.title.char_list(),
+      shown.wording.description.char_list(),
+    )
+  }
+
   audience = viewer.audience_for(seller)
   title = shown.wording.title.char_list()
   description = shown.wording.description.char_list()
@@ -81,7 +96,32 @@ fn ruling_view(audience: Audience, ruling: Ruling) -> RulingView {
   RulingView { outcome, note, at, staff: if audience is :reviewer { staff } else { none } }
 }
 
+// Whether it names the flag's term, if any, and has a passage for each of its spans and no others.
+spec fn shows_flag(sent: FlagView, flag: Flag, title: [Char], description: [Char]) -> Bool {
+  Flag { reason, in_title, in_description } = flag
+  names_reason = match reason {
+    :term(found) => sent.reason.value.term == some(found.text)
+    :resemblance(_) => sent.reason.value.kind is :resemblance
+  }
+
+  names_reason
+    and sent.passages.size == in_title.size + in_description.size
+    and every at, span in in_title { quotes(sent.passages[at], :title, title, span) }
+    and every at, span in in_description {
+      quotes(sent.passages[in_title.size + at], :description, description, span)
+    }
+}
+
+spec fn quotes(sent: Passage, field: Field, typed: [Char], span: Span) -> Bool {
+  sent.field == field
+    and (sent.start == span.start and sent.end == span.end)
+    and span.start <= span.end <= typed.size
+    and utf8_chars(sent.text) == typed[span.start..span.end].map(c => Int(u32(c)))
+}
+
 fn flag_view(audience: Audience, flag: Flag, title: [Char], description: [Char]) -> FlagView {
+  claim shows_flag(result, flag, title, description)
+
   passages = flag.in_title.map(span => passage(:title, title, span))
     + flag.in_description.map(span => passage(:description, description, span))
   FlagView { reason: reason_view(audience, flag.reason), passages }
@@ -110,6 +150,8 @@ table reason_kind(kind: TermKind) -> ReasonKind {
 }
 
 fn passage(field: Field, typed: [Char], span: Span) -> Passage {
+  claim quotes(result, field, typed, span)
+
   Passage { field, start: span.start, end: span.end, text: text_of(typed[span.start..span.end]) }
 }
 
