@@ -1,9 +1,11 @@
 // The stored data, and the rules that it follows. Rows are kept in memory, and each change is
 // synced to a log on disk before its response is sent.
+part state_rules
+
 import server/private_rows { Private }
 import server/saved_state { Tx }
 import server/store
-import ./listing { Listing, Status }
+import ./listing { Listing, Status, Verdict }
 import ./roles { Role }
 import ./rulebook { Rulebook }
 
@@ -66,6 +68,14 @@ pub State is saved_state.Stored {
     kept_was_passed = tx.keeps_rule("flagged words are published only by other staff", was_passed)
     proved require kept_was_passed
 
+    is_authorized = listings.all_changes(before.listings, (_, was, now) => {
+      if is_own(was, tx) { is_open_to_seller(was, now) } else { is_open_to_reviewer(was, now, tx) }
+    })
+
+    kept_is_authorized =
+      tx.keeps_rule("each step of a review is taken by the right person", is_authorized)
+    proved require kept_is_authorized
+
     referral_holds = listings.all_changes(before.listings, (_, was, now) => {
       status_of(was) != some(:referred)
         or status_of(now) == some(:referred)
@@ -102,35 +112,4 @@ pub State is saved_state.Stored {
       proved require if before.rulebook.follows_tables() { book.follows_tables() }
     }
   }
-}
-
-// The rules have to see every seller's rows. main.stet keeps other code from using this.
-fn opened(row: Private<Listing>?) -> read Listing? {
-  stored = try row
-  stored.read(private_rows.read_as(stored.owner))
-}
-
-fn status_of(row: Private<Listing>?) -> Status? { opened(row)?.status }
-
-fn State.has_forgotten(self, id: Str) -> Bool {
-  status_of(@listings.get(id)) is some(:rejected | :counterfeit)
-    and not @rulebook.rejections.has(id)
-}
-
-// True also if there's no such row.
-fn is_own(row: Private<Listing>?, tx: Tx) -> Bool { row is none or row?.owner == some(tx.user_id) }
-
-// Whether the listing is still there, with the same seller and the same words.
-fn changes_only_review(was: Private<Listing>?, now: Private<Listing>?) -> Bool {
-  opened(was) is some(earlier)
-    and opened(now) is some(later)
-    and earlier.wording == later.wording
-    and was?.owner == now?.owner
-}
-
-fn is_published_fairly(was: Private<Listing>?, now: Private<Listing>?, tx: Tx) -> Bool {
-  later = opened(now) else return true
-  if later.status is not :published or later.flags.is_empty() { return true }
-  is_other_staff = tx.role != Role.seller.rank and not is_own(now, tx)
-  changes_only_review(was, now) and (status_of(was) == some(:published) or is_other_staff)
 }

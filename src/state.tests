@@ -1,7 +1,8 @@
 // These tests break each rule in `State.rules` on purpose. The routes never do, so nothing else
 // would notice if a rule were weakened or removed.
 import ./flags { Flag, Reason, TermFound }
-import ./listing { Wording }
+import ./listing { Appeal, Decision, Outcome, Ruling, Wording }
+import ./terms { TermKind }
 
 // Returns whether the rules let `user_id` make this edit to `before`.
 fn is_allowed(before: State, user_id: Str, role: Role, make_edit: fn(edit State)) -> Bool {
@@ -13,11 +14,28 @@ fn is_allowed(before: State, user_id: Str, role: Role, make_edit: fn(edit State)
 
 fn book() -> Listing { Listing(Wording { title: "本" }, [], Moment.epoch()) }
 
+fn ivory(kind: TermKind = :prohibited) -> Reason {
+  :term(TermFound { id: "ivory", text: "象牙", kind })
+}
+
+fn flagged(status: Status, title: Str = "象牙", kind: TermKind = :prohibited) -> Listing {
+  flag = Flag { reason: ivory(kind), in_title: [], in_description: [] }
+  Listing { ..book(), wording: Wording { title }, status, flags: [flag] }
+}
+
 // Ann's flagged listing.
 fn row(status: Status, title: Str = "象牙", owner: Str = "ann") -> Private<Listing> {
-  reason = Reason.term(TermFound { id: "1", text: "象牙", kind: :prohibited })
-  flag = Flag { reason, in_title: [], in_description: [] }
-  Private(owner, Listing { ..book(), wording: Wording { title }, status, flags: [flag] })
+  Private(owner, flagged(status, title))
+}
+
+fn decided(
+  staff: Str,
+  verdict: Verdict,
+  status: Status,
+  kind: TermKind = :prohibited,
+) -> Private<Listing> {
+  decision = Decision { verdict, note: "", staff, at: Moment.epoch() }
+  Private("ann", Listing { ..flagged(status, kind: kind), decisions: [decision] })
 }
 
 fn may_change(user_id: Str, role: Role, was: Private<Listing>?, now: Private<Listing>?) -> Bool {
@@ -39,7 +57,8 @@ test "only its seller writes or removes a listing" {
 }
 
 test "flagged words are published only by other staff" {
-  expect may_change("sato", :screener, row(:held), row(:published))
+  expect may_change("sato", :screener, row(:held), decided("sato", :pass, :published))
+  expect not may_change("bo", :seller, row(:held), decided("bo", :pass, :published))
   expect not may_change("bo", :seller, row(:held), row(:published))
   expect not may_change("ann", :screener, row(:held), row(:published))
   expect not may_change("ann", :seller, none, row(:published))
@@ -47,14 +66,52 @@ test "flagged words are published only by other staff" {
 }
 
 test "only an authenticator settles a referral" {
-  expect may_change("abe", :authenticator, row(:referred), row(:published))
+  expect may_change("abe", :authenticator, row(:referred), decided("abe", :genuine, :held))
+  expect not may_change("sato", :screener, row(:referred), decided("sato", :genuine, :held))
   expect not may_change("sato", each(Role.screener, Role.admin), row(:referred), row(:published))
   expect not may_change("ann", :seller, row(:referred), none)
+}
+
+test "an authenticator only publishes a referred listing, whose flags are all brands" {
+  status =
+    each(Status.held, Status.needs_correction, Status.referred, Status.rejected, Status.counterfeit)
+  (verdict, kind) = (each(Verdict.pass, Verdict.genuine), each(TermKind.all))
+  was = Private("ann", flagged(status, kind: kind))
+  expect may_change("abe", :authenticator, was, decided("abe", verdict, :published, kind))
+    == (status is :referred and verdict is :genuine and kind is :brand)
+}
+
+test "a screener only publishes by a pass in their own name, and never a rejected listing" {
+  expect not may_change("sato", :screener, row(:held), row(:published))
+  expect not may_change("sato", :screener, row(:held), decided("ito", :pass, :published))
+  expect not may_change("sato", :screener, row(:held), decided("sato", :refer, :published))
+  settled = row(each(Status.rejected, Status.counterfeit))
+  expect not may_change("sato", :screener, settled, decided("sato", :pass, :published))
+  unflagged = Private("ann", Listing { ..flagged(each(Status.held, Status.published)), flags: [] })
+  expect not may_change("sato", :screener, row(:held), unflagged)
+}
+
+test "whatever their role, a seller decides nothing, and can't escape a referral or a rejection" {
+  role = each(Role.all)
+  expect not may_change("ann", role, row(:held), row(:referred))
+  expect not may_change("ann", role, row(:held), decided("ann", :genuine, :held))
+  for status in [Status.referred, :rejected, :counterfeit] {
+    expect not may_change("ann", role, row(status), none)
+    expect not may_change("ann", role, row(status), row(:held))
+    expect not may_change("ann", role, row(status), Private("ann", book()))
+  }
 }
 
 test "a rejected listing is remembered" {
   status = each(Status.rejected, Status.counterfeit)
   expect not may_change("sato", :screener, row(:held), row(status))
+  expect not may_change("sato", :screener, row(:held), decided("sato", :reject, :rejected))
+  expect not may_change(
+    "abe",
+    :authenticator,
+    row(:referred),
+    decided("abe", :counterfeit, :counterfeit),
+  )
 
   var before = State {}
   before.rulebook.start_with([], Moment.epoch())

@@ -1,0 +1,92 @@
+// The tests that `State.rules` makes. They call none of the routes' helpers, since a slip in one
+// would then be in its rule too.
+part of state
+
+// The rules have to see every seller's rows. main.stet keeps other code from using this.
+fn opened(row: Private<Listing>?) -> read Listing? {
+  stored = try row
+  stored.read(private_rows.read_as(stored.owner))
+}
+
+fn status_of(row: Private<Listing>?) -> Status? { opened(row)?.status }
+
+fn State.has_forgotten(self, id: Str) -> Bool {
+  status_of(@listings.get(id)) is some(:rejected | :counterfeit)
+    and not @rulebook.rejections.has(id)
+}
+
+// True also if there's no such row.
+fn is_own(row: Private<Listing>?, tx: Tx) -> Bool { row is none or row?.owner == some(tx.user_id) }
+
+// Whether the listing is still there, with the same seller and the same words.
+fn changes_only_review(was: Private<Listing>?, now: Private<Listing>?) -> Bool {
+  opened(was) is some(earlier)
+    and opened(now) is some(later)
+    and earlier.wording == later.wording
+    and was?.owner == now?.owner
+}
+
+fn is_published_fairly(was: Private<Listing>?, now: Private<Listing>?, tx: Tx) -> Bool {
+  later = opened(now) else return true
+  if later.status is not :published or later.flags.is_empty() { return true }
+  is_other_staff = tx.role != Role.seller.rank and not is_own(now, tx)
+  changes_only_review(was, now) and (status_of(was) == some(:published) or is_other_staff)
+}
+
+fn is_screener(tx: Tx) -> Bool { tx.role == Role.screener.rank or tx.role == Role.admin.rank }
+
+// Whatever their role, a seller only gets the status that their flags call for, records no
+// decision, and can't get a listing out of a referral or a rejection.
+fn is_open_to_seller(was: Private<Listing>?, now: Private<Listing>?) -> Bool {
+  is_unmoved = changes_only_review(was, now) and status_of(was) == status_of(now)
+  if status_of(was) is some(:referred | :rejected | :counterfeit) and not is_unmoved {
+    return false
+  }
+
+  later = opened(now) else return true
+  (is_unmoved or later.status == if later.flags.is_empty() { :published } else { :held })
+    and later.decisions == (opened(was)?.decisions else [])
+    and later.closed_appeals == (opened(was)?.closed_appeals else [])
+}
+
+// The verdict that this change records in its caller's name.
+fn new_verdict(earlier: Listing, later: Listing, tx: Tx) -> Verdict? {
+  decision = try later.decisions.get(earlier.decisions.size)
+  if decision.staff == tx.user_id { decision.verdict } else { none }
+}
+
+// Whether this change is a screener's, and closes the open appeal as upheld in their name.
+fn upholds_appeal(earlier: Listing, later: Listing, tx: Tx) -> Bool {
+  (appeal, ruling) = later.closed_appeals.get(earlier.closed_appeals.size) else return false
+  is_screener(tx)
+    and (earlier.open_appeal == some(appeal) and later.open_appeal is none)
+    and (ruling.outcome is :upheld and ruling.staff == tx.user_id)
+}
+
+fn is_open_to_reviewer(was: Private<Listing>?, now: Private<Listing>?, tx: Tx) -> Bool {
+  earlier = opened(was) else return false
+  later = opened(now) else return false
+  if upholds_appeal(earlier, later, tx) {
+    cleared: Status = if earlier.status is :referred | :counterfeit {
+      :referred
+    } else {
+      :published
+    }
+
+    return later.status == if later.flags.is_empty() { cleared } else { earlier.status }
+  }
+
+  may_screen = is_screener(tx) and earlier.status is :held | :needs_correction
+  may_authenticate = tx.role == Role.authenticator.rank and earlier.status is :referred
+  has_only_brands = later.flags.all(flag => flag.reason is :term(found) and found.kind is :brand)
+  later.flags == earlier.flags and match new_verdict(earlier, later, tx) {
+    none => is_screener(tx) and later.status == earlier.status
+    some(:pass) => may_screen and later.status is :published
+    some(:request_correction) => may_screen and later.status is :needs_correction
+    some(:refer) => may_screen and later.status is :referred
+    some(:reject) => may_screen and later.status is :rejected
+    some(:genuine) => may_authenticate
+      and later.status == if has_only_brands { :published } else { :held }
+    some(:counterfeit) => may_authenticate and later.status is :counterfeit
+  }
+}
