@@ -236,6 +236,11 @@ pub fn Rulebook.exceptions_to(self, subject: Str) -> List<Exception> {
 // term or rejection has gone since it was flagged.
 pub fn Rulebook.grant(edit self, id: Str, take exception: Exception) {
   claim if (old self).follows_tables() { @follows_tables() }
+  claim @differs_only_in_exceptions(old self)
+  claim every key: Text {
+    @exceptions.row(key) == (old @exceptions).row(key)
+      or ((old @exceptions).row(key) is none and @exceptions.row(key) == some(exception))
+  }
 
   subject = exception.reason.subject()
   if not @terms.has(subject) and not @rejections.has(subject) { return }

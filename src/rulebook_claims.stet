@@ -34,4 +34,8 @@ pub spec fn Rulebook.rejections_follow(self, normalizer: Normalizer, through: Te
   }
 }
 
+pub spec fn Rulebook.differs_only_in_exceptions(self, other: Rulebook) -> Bool {
+  identical(self, Rulebook { ..other, exceptions: @exceptions })
+}
+
 pub proof fn a_new_rulebook_follows_its_tables() { claim Rulebook.new().follows_tables() }

@@ -1,13 +1,15 @@
 // The stored data, and the rules that it follows. Rows are kept in memory, and each change is
 // synced to a log on disk before its response is sent.
-part state_rules
+part state_rules, state_claims
 
 import server/private_rows { Private }
 import server/saved_state { Tx }
 import server/store
+import ./exceptions { Exception }
 import ./listing { Listing, Status, Verdict }
 import ./roles { Role }
 import ./rulebook { Rulebook }
+import ./screening { screen }
 
 pub data ListingIndexes {
   seller: store.Index<Text>,
@@ -107,9 +109,12 @@ pub State is saved_state.Stored {
       message: "You have too many listings.",
     )
 
-    // Testing this would repeat each change's work, so it's only proved.
+    // Testing these would repeat each change's work, so they're only proved.
     if not tx.skips_proof {
       proved require if before.rulebook.follows_tables() { book.follows_tables() }
+      proved require every id: Text {
+        is_screened(before.rulebook, id, before.listings.row(id), listings.row(id))
+      }
     }
   }
 }

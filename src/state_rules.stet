@@ -90,3 +90,12 @@ fn is_open_to_reviewer(was: Private<Listing>?, now: Private<Listing>?, tx: Tx) -
     some(:counterfeit) => may_authenticate and later.status is :counterfeit
   }
 }
+
+// Whether it's for the very flag and phrase of the listing's open appeal, or else for its wording.
+fn was_asked_for(exception: Exception, appealed: Listing) -> Bool {
+  appeal = appealed.open_appeal else return false
+  exception.reason == appeal.reason and match exception.scope {
+    :phrase(phrase) => appeal.phrase == some(phrase)
+    :wording(wording) => appeal.phrase is none and wording == appealed.wording
+  }
+}
