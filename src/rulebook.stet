@@ -155,6 +155,9 @@ pub fn Rulebook.add_rejection(edit self, listing: Str, wording: Wording) {
 
 pub fn Rulebook.lift_rejection(edit self, listing: Str) {
   claim if (old self).follows_tables() { @follows_tables() }
+  claim every key: Text {
+    @exceptions.row(key) is none or @exceptions.row(key) == (old @exceptions).row(key)
+  }
 
   @rejections.remove(listing)
   @revoke_all_to(listing)

@@ -87,6 +87,21 @@ pub State is saved_state.Stored {
     kept_referral_holds = tx.keeps_rule("only an authenticator settles a referral", referral_holds)
     proved require kept_referral_holds
 
+    appeals_are_real =
+      listings.all_changes(before.listings, (_, was, now) => is_appealed_fairly(was, now, tx))
+    kept_appeals_are_real =
+      tx.keeps_rule("an appeal is its seller's, about one of its flags", appeals_are_real)
+    proved require kept_appeals_are_real
+
+    were_won = book.exceptions.all_changes(before.rulebook.exceptions, (_, was, now) => {
+      added = now else return true
+      was is none
+        and was_won(added, before.listings.get(added.listing), listings.get(added.listing), tx)
+    })
+
+    kept_were_won = tx.keeps_rule("an exception is just what an upheld appeal asked for", were_won)
+    proved require kept_were_won
+
     // A proof starts from any rows at all, so this says that no change is the one that forgets.
     is_remembered = listings.all_changes(before.listings, (id, _, _) => {
       not after.has_forgotten(id) or before.has_forgotten(id)

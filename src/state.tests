@@ -1,7 +1,8 @@
 // These tests break each rule in `State.rules` on purpose. The routes never do, so nothing else
 // would notice if a rule were weakened or removed.
+import ./exceptions { Scope }
 import ./flags { Flag, Reason, TermFound }
-import ./listing { Appeal, Decision, Outcome, Ruling, Wording }
+import ./listing { Appeal, Decision, Outcome, Phrase, Ruling, Wording }
 import ./terms { TermKind }
 
 // Returns whether the rules let `user_id` make this edit to `before`.
@@ -100,6 +101,68 @@ test "whatever their role, a seller decides nothing, and can't escape a referral
     expect not may_change("ann", role, row(status), row(:held))
     expect not may_change("ann", role, row(status), Private("ann", book()))
   }
+}
+
+fn appealed(phrase: Phrase?, reason: Reason = ivory(), title: Str = "象牙") -> Listing {
+  appeal = Appeal { reason, phrase, statement: "", at: Moment.epoch() }
+  Listing { ..flagged(:held, title), open_appeal: appeal }
+}
+
+fn tobacco() -> Reason {
+  :term(TermFound { id: "tobacco", text: "タバコ", kind: :prohibited })
+}
+
+test "an appeal is its seller's, about one of its flags, and can't be altered" {
+  open = Private("ann", appealed("象牙色"))
+  expect may_change("ann", :seller, row(:held), open)
+  expect not may_change("sato", :screener, row(:held), open)
+  expect not may_change("ann", :seller, row(:held), Private("ann", appealed(none, tobacco())))
+  expect not may_change("ann", :seller, open, Private("ann", appealed("象牙色", title: "本象牙")))
+  expect not may_change(each("ann", "sato"), :screener, open, Private("ann", appealed("象牙の")))
+}
+
+// A ruling on Ann's appeal, and the exception that's granted with it. The defaults are a fair one.
+data Grant {
+  staff: Text = "sato",
+  role: Role = :screener,
+  outcome: Outcome? = :upheld,
+  asked: Phrase? = "象牙色",
+  reason: Reason = ivory(),
+  scope: Scope = :phrase("象牙色"),
+}
+
+fn may_grant(grant: Grant) -> Bool {
+  Grant { staff, role, outcome, asked, reason, scope } = grant
+  at = Moment.epoch()
+  var before = State {}, ruled = appealed(asked)
+  before.rulebook.start_with([], at)
+  _ = before.rulebook.add_term("ivory", "象牙", :prohibited)
+  _ = before.rulebook.add_term("tobacco", "タバコ", :prohibited)
+  before.listings.put("1", Private("ann", ruled))
+  if outcome is some(given) {
+    _ = ruled.close_appeal(1, Ruling { outcome: given, note: "", staff, at })
+  }
+
+  is_allowed(before, staff, role, state => {
+    state.listings.put("1", Private("ann", ruled))
+    state.rulebook.grant("new", Exception { reason, scope, listing: "1", staff, at })
+  })
+}
+
+test "an exception only comes from an appeal that another screener upholds" {
+  expect may_grant(Grant {})
+  expect not may_grant(Grant { outcome: :denied }) and not may_grant(Grant { outcome: none })
+  expect not may_grant(Grant { staff: "ann" })
+  expect not may_grant(Grant { role: each(Role.seller, Role.authenticator) })
+}
+
+test "an exception is for the very term and phrase that were appealed" {
+  whole = Scope.wording(Wording { title: "象牙" })
+  expect may_grant(Grant { asked: none, scope: whole })
+  expect not may_grant(Grant { reason: tobacco() })
+  expect not may_grant(Grant { scope: each(Scope.phrase("象牙の"), whole) })
+  expect not may_grant(Grant { asked: none })
+  expect not may_grant(Grant { asked: none, scope: :wording(Wording { title: "本象牙" }) })
 }
 
 test "a rejected listing is remembered" {

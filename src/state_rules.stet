@@ -99,3 +99,23 @@ fn was_asked_for(exception: Exception, appealed: Listing) -> Bool {
     :wording(wording) => appeal.phrase is none and wording == appealed.wording
   }
 }
+
+// Only its seller opens an appeal, about a flag that the listing has. It ends when the words
+// change.
+fn is_appealed_fairly(was: Private<Listing>?, now: Private<Listing>?, tx: Tx) -> Bool {
+  appeal = opened(now)?.open_appeal else return true
+  earlier = opened(was) else return false
+  is_filed = earlier.open_appeal is none
+    and is_own(was, tx)
+    and earlier.flags.any(flag => flag.reason == appeal.reason)
+  changes_only_review(was, now) and (earlier.open_appeal == some(appeal) or is_filed)
+}
+
+// `was` and `now` are the listing that the exception names.
+fn was_won(exception: Exception, was: Private<Listing>?, now: Private<Listing>?, tx: Tx) -> Bool {
+  opened(was) is some(earlier)
+    and opened(now) is some(later)
+    and upholds_appeal(earlier, later, tx)
+    and not is_own(was, tx)
+    and was_asked_for(exception, earlier)
+}
