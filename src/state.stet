@@ -6,7 +6,7 @@ import server/private_rows { Private }
 import server/saved_state { Tx }
 import server/store
 import ./exceptions { Exception }
-import ./listing { Listing, Status, Verdict }
+import ./listing { Listing, Status, Verdict, Wording }
 import ./roles { Role }
 import ./rulebook { Rulebook }
 import ./screening { screen }
@@ -112,6 +112,13 @@ pub State is saved_state.Stored {
 
     kept_is_remembered = tx.keeps_rule("a rejected listing is remembered", is_remembered)
     proved require kept_is_remembered
+
+    is_faithful = book.rejections.all_changes(before.rulebook.rejections, (id, was, now) => {
+      follows_listing(was?.wording, now?.wording, listings.get(id))
+    })
+
+    kept_is_faithful = tx.keeps_rule("a rejection keeps its listing's words", is_faithful)
+    proved require kept_is_faithful
 
     within_quota = listings.all_new_values(
       before.listings,

@@ -182,6 +182,24 @@ test "a rejected listing is remembered" {
   expect not is_allowed(before, "sato", :admin, state => state.rulebook.lift_rejection("1"))
 }
 
+test "a rejection keeps its listing's words, and stands while an authenticator looks again" {
+  var before = State {}
+  before.rulebook.start_with([], Moment.epoch())
+  before.save_reviewed("1", "ann", flagged(:counterfeit))
+  before.save_reviewed("1", "ann", flagged(each(Status.counterfeit, Status.referred)))
+  before.save_reviewed("2", "ann", book())
+  for id in ["1", "2", "3"] {
+    expect not is_allowed(
+      before,
+      "sato",
+      :admin,
+      state => state.rulebook.add_rejection(id, book().wording),
+    )
+  }
+
+  expect not is_allowed(before, "sato", :admin, state => state.rulebook.lift_rejection("1"))
+}
+
 test "a seller has at most 5,000 listings" {
   count = each(5_000, 5_001)
   allowed = is_allowed(State {}, "ann", :seller, state => {

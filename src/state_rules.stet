@@ -119,3 +119,13 @@ fn was_won(exception: Exception, was: Private<Listing>?, now: Private<Listing>?,
     and not is_own(was, tx)
     and was_asked_for(exception, earlier)
 }
+
+// A rejection takes its words from a rejected listing, and stands until that's cleared. That
+// includes a counterfeit that has been referred again.
+fn follows_listing(was: Wording?, now: Wording?, row: Private<Listing>?) -> Bool {
+  was == now or match status_of(row) {
+    some(:rejected | :counterfeit) => now == opened(row)?.wording
+    some(:published | :held | :needs_correction) => now is none
+    some(:referred) | none => false
+  }
+}
