@@ -1,8 +1,6 @@
 // The routes for appealing a flag, ruling on appeals, and managing the exceptions that they win.
-import error
 import json { Json }
 import server/http { Created, Reply, Request, Response, SignedIn, Staff }
-import server/private_rows { Private }
 import server/verbs { Verbs }
 import ./access
 import ./exceptions { Exception, Scope }
@@ -10,7 +8,7 @@ import ./flags { Reason }
 import ./listing { Appeal, Note, Outcome, Phrase, Ruling, Wording }
 import ./pages { Page, Wanted }
 import ./screening { screen }
-import ./spelling { Normalizer }
+import ./selling { NewAppeal }
 import ./state { database }
 import ./views { ExceptionView, Summary, exception_view, summary, view }
 
@@ -22,36 +20,10 @@ pub fn add_routes(edit router: http.Router<Text>) {
   router.write("DELETE /exceptions/:id", revoke)
 }
 
-// `flag` is a position in that version's flags.
-data NewAppeal is Json { version: Int, flag: Int, phrase: Phrase?, statement: Note = "" }
-
 fn file_appeal(caller: SignedIn<Text>, request: Request, id: Str, new: NewAppeal) -> Response {
   database.write(request, caller, (state, tx) => {
-    viewer = access.writer_for(tx)
-    var own = access.find_own_listing(state, viewer, id)
-    own.check_version(new.version)
-    flag = error.check_field("flag", own.flags.get(new.flag), "isn't one of the listing's flags")
-    reason = copy flag.reason
-    if new.phrase is some(phrase) {
-      check_phrase(state.rulebook.normalizer(), own.wording, reason, phrase)
-    }
-
-    own.appeal(Appeal { reason, phrase: new.phrase, statement: new.statement, at: tx.now })
-    state.listings.put(id, Private(viewer.id, own))
-    Created(view(viewer, id, viewer.id, own)).respond()
+    Created(selling.appeal(edit state, access.writer_for(tx), id, new, tx.now)).respond()
   })
-}
-
-// A seller can only ask to have words excused that they really used.
-fn check_phrase(normalizer: Normalizer, wording: Wording, reason: Reason, phrase: Phrase) {
-  :term(found) = reason else fail bad_phrase("can only be given for a restricted term")
-  if not Scope.phrase(phrase).shelters_any(normalizer, wording, found.text) {
-    fail bad_phrase("must be words from the listing that hold the flagged term, and more than it")
-  }
-}
-
-fn bad_phrase(why: Literal) -> error.Error {
-  error.with_field(error.bad_request("{why}", code: "bad_phrase"), "phrase")
 }
 
 // The listings that have an open appeal, longest waiting first.

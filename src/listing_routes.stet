@@ -1,12 +1,11 @@
 // The routes for sellers' listings.
 import json { Json }
 import server/http { Created, Reply, Request, Response, SignedIn }
-import server/private_rows { Private }
 import server/verbs { Verbs }
 import ./access
 import ./listing { Description, Listing, Title, Wording }
 import ./pages { Page, Wanted }
-import ./screening { screen }
+import ./selling
 import ./state { database }
 import ./views { ListingView, Summary, summary, view }
 
@@ -25,10 +24,8 @@ fn Draft.wording(self) -> Wording { Wording { title: @title, description: @descr
 // Screening is part of the change, so it can't miss a term that was added a moment earlier.
 fn create(caller: SignedIn<Text>, request: Request, draft: Draft) -> Response {
   database.write(request, caller, (state, tx) => {
-    id = tx.new_id()
-    new = Listing(draft.wording(), screen(state.rulebook, draft.wording()), tx.now)
-    state.listings.insert(id, Private(tx.user_id, new))
-    Created(view(access.writer_for(tx), id, tx.user_id, new)).respond()
+    viewer = access.writer_for(tx)
+    Created(selling.submit(edit state, viewer, tx.new_id(), draft.wording(), tx.now)).respond()
   })
 }
 
@@ -43,27 +40,18 @@ fn list(caller: SignedIn<Text>, request: Request, wanted: Wanted) -> Page<Summar
 }
 
 fn show(caller: SignedIn<Text>, request: Request, id: Str) -> ListingView {
-  database.read(request, state => {
-    viewer = access.viewer_for(caller)
-    (seller, found) = access.find_listing(state, viewer, id)
-    view(viewer, id, seller, found)
-  })
+  database.read(request, state => selling.show(state, access.viewer_for(caller), id))
 }
 
 fn reword(caller: SignedIn<Text>, request: Request, id: Str, draft: Draft) -> Response {
   database.write(request, caller, (state, tx) => {
-    viewer = access.writer_for(tx)
-    var own = access.find_own_listing(state, viewer, id)
-    own.reword(draft.wording(), screen(state.rulebook, draft.wording()))
-    state.listings.put(id, Private(viewer.id, own))
-    http.json_of(200, view(viewer, id, viewer.id, own))
+    http.json_of(200, selling.reword(edit state, access.writer_for(tx), id, draft.wording()))
   })
 }
 
 fn withdraw(caller: SignedIn<Text>, request: Request, id: Str) -> Response {
   database.write(request, caller, (state, tx) => {
-    access.find_own_listing(state, access.writer_for(tx), id).check_editable()
-    state.listings.remove(id)
+    selling.withdraw(edit state, access.writer_for(tx), id)
     http.empty(204)
   })
 }

@@ -15,6 +15,7 @@ import ./access
 import ./accounts
 import ./appeal_routes
 import ./listing_routes
+import ./privacy
 import ./review_routes
 import ./roles { Role }
 import ./rulebook_routes

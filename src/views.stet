@@ -1,4 +1,6 @@
 // Listings and exceptions as clients see them.
+part views_claims
+
 import format { Flat }
 import json { Json }
 import ./access { Audience, Viewer }
@@ -96,31 +98,9 @@ fn ruling_view(audience: Audience, ruling: Ruling) -> RulingView {
   RulingView { outcome, note, at, staff: if audience is :reviewer { staff } else { none } }
 }
 
-// Whether it names the flag's term, if any, and has a passage for each of its spans and no others.
-spec fn shows_flag(sent: FlagView, flag: Flag, title: [Char], description: [Char]) -> Bool {
-  Flag { reason, in_title, in_description } = flag
-  names_reason = match reason {
-    :term(found) => sent.reason.value.term == some(found.text)
-    :resemblance(_) => sent.reason.value.kind is :resemblance
-  }
-
-  names_reason
-    and sent.passages.size == in_title.size + in_description.size
-    and every at, span in in_title { quotes(sent.passages[at], :title, title, span) }
-    and every at, span in in_description {
-      quotes(sent.passages[in_title.size + at], :description, description, span)
-    }
-}
-
-spec fn quotes(sent: Passage, field: Field, typed: [Char], span: Span) -> Bool {
-  sent.field == field
-    and (sent.start == span.start and sent.end == span.end)
-    and span.start <= span.end <= typed.size
-    and utf8_chars(sent.text) == typed[span.start..span.end].map(c => Int(u32(c)))
-}
-
 fn flag_view(audience: Audience, flag: Flag, title: [Char], description: [Char]) -> FlagView {
   claim shows_flag(result, flag, title, description)
+  claim result.reason == reason_view(audience, flag.reason)
 
   passages = flag.in_title.map(span => passage(:title, title, span))
     + flag.in_description.map(span => passage(:description, description, span))
