@@ -12,13 +12,18 @@
   five Latin letters. A listing is held if 40% of the two texts' fragments are common to both, or if
   it has 40% of those of a rejection with at least 12. That was tuned on a few made-up listings. It
   misses a rewrite that shares few words, and shared boilerplate can hold an innocent listing.
+- **What may a seller learn of someone else's rejected listing?** That theirs resembles one, and which
+  of their own passages it shares, since the spec has them see those. So someone who knows much of a
+  rejected text can test guesses at the rest. Staff who review another's listing are told the
+  rejection's id and the score. Screeners can read every listing and exception, so `GET /exceptions`
+  also tells them that, and who ruled, for an appeal that they won themselves.
 - **Can a seller appeal a verdict, or only a flag?** Only a flag. The verdict falls once none is left.
 
 ## Rules that must always hold
 1. Every flagged passage points to the exact characters that I typed.
 2. Spellings that normalize alike get the same screening result.
 3. An exception won for one phrase never excuses a different restricted term, or the same term
-   outside that phrase.
+   outside that phrase. It only comes from an upheld appeal, for just what was appealed.
 4. A flagged listing isn't published until staff have passed the very words that it has now or
    excused every flag, and nobody decides about their own listing.
 5. Once a listing is referred, only an authenticator can settle it.
@@ -40,6 +45,7 @@
   rejections have caught up. With up to a few hundred rejections there's no wait.
 - Only the closest rejection is flagged. Sellers aren't told which it is, or who made a decision.
   That goes for staff too, on their own listings.
+- Fragments are compared by a short hash, so a resemblance's passage can be a chance match.
 - Listings that are nothing but ignored characters all resemble each other.
 - An edit is screened like a new listing, so a clean correction is published without a second look.
   It drops any open appeal. A referred, rejected or counterfeit listing can't be edited or withdrawn.
