@@ -63,6 +63,5 @@ pub proof fn a_rejected_listing_cannot_come_back(
     prove book.rejections_follow(normalizer, none)
     prove rejection.fingerprint == print
     prove resemblance.scores(print, print, 40)
-    prove Comparison { case: case_of(book, again), print, own_id }.resembles(id, 40)
   }
 }

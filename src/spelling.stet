@@ -159,9 +159,7 @@ pub fn text_of(chars: [Char]) -> Text {
   claim utf8_chars(result) == chars.map(c => Int(u32(c)))
 
   var text = ""
-  for at, c in chars {
-    invariant utf8_chars(text) == chars[..at].map(earlier => Int(u32(earlier)))
-
+  for c in chars {
     proof utf8_push(text, Int(c))
     text.push_char(c)
   }

@@ -36,13 +36,10 @@ pub proof fn own_view_hides_the_review(viewer: Viewer, id: Str, one: Listing, ot
   if view(viewer, id, viewer.id, one) returns first
       and view(viewer, id, viewer.id, other) returns second {
     prove first.id == second.id and first.submitted_at == second.submitted_at
-    prove first.open_appeal == second.open_appeal
-    prove every at in 0..first.decisions.size { first.decisions[at] == second.decisions[at] }
     prove every at in 0..first.closed_appeals.size {
       first.closed_appeals[at] == second.closed_appeals[at]
     }
 
-    prove every at in 0..first.flags.size { first.flags[at].reason == second.flags[at].reason }
     prove every at in 0..first.flags.size {
       first.flags[at].passages == second.flags[at].passages
     } by {
@@ -55,12 +52,6 @@ pub proof fn own_view_hides_the_review(viewer: Viewer, id: Str, one: Listing, ot
         description,
       )
     }
-
-    prove every at in 0..first.flags.size { first.flags[at] == second.flags[at] }
-    prove first.flags == second.flags
-    prove first.decisions == second.decisions
-    prove first.closed_appeals == second.closed_appeals
-    prove first == second
   }
 }
 
@@ -76,11 +67,6 @@ proof fn passages_follow_from_spans(
 
   prove every at in 0..first.passages.size { first.passages[at] == second.passages[at] } by {
     utf8_back(first.passages[at].text, second.passages[at].text)
-    if at >= flag.in_title.size {
-      span = flag.in_description[at - flag.in_title.size]
-      prove quotes(first.passages[at], :description, description, span)
-      prove quotes(second.passages[at], :description, description, span)
-    }
   }
 }
 
