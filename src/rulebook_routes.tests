@@ -28,6 +28,24 @@ test "staff add to the starting tables, and what they remove stays removed" {
   })
 }
 
+test "a spelling is shown as normalizing like a term just when it's held for that term" {
+  with_server(() => {
+    (admin, ann) = (log_in("admin"), sign_up("ann"))
+    (removed, term, typed) = each(
+      ("kana", "タバコ", "ﾀﾊﾞｺ"),
+      ("voicing", "タバコ", "ﾀﾊﾞｺ"),
+      ("symbols", "タバコ", "ﾀﾊﾞｺ"),
+      ("width", "大麻", "大\u{2fa15}"),
+    )
+    expect admin.delete("/tables/{removed}").status() == 204
+    _ = restrict(admin, term)
+
+    shown = admin.get("/terms").text_at("items.0.normalized")
+    expect normalized(admin, term) == shown
+    expect (normalized(admin, typed) == shown) == (submit(ann, typed).text_at("status") == "held")
+  })
+}
+
 test "a table that can't be merged is refused, and names the character" {
   with_server(() => {
     admin = log_in("admin")
