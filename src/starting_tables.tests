@@ -41,3 +41,23 @@ test "normalizing twice changes nothing" (text: Text) {
   expect standard.letters_of(text_of(letters)) == letters
   expect standard.letters_of(readable(letters)) == letters
 }
+
+test "under any of the tables, two forms of a text are shown alike just when they normalize alike" (
+  is_in_force: [Bool; 4],
+  drawn: Text,
+) {
+  var in_force = List<SpellingTable>()
+  for at, (_, spelling_table) in all {
+    if is_in_force[at] { in_force.push(spelling_table) }
+  }
+
+  normalizer = tables.merge(in_force)
+
+  for text in [drawn, "ば", "バ", "ﾊﾟ", "ヷ", "ゞ", "é", "담", "\u{2126}", "\u{2fa15}"] {
+    own = normalizer.letters_of(text)
+    for form in [unicode.nfc(text), unicode.nfd(text), unicode.nfkc(text), unicode.nfkd(text)] {
+      other = normalizer.letters_of(form)
+      expect (readable(own) == readable(other)) == (own == other)
+    }
+  }
+}
