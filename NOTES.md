@@ -38,6 +38,7 @@
   can't span the title and the description.
 - Voicing counts: バッグ isn't バック, and たばこ゛ isn't たばこ. A voicing mark that can't voice the
   letter before it is dropped.
+- Staff are shown a voicing mark on a dotted circle, as in ハ◌゙, if the tables don't make that バ.
 - A spelling of several characters, such as a kanji's reading, has to be added as a term of its own.
 - A table is refused if it contradicts another, loops, turns a character into more than 8 letters or
   leaves a term with none. A term is refused if it has no letters, or normalizes like another.

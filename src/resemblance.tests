@@ -1,4 +1,3 @@
-import ./spelling { readable }
 import ./starting_tables { standard }
 
 fn print_of(text: Str) -> Fingerprint { fingerprint([], standard.letters_of(text)) }
@@ -55,5 +54,6 @@ test "the shared runs are joined, and leave out what's new" {
   runs = shared_runs(letters, print_of(seal))
 
   // The last m is left out, since any fragment that has it goes on into 青, which is new.
-  expect runs.map(run => readable(letters[run.start..run.end])) == ["直径15mm長さ60m", "遺品整理"]
+  expect runs.map(run => standard.readable(letters[run.start..run.end]))
+    == ["直径15mm長さ60m", "遺品整理"]
 }

@@ -7,7 +7,7 @@ import server/verbs { Verbs }
 import ./access
 import ./listing { Description }
 import ./pages { Page, Wanted }
-import ./spelling { readable }
+import ./spelling { Normalizer }
 import ./state { database }
 import ./tables { SpellingTable }
 import ./terms { Term, TermKind, TermText }
@@ -76,24 +76,23 @@ data Normalized is Json { normalized: Text }
 // Lets staff try out their tables.
 fn normalize(staff: Staff<Text>, sample: Sample) -> Normalized {
   access.permit(staff, :screen)
-  Normalized {
-    normalized: readable(database.state().rulebook.normalizer().letters_of(sample.text)),
-  }
+  normalizer = database.state().rulebook.normalizer()
+  Normalized { normalized: normalizer.readable(normalizer.letters_of(sample.text)) }
 }
 
 data NewTerm is Json { text: TermText, kind: TermKind }
 data TermView is Json { id: Text, text: Text, kind: TermKind, normalized: Text }
 
-fn term_view(id: Str, term: Term) -> TermView {
-  TermView { id, text: term.text, kind: term.kind, normalized: readable(term.letters) }
+fn term_view(normalizer: Normalizer, id: Str, term: Term) -> TermView {
+  TermView { id, text: term.text, kind: term.kind, normalized: normalizer.readable(term.letters) }
 }
 
 fn list_terms(staff: Staff<Text>, request: Request, wanted: Wanted) -> Page<TermView> {
   access.permit(staff, :screen)
   database.read(request, state => {
-    Page(
-      state.rulebook.terms.all().page(wanted.from, wanted.limit, (id, term) => term_view(id, term))
-    )
+    normalizer = state.rulebook.normalizer()
+    rows = state.rulebook.terms.all()
+    Page(rows.page(wanted.from, wanted.limit, (id, term) => term_view(normalizer, id, term)))
   })
 }
 
@@ -101,7 +100,8 @@ fn add_term(staff: Staff<Text>, request: Request, new: NewTerm) -> Response {
   access.permit(staff, :configure)
   database.write(request, staff, (state, tx) => {
     id = tx.new_id()
-    Created(term_view(id, state.rulebook.add_term(id, new.text, new.kind))).respond()
+    term = state.rulebook.add_term(id, new.text, new.kind)
+    Created(term_view(state.rulebook.normalizer(), id, term)).respond()
   })
 }
 

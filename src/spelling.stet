@@ -167,5 +167,21 @@ pub fn text_of(chars: [Char]) -> Text {
   text
 }
 
-// Letters as staff would read them, with each voicing mark joined to its kana.
-pub fn readable(letters: [Char]) -> Text { unicode.nfc(text_of(letters)) }
+// Letters as staff would read them. Different letters have to look different, so a voicing mark is
+// only joined to its kana if the tables would split them again. Any other sits on a dotted circle.
+pub fn Normalizer.readable(self, letters: [Char]) -> Text {
+  var shown = List<Char>()
+  for letter in letters {
+    if not is_voicing_mark(letter) {
+      shown.push(letter)
+    } else if shown.last() is some(kana)
+        and unicode.compose_chars(kana, letter) is some(voiced)
+        and @letters_of("{voiced}") == [kana, letter] {
+      shown[shown.size - 1] = voiced
+    } else {
+      shown.extend(['◌', letter])
+    }
+  }
+
+  text_of(shown)
+}

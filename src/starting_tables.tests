@@ -1,4 +1,4 @@
-import ./spelling { Normalizer, readable }
+import ./spelling { Normalizer }
 
 pub const standard: Normalizer = merged()
 
@@ -6,7 +6,7 @@ fn merged() -> Normalizer {
   tables.merge(all.map(((_, each)) => each)) catch _ { panic("a clash") }
 }
 
-fn normalized(text: Str) -> Text { readable(standard.letters_of(text)) }
+fn normalized(text: Str) -> Text { standard.readable(standard.letters_of(text)) }
 
 expect normalized(each("たばこ", "タバコ", "ﾀﾊﾞｺ", "たﾊﾞコ", "タハ゛コ", "た・ば・こ", "㋟㋩ﾞ㋙"))
   == "たばこ"
@@ -39,7 +39,7 @@ test "every kana normalizes as its other widths and its other syllabary do" {
 test "normalizing twice changes nothing" (text: Text) {
   letters = standard.letters_of(text)
   expect standard.letters_of(text_of(letters)) == letters
-  expect standard.letters_of(readable(letters)) == letters
+  expect standard.letters_of(standard.readable(letters)) == letters
 }
 
 test "under any of the tables, two forms of a text are shown alike just when they normalize alike" (
@@ -57,7 +57,7 @@ test "under any of the tables, two forms of a text are shown alike just when the
     own = normalizer.letters_of(text)
     for form in [unicode.nfc(text), unicode.nfd(text), unicode.nfkc(text), unicode.nfkd(text)] {
       other = normalizer.letters_of(form)
-      expect (readable(own) == readable(other)) == (own == other)
+      expect (normalizer.readable(own) == normalizer.readable(other)) == (own == other)
     }
   }
 }
