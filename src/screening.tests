@@ -27,6 +27,13 @@ test "a passage is what was typed, from the term's first character to its last" 
   expect flagged(book, "たはこ、たばご、たばのこ").is_empty()
 }
 
+test "a term isn't hidden by its case, its accents, its style or the size of its kana" {
+  book = book_with(["GUCCI", "CHANEL", "Tiffany", "водка", "タバコ", "大麻"])
+  for typed in ["GỤCCỊ", "𝔾𝕌ℂℂ𝕀", "𝑐ℎ𝑎𝑛𝑒𝑙", "Tiﬀany", "ВОДКА", "タバ\u{1b155}", "大\u{2fa15}"] {
+    expect flagged(book, typed) == [typed]
+  }
+}
+
 test "a term inside another is flagged too" {
   expect flagged(book_with(["大麻", "大麻草"]), "大麻草") == ["大麻", "大麻草"]
 }
