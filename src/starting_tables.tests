@@ -36,6 +36,22 @@ test "every kana normalizes as its other widths and its other syllabary do" {
   }
 }
 
+test "every letter and number in Unicode normalizes as its plain form and its lower case do" {
+  for code in 0..=0x10_ffff {
+    c = Char.of(u32(code)) else continue
+    if unicode.category(c).label[0] is not 'L' | 'N' { continue }
+
+    // A table has no room for the 11,172 Hangul syllables, or for a ligature of 18 characters.
+    if c is '가'..='힣' | '\u{fdfa}' { continue }
+    for form in [unicode.nfkd("{c}"), unicode.lower("{c}")] {
+      expect (c, standard.letters_of("{c}")) == (c, standard.letters_of(form))
+    }
+  }
+}
+
+// A symbol that only stands for letters can't be used to split a term.
+expect normalized("タ™バ℃コ№") == "たばこ"
+
 test "normalizing twice changes nothing" (text: Text) {
   letters = standard.letters_of(text)
   expect standard.letters_of(text_of(letters)) == letters
