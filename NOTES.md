@@ -33,7 +33,8 @@
 
 ## Other rules that a user would notice
 - The starting tables ignore case, accents, the size of kana and the long vowel mark. So コーチ is
-  found in こちら, until someone wins an exception for that.
+  found in こちら, until someone wins an exception for that. They don't equate lookalikes, such as
+  ø and o, or a Hangul syllable and its parts.
 - Spaces and punctuation are ignored too, so a term or an excused phrase can span two sentences. It
   can't span the title and the description.
 - Voicing counts: バッグ isn't バック, and たばこ゛ isn't たばこ. A voicing mark that can't voice the

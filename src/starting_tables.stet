@@ -10,28 +10,35 @@ pub const all: List<(Text, SpellingTable)> = [
   ("symbols", symbols()),
 ]
 
-// The blocks whose characters are other forms of ordinary ones.
-const variant_blocks: List<(Char, Char)> = [
-  ('A', 'Z'),
-  ('À', 'ɏ'),                  // accented Latin letters
-  ('\u{2460}', '\u{24ff}'),    // circled letters and digits
-  ('\u{2f00}', '\u{2fdf}'),    // radicals that look like kanji
-  ('\u{31f0}', '\u{33ff}'),    // circled kana, and words in a square
-  ('\u{f900}', '\u{faff}'),    // duplicate kanji
-  ('\u{ff00}', '\u{ffef}'),    // full-width and half-width forms
-  ('\u{1d400}', '\u{1d7ff}'),  // bold, italic and script letters
-  ('\u{1f100}', '\u{1f2ff}'),  // letters and kana in boxes
-]
-
+// Letters and numbers become their plain forms, in lower case.
 fn width() -> SpellingTable {
   var result = SpellingTable {}
-  for (first, last) in variant_blocks {
-    for c in characters(first, last) {
-      add(edit result, c, unicode.fold_simple(unicode.nfkd("{c}")))
-    }
+  for c in characters('0', '\u{2ffff}') {
+    if is_spelled_out(c) { add(edit result, c, plain_form(c)) }
   }
 
   result
+}
+
+// Most symbols are left to be ignored. If ™ became letters, inserting it would split a term.
+fn is_spelled_out(c: Char) -> Bool {
+  match c {
+    'ぁ'..='ゞ' | 'ァ'..='ヾ' => false  // The kana and voicing tables have these.
+    '가'..='힣' | '\u{fdfa}' => false   // too many for a table, and too long
+    '\u{2460}'..='\u{24ff}' => true     // circled letters
+    '\u{2f00}'..='\u{2fdf}' => true     // radicals that look like kanji
+    '\u{3200}'..='\u{33ff}' => true     // circled kana, and words in a square
+    '\u{ff00}'..='\u{ffef}' => true     // full-width and half-width forms
+    '\u{1d400}'..='\u{1d7ff}' => true   // bold and italic signs
+    '\u{1f100}'..='\u{1f2ff}' => true   // letters and kana in boxes
+    else => unicode.category(c).label[0] is 'L' | 'N'
+  }
+}
+
+// Only letters are folded, or the accent under ᾳ would become one.
+fn plain_form(c: Char) -> Text {
+  parts = unicode.nfkd("{c}").char_list()
+  text_of(parts.map(part => if unicode.is_letter(part) { unicode.fold_char(part) } else { part }))
 }
 
 // Katakana become hiragana, and small kana become large ones.
@@ -44,6 +51,11 @@ fn kana() -> SpellingTable {
     "あいうえおつやゆよわかけ".char_list(),
   )
   add_pairs(edit result, characters('ㇰ', 'ㇿ'), "くしすとぬはひふへほむらりるれろ".char_list())
+  add_pairs(
+    edit result,
+    "\u{1b132}\u{1b150}\u{1b151}\u{1b152}\u{1b155}\u{1b164}\u{1b165}\u{1b166}\u{1b167}".char_list(),
+    "こゐゑをこゐゑをん".char_list(),
+  )
   add_pairs(edit result, "ヷヸヹヺヽヾ".char_list(), "わゐゑをゝゞ".char_list())
   result
 }
@@ -62,7 +74,10 @@ fn symbols() -> SpellingTable {
 
 fn characters(first: Char, last: Char) -> List<Char> {
   var result = List<Char>()
-  for code in Int(first)..=Int(last) { result.push(Char.of(u32(code)) else panic("a surrogate")) }
+  for code in Int(first)..=Int(last) {
+    if Char.of(u32(code)) is some(c) { result.push(c) }  // A surrogate isn't a character.
+  }
+
   result
 }
 

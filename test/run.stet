@@ -118,7 +118,7 @@ fn main() {
   })
 
   for number in 1..=3 { _ = put_table(admin, number, 10_000) }
-  _ = put_table(admin, 4, 6_000)
+  _ = put_table(admin, 4, 3_000)
 
   // This changes every term and fingerprint.
   timed("saving the largest table, with almost the most entries in all", () => {
