@@ -123,6 +123,24 @@ test "screeners can see and revoke an exception, and it goes when its term does"
   })
 }
 
+test "the exceptions tell a screener no more about their own appeal than their listing does" {
+  with_market((Market { admin, screener, ann, .. }) => {
+    original = give_verdict(admin, submit(ann, "象牙の箸置き五個組"), "reject")
+    won = rule_on(admin, appeal(screener, submit(screener, "陶器の箸置き五個組"), 0), "upheld")
+    if each(false, true) { expect screener.delete(path_of(won)).status() == 204 }
+
+    (own, others) = (screener.get("/exceptions"), admin.get("/exceptions"))
+    expect own.text_at("items.0.title") == "陶器の箸置き五個組"
+    for secret in [
+      original.text_at("id"),
+      "percent",
+      won.text_at("closed_appeals.0.ruling.staff"),
+    ] {
+      expect others.contains(secret) and not own.contains(secret)
+    }
+  })
+}
+
 test "whatever fails, and whoever rules at once, an exception is saved just when its appeal is upheld" {
   set_time_limit(120s)
   with_market((Market { admin, screener, ann, .. }) => {
