@@ -2,7 +2,8 @@
 import server/scenarios { Reply, TestClient, anonymous }
 import server/two_worlds
 import ./helpers {
-  appeal, appoint, give_verdict, log_in, path_of, restrict, sign_up, submit, with_server, wording,
+  appeal, appoint, give_verdict, log_in, path_of, restrict, rule_on, sign_up, submit, with_server,
+  wording,
 }
 
 with scenarios
@@ -35,5 +36,27 @@ test "copying part of a rejected listing reveals nothing about the rest of it" {
     edited = copier.put(path_of(held), wording("白いハンコ", seal))
     expect appeal(copier, edited, 0).status() == 201
     worlds.also_get(["/listings?limit=1"])
+  })
+}
+
+fn reviewed(staff: TestClient, appealed: Reply) -> Reply {
+  rule_on(staff, give_verdict(staff, appealed, "request_correction"), "upheld")
+}
+
+test "no route tells a screener which colleague reviewed their own listing" {
+  set_time_limit(120s)
+  two_worlds.run(with_server, worlds => {
+    _ = restrict(log_in("admin"), "象牙")
+    seller = appoint("bo", "screener")
+    (sato, ito) = (appoint("sato", "screener"), appoint("ito", "screener"))
+    appealed = appeal(seller, submit(seller, "象牙色の箸"), 0, "象牙色")
+    won = worlds.secretly_either(
+      owner: sato,
+      outsiders: [seller],
+      () => reviewed(sato, appealed),
+      () => reviewed(ito, appealed),
+    )
+
+    expect won.text_at("status") == "published"
   })
 }
