@@ -15,8 +15,7 @@
 - **What may a seller learn of someone else's rejected listing?** That theirs resembles one, and which
   of their own passages it shares, since the spec has them see those. So someone who knows much of a
   rejected text can test guesses at the rest. Staff who review another's listing are told the
-  rejection's id and the score. Screeners can read every listing and exception, so `GET /exceptions`
-  also tells them that, and who ruled, for an appeal that they won themselves.
+  rejection's id and the score.
 - **Can a seller appeal a verdict, or only a flag?** Only a flag. The verdict falls once none is left.
 
 ## Rules that must always hold
@@ -46,7 +45,7 @@
 - After the tables change, submitting, editing and upholding get 503 with Retry-After until the
   rejections have caught up. With up to a few hundred rejections there's no wait.
 - Only the closest rejection is flagged. Sellers aren't told which it is, or who made a decision.
-  That goes for staff too, on their own listings.
+  That goes for staff too, on their own listings and the exceptions that those won.
 - Fragments are compared by a short hash, so a resemblance's passage can be a chance match.
 - Listings that are nothing but ignored characters all resemble each other.
 - An edit is screened like a new listing, so a clean correction is published without a second look.

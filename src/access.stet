@@ -5,6 +5,7 @@ import error
 import server/http
 import server/private_rows { Private }
 import server/saved_state { Tx }
+import ./exceptions { Exception }
 import ./listing { Listing, Status }
 import ./roles { Duty, Role, role_of }
 import ./state { State }
@@ -35,6 +36,13 @@ pub type Audience = seller | reviewer
 // Staff can sell too, and on their own listings they're sellers like any other.
 pub fn Viewer.audience_for(self, seller: Str) -> Audience {
   if @role is :seller or @id == seller { :seller } else { :reviewer }
+}
+
+// If there's no record of who won an exception, it may be the viewer's own.
+pub fn exception_audience(state: State, viewer: Viewer, exception: Exception) -> Audience {
+  if exception.seller is some(seller) { return viewer.audience_for(seller) }
+  stored = state.listings.get(exception.listing) else return :seller
+  viewer.audience_for(stored.owner)
 }
 
 fn Viewer.may_review(self, status: Status) -> Bool {

@@ -60,6 +60,7 @@ fn rule(staff: Staff<Text>, request: Request, id: Str, new: NewRuling) -> Respon
         listing: id,
         staff: viewer.id,
         at: tx.now,
+        seller,
       }
 
       state.rulebook.grant(tx.new_id(), exception)
@@ -74,8 +75,10 @@ fn rule(staff: Staff<Text>, request: Request, id: Str, new: NewRuling) -> Respon
 fn list_exceptions(staff: Staff<Text>, request: Request, wanted: Wanted) -> Page<ExceptionView> {
   access.permit(staff, :screen)
   database.read(request, state => {
-    Page(state.rulebook.exceptions.all()
-      .page(wanted.from, wanted.limit, (id, exception) => { exception_view(id, exception) }))
+    viewer = access.viewer_for(http.caller_of_staff(staff))
+    Page(state.rulebook.exceptions.all().page(wanted.from, wanted.limit, (id, exception) => {
+      exception_view(access.exception_audience(state, viewer, exception), id, exception)
+    }))
   })
 }
 

@@ -9,7 +9,14 @@ import ./terms { Word, occurrences, occurs_at }
 pub type Scope = phrase(Phrase) | wording(Wording)
 
 // It only ever excuses the one term or rejection in `reason`. The other fields say who won it.
-pub data Exception { reason: Reason, scope: Scope, listing: Text, staff: Text, at: Moment }
+pub data Exception {
+  reason: Reason,
+  scope: Scope,
+  listing: Text,
+  staff: Text,
+  at: Moment,
+  seller: Text? = none,  // The listing may be withdrawn. Only older rows have none.
+}
 
 pub spec fn Scope.names_wording(
   self,

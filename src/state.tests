@@ -129,10 +129,11 @@ data Grant {
   asked: Phrase? = "象牙色",
   reason: Reason = ivory(),
   scope: Scope = :phrase("象牙色"),
+  seller: Text? = "ann",
 }
 
 fn may_grant(grant: Grant) -> Bool {
-  Grant { staff, role, outcome, asked, reason, scope } = grant
+  Grant { staff, role, outcome, asked, reason, scope, seller } = grant
   at = Moment.epoch()
   var before = State {}, ruled = appealed(asked)
   before.rulebook.start_with([], at)
@@ -145,7 +146,7 @@ fn may_grant(grant: Grant) -> Bool {
 
   is_allowed(before, staff, role, state => {
     state.listings.put("1", Private("ann", ruled))
-    state.rulebook.grant("new", Exception { reason, scope, listing: "1", staff, at })
+    state.rulebook.grant("new", Exception { reason, scope, listing: "1", staff, at, seller })
   })
 }
 
@@ -163,6 +164,10 @@ test "an exception is for the very term and phrase that were appealed" {
   expect not may_grant(Grant { scope: each(Scope.phrase("象牙の"), whole) })
   expect not may_grant(Grant { asked: none })
   expect not may_grant(Grant { asked: none, scope: :wording(Wording { title: "本象牙" }) })
+}
+
+test "an exception records the seller who won it" {
+  expect not may_grant(Grant { seller: "bo" }) and not may_grant(Grant { seller: none })
 }
 
 test "a rejected listing is remembered" {

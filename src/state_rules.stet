@@ -118,6 +118,7 @@ fn was_won(exception: Exception, was: Private<Listing>?, now: Private<Listing>?,
     and upholds_appeal(earlier, later, tx)
     and not is_own(was, tx)
     and was_asked_for(exception, earlier)
+    and exception.seller == was?.owner
 }
 
 // A rejection takes its words from a rejected listing, and stands until that's cleared. That

@@ -88,14 +88,18 @@ pub fn view(viewer: Viewer, id: Str, seller: Str, shown: Listing) -> ListingView
   }
 }
 
+fn staff_view(audience: Audience, staff: Str) -> Text? {
+  if audience is :reviewer { staff } else { none }
+}
+
 fn decision_view(audience: Audience, decision: Decision) -> DecisionView {
   Decision { verdict, note, staff, at } = decision
-  DecisionView { verdict, note, at, staff: if audience is :reviewer { staff } else { none } }
+  DecisionView { verdict, note, at, staff: staff_view(audience, staff) }
 }
 
 fn ruling_view(audience: Audience, ruling: Ruling) -> RulingView {
   Ruling { outcome, note, staff, at } = ruling
-  RulingView { outcome, note, at, staff: if audience is :reviewer { staff } else { none } }
+  RulingView { outcome, note, at, staff: staff_view(audience, staff) }
 }
 
 fn flag_view(audience: Audience, flag: Flag, title: [Char], description: [Char]) -> FlagView {
@@ -143,13 +147,20 @@ pub data ExceptionView is Json {
   title: Text? = none,
   description: Text? = none,
   listing: Text,
-  staff: Text,
+  staff: Text?,
   at: Moment,
 }
 
-pub fn exception_view(id: Str, exception: Exception) -> ExceptionView {
-  Exception { reason, scope, listing, staff, at } = exception
-  common = ExceptionView { id, reason: reason_view(:reviewer, reason), listing, staff, at }
+pub fn exception_view(audience: Audience, id: Str, exception: Exception) -> ExceptionView {
+  Exception { reason, scope, listing, staff, at, .. } = exception
+  common = ExceptionView {
+    id,
+    reason: reason_view(audience, reason),
+    listing,
+    staff: staff_view(audience, staff),
+    at,
+  }
+
   match scope {
     :phrase(phrase) => ExceptionView { ..common, phrase }
     :wording(words) => ExceptionView {
