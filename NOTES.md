@@ -1,22 +1,41 @@
 # Notes
 
 ## Open questions about the spec
+- **Should a voicing mark be able to hide a term?** Today it can, even across symbols and by accident:
+  `ナイフ☆ﾟ` and `ナイフ (ﾟ∀ﾟ)` are read as ナイプ, and `゛タバコ゛` as タバゴ, so they're published. That
+  follows from ignoring inserted symbols, as in `ﾊ･ﾞ`, while voicing counts. The table
+  `{"replace":{"\u309a":"","\u3099":""}}` stops it, but then ナイフ is found in 使わないプリンター, and
+  バック in バッグ. Its first entry alone covers the decorations. Reading a detached mark both ways
+  would avoid that cost, but inserting a symbol could then change a result.
+- **Is ㊙ a letter or a symbol?** The starting tables read it, 🈲 and ① as letters, so `象㊙牙` is
+  published. They ignore 🅰 and 🅐 as symbols, so `🅶🆄🅲🅲🅸` is too. Either choice leaves one disguise.
+  Text is read in the order typed, even if a right-to-left override displays it backwards.
+- **Can staff take down a published listing?** No. No verdict applies to one, even if it was passed by
+  mistake, or has the words of a counterfeit that was found later.
+- **May a screener uphold an appeal while an authenticator has the listing?** Yes. The listing stays
+  referred, but the exception applies at once, so a copy of it is published without review.
 - **Whom does an exception cover?** Every seller, since spellings that normalize alike have to get
   the same result. It's kept narrow by naming one term and one phrase that's longer than the term.
-  An appeal with no phrase wins an exception for that exact title and description.
+  An appeal with no phrase wins an exception for that exact title and description. Punctuation is
+  ignored, so the phrase 象牙色 also excuses `本物の象牙。色は白`.
 - **Who rejects a listing?** The spec speaks of earlier rejections, but doesn't say who makes them.
   A screener can reject, and an authenticator's finding of a counterfeit is a rejection too.
 - **Does a new term or table reach listings that are already published?** No. A listing is screened
-  when it's submitted, when it's edited, and when an appeal about it is upheld.
+  when it's submitted, when it's edited, and when an appeal about it is upheld. So a pass or a finding
+  of genuine goes by the flags from then, and a published listing stays so if an appeal finds a new one.
 - **How alike is "the same item"?** Texts are cut into fragments of about two kanji, three kana or
   five Latin letters. A listing is held if 40% of the two texts' fragments are common to both, or if
   it has 40% of those of a rejection with at least 12. That was tuned on a few made-up listings. It
-  misses a rewrite that shares few words, and shared boilerplate can hold an innocent listing.
+  misses a rewrite that shares few words, or a very short rejection with a sentence added. Shared
+  boilerplate can hold an innocent listing.
 - **What may a seller learn of someone else's rejected listing?** That theirs resembles one, and which
   of their own passages it shares, since the spec has them see those. So someone who knows much of a
-  rejected text can test guesses at the rest. Staff who review another's listing are told the
-  rejection's id and the score.
+  rejected text can test hundreds of guesses at the rest in one listing: four are enough for eight
+  digits of a phone number. Showing sellers no passages for a resemblance would stop most of that.
+  Staff who review another's listing are told the rejection's id and the score.
 - **Can a seller appeal a verdict, or only a flag?** Only a flag. The verdict falls once none is left.
+- **How much may one seller store?** Only their listings are counted. 5,000 of the most heavily
+  flagged would take about 600 MB of memory, and anyone can join.
 
 ## Rules that must always hold
 1. Every flagged passage points to the exact characters that I typed.

@@ -34,6 +34,13 @@ test "a term isn't hidden by its case, its accents, its style or the size of its
   }
 }
 
+test "with a table that drops the voicing marks, none of them hides a term" {
+  var book = book_with(["ナイフ", "タバコ"])
+  unvoiced = tables.SpellingTable { replace: Map.of_pairs([("\u{309a}", ""), ("\u{3099}", "")]) }
+  book.put_table("unvoiced", unvoiced, Moment.epoch())
+  expect flagged(book, "ナイフ☆ﾟと゛タバコ゛とタ・゛バコ") == ["タバコ", "タ・゛バコ", "ナイフ"]
+}
+
 test "a term inside another is flagged too" {
   expect flagged(book_with(["大麻", "大麻草"]), "大麻草") == ["大麻", "大麻草"]
 }
