@@ -1,7 +1,8 @@
 import tasks
 import server/scenarios
 import ./helpers {
-  Market, appeal, give_verdict, path_of, rule_on, sign_up, submit, with_market, wording,
+  Market, appeal, give_verdict, passages, path_of, rule_on, sign_up, submit, with_knife_market,
+  with_market, wording,
 }
 
 with scenarios
@@ -49,6 +50,18 @@ test "a successful appeal publishes the listing, and excuses that phrase alone f
     expect submit(bo, "象・牙・色の皿").text_at("status") == "published"
     expect submit(bo, "象牙の皿").text_at("status") == "held"
     expect submit(bo, "象牙色のﾀﾊﾞｺ").text_at("flags.0.term") == "タバコ"
+  })
+}
+
+test "an appeal excuses a term that ends in another word's voiced kana, and only there" {
+  with_knife_market((Market { screener, ann, .. }) => {
+    held = submit(ann, "履かないブーツ")
+    expect held.text_at("status") == "held" and passages(held) == ["ナイフ 2..5 ないブ"]
+    upheld = rule_on(screener, appeal(ann, held, 0, "ないブーツ"), "upheld")
+    expect upheld.text_at("status") == "published"
+
+    other = submit(sign_up("bo"), "履かないブーツとナイフ☆ﾟ")
+    expect other.text_at("status") == "held" and passages(other) == ["ナイフ 8..11 ナイフ"]
   })
 }
 

@@ -41,6 +41,21 @@ pub fn submit(seller: TestClient, title: Str, description: Str = "") -> Reply {
 
 pub fn path_of(listing: Reply) -> Text { "/listings/{listing.text_at("id")}" }
 
+// Each passage of a listing that's only flagged for terms, as in "タバコ 1..4 たばこ".
+pub fn passages(listing: Reply) -> List<Text> {
+  var found = List<Text>()
+  for flag in 0..listing.int_at("flags.size") {
+    term = listing.text_at("flags.{flag}.term")
+    for number in 0..listing.int_at("flags.{flag}.passages.size") {
+      at = "flags.{flag}.passages.{number}"
+      (start, end) = (listing.int_at("{at}.start"), listing.int_at("{at}.end"))
+      found.push("{term} {start}..{end} {listing.text_at("{at}.text")}")
+    }
+  }
+
+  found
+}
+
 // Gives a verdict on the version of the listing that's in the reply.
 pub fn give_verdict(staff: TestClient, listing: Reply, verdict: Str, note: Str = "") -> Reply {
   body = json.object().put("version", listing.int_at("version")).put("verdict", verdict)
@@ -64,13 +79,12 @@ pub data Market {
   ann: TestClient,
 }
 
-// Runs a scene with one person in each role, two prohibited terms and a brand.
-pub fn with_market(scene: fn(Market)) {
+// Runs a scene with one person in each role, and these terms.
+fn with_terms(prohibited: [Str], brands: [Str], scene: fn(Market)) {
   with_server(() => {
     admin = log_in("admin")
-    _ = restrict(admin, "象牙")
-    _ = restrict(admin, "タバコ")
-    _ = restrict(admin, "グッチ", "brand")
+    for text in prohibited { _ = restrict(admin, text) }
+    for text in brands { _ = restrict(admin, text, "brand") }
     scene(Market {
       admin,
       screener: appoint("sato", "screener"),
@@ -78,4 +92,10 @@ pub fn with_market(scene: fn(Market)) {
       ann: sign_up("ann"),
     })
   })
+}
+
+pub fn with_market(scene: fn(Market)) { with_terms(["象牙", "タバコ"], ["グッチ"], scene) }
+
+pub fn with_knife_market(scene: fn(Market)) {
+  with_terms(["ナイフ", "タバコ"], ["グッチ", "GUCCI"], scene)
 }

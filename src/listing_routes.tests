@@ -1,8 +1,8 @@
 import tasks
 import server/scenarios { anonymous, kill, start }
 import ./helpers {
-  Market, appoint, give_verdict, log_in, path_of, restrict, sign_up, submit, with_market,
-  with_server, wording,
+  Market, appoint, give_verdict, log_in, passages, path_of, restrict, sign_up, submit,
+  with_knife_market, with_market, with_server, wording,
 }
 
 with scenarios
@@ -69,6 +69,23 @@ test "a listing with a restricted term is held, and its seller is shown each pas
     expect held.json_at("flags.0.passages.1")
       == `{"field":"description","start":5,"end":8,"text":"たばこ"}`
     expect ann.get("/listings/{held.text_at("id")}").body == held.body
+  })
+}
+
+test "a voicing mark after a term doesn't hide it, but one inside it makes another spelling" {
+  with_knife_market((Market { ann, .. }) => {
+    for (title, expected) in [
+      ("ナイフ☆ﾟ", "ナイフ 0..3 ナイフ"),
+      ("ナイフ (ﾟ∀ﾟ)", "ナイフ 0..3 ナイフ"),
+      ("゛タバコ゛", "タバコ 1..4 タバコ"),
+      ("たばご", "タバコ 0..3 たばご"),
+      ("ﾀ･ﾊ･ﾞ･ｺ", "タバコ 0..7 ﾀ･ﾊ･ﾞ･ｺ"),
+    ] {
+      held = submit(ann, title)
+      expect held.text_at("status") == "held" and passages(held) == [expected]
+    }
+
+    for title in ["タハコ", "ダバコ"] { expect submit(ann, title).text_at("status") == "published" }
   })
 }
 
