@@ -57,18 +57,19 @@ const spellings: List<List<Text>> = [
 ]
 
 const fillers: List<Text> = ["", "・", "\u{3000}", "☆😀", "\u{200b}", "ー", "\n", "\u{fe0f}"]
+const endings: List<Text> = ["", "品", "゛", "ﾞ", "ﾟ", "☆ﾞ", " (\u{3099}∀\u{309a})", "ー゛゜"]
 
 test "however a term is disguised, and whatever is around it, its exact characters are flagged" (
   before: Text,
   after: Text,
-  choices: [u8; 5],
+  choices: [u8; 6],
 ) {
   disguised = spellings[0][choices[0] % 4]
     + fillers[choices[1] % 8]
     + spellings[1][choices[2] % 4]
     + fillers[choices[3] % 8]
     + spellings[2][choices[4] % 4]
-  description = Description.of("{before}{disguised}品{after}") else return
+  description = Description.of("{before}{disguised}{endings[choices[5] % 8]}{after}") else return
   flags_found = screen(book_with(["たばこ"]), Wording { title: "品", description })
   start = before.char_count()
   expect flags_found[0].in_description.has(Span { start, end: start + disguised.char_count() })

@@ -12,10 +12,15 @@ spec fn case_of(book: Rulebook, wording: Wording) -> Case {
   }
 }
 
-// Whether the term occurs at `start` in `letters`, which is the title or the description, and no
-// exception that was won against this very term excuses it there.
+// Whether the term occurs at `start` in `letters`, which is the title or the description, with no
+// excuse.
 spec fn Case.offends(self, id: Str, term: Term, letters: [Char], start: Int) -> Bool {
-  occurs_at(letters, term.letters, start) and every key: Text {
+  occurs_at(letters, term.letters, start) and @has_no_excuse(id, term, letters, start)
+}
+
+// Whether no exception that was won against this very term covers it at `start`.
+spec fn Case.has_no_excuse(self, id: Str, term: Term, letters: [Char], start: Int) -> Bool {
+  every key: Text {
     if @book.exceptions.row(key) is some(exception) and exception.reason.subject() == id {
       not exception.scope.names_wording(@book.normalizer(), @title, @description)
         and not exception.scope.shelters(@book.normalizer(), letters, start, term.letters.size)
@@ -154,4 +159,38 @@ pub proof fn alike_spellings_get_the_same_flags(
   claim if screen(book, one, own_id) returns first and screen(book, other, own_id) returns second {
     first.map(flag => flag.reason) == second.map(flag => flag.reason)
   }
+}
+
+// The harm itself, with no mention of what an occurrence is: if the first `cut` characters of the
+// title or the description end in a term, then it's flagged there, whatever the rest are.
+pub proof fn nothing_typed_after_a_term_hides_it(
+  book: Rulebook,
+  wording: Wording,
+  own_id: Str,
+  id: Str,
+  term: Term,
+  is_title: Bool,
+  cut: Size,
+) {
+  spec typed = if is_title { wording.title.char_list() } else { wording.description.char_list() }
+
+  require book.terms.row(id) == some(term), cut <= typed.size
+
+  spec so_far = book.normalizer().normal(typed[..cut])
+  spec start = so_far.size - term.letters.size
+
+  require start >= 0 and so_far[start..] == term.letters
+  require case_of(book, wording).has_no_excuse(id, term, book.normalizer().normal(typed), start)
+
+  claim if screen(book, wording, own_id) returns flagged {
+    any flag in flagged {
+      spans = if is_title { flag.in_title } else { flag.in_description }
+      names_term(flag.reason, id) and any span in spans {
+        book.normalizer().was_typed_at(typed, span, start, so_far.size)
+      }
+    }
+  }
+
+  spelling.typing_more_only_adds_letters(book.normalizer(), typed, cut)
+  prove case_of(book, wording).offends(id, term, book.normalizer().normal(typed), start)
 }

@@ -126,17 +126,30 @@ fn Model.grant(edit self, subject: Str, scope: Scope) {
   if not is_repeat { @exceptions.push((subject, scope)) }
 }
 
-fn Model.occurrences(self, letters: Letters, words: Str) -> List<Span> {
-  wanted = @letters(words).chars
+// A term is found whether or not a voicing mark follows its last letter.
+fn Model.term_runs(self, letters: Letters, term: Str) -> List<Span> {
+  wanted = @letters(term).chars
+  var runs = List<Span>()
+  for start in 0..letters.chars.size {
+    if letters.chars[start..].first_items(wanted.size) == wanted {
+      runs.push(Span { start, end: start + wanted.size })
+    }
+  }
+
+  runs
+}
+
+fn Model.phrase_runs(self, letters: Letters, phrase: Str) -> List<Span> {
+  wanted = @letters(phrase).chars
   letters.runs_where(chars => chars == wanted)
 }
 
 fn Model.term_passages(self, id: Str, term: Str, text: Str) -> List<Span> {
   letters = @letters(text)
-  var runs = @occurrences(letters, term)
+  var runs = @term_runs(letters, term)
   for scope in @scopes_for(id) {
     :phrase(phrase) = scope else continue
-    for shelter in @occurrences(letters, phrase) {
+    for shelter in @phrase_runs(letters, phrase) {
       runs.retain(run => run == shelter or run.start < shelter.start or run.end > shelter.end)
     }
   }

@@ -129,6 +129,18 @@ pub fn Traced.typed_span(self, run: Span) -> Span {
   Span { start: @origins[run.start], end: @origins[run.end - 1] + 1 }
 }
 
+pub proof fn typing_more_only_adds_letters(normalizer: Normalizer, typed: [Char], cut: Size) {
+  require cut <= typed.size
+
+  spec so_far = normalizer.normal(typed[..cut])
+  claim so_far.size <= normalizer.normal(typed).size
+    and normalizer.normal(typed)[..so_far.size] == so_far
+
+  if cut < typed.size {
+    typing_more_only_adds_letters(normalizer, typed[..typed.size - 1], cut)
+  }
+}
+
 // Rewriting part of a text with characters that stand for the same letters changes nothing. That
 // covers inserting ignored symbols, which stand for none.
 pub proof fn disguises_change_nothing(normalizer: Normalizer, plain: [Char], disguised: [Char]) {
