@@ -1,12 +1,6 @@
 # Notes
 
 ## Open questions about the spec
-- **Should a voicing mark be able to hide a term?** Today it can, even across symbols and by accident:
-  `ナイフ☆ﾟ` and `ナイフ (ﾟ∀ﾟ)` are read as ナイプ, and `゛タバコ゛` as タバゴ, so they're published. That
-  follows from ignoring inserted symbols, as in `ﾊ･ﾞ`, while voicing counts. The table
-  `{"replace":{"\u309a":"","\u3099":""}}` stops it, but then ナイフ is found in 使わないプリンター, and
-  バック in バッグ. Its first entry alone covers the decorations. Reading a detached mark both ways
-  would avoid that cost, but inserting a symbol could then change a result.
 - **Is ㊙ a letter or a symbol?** The starting tables read it, 🈲 and ① as letters, so `象㊙牙` is
   published. They ignore 🅰 and 🅐 as symbols, so `🅶🆄🅲🅲🅸` is too. Either choice leaves one disguise.
   Text is read in the order typed, even if a right-to-left override displays it backwards.
@@ -48,6 +42,7 @@
 6. A rejected item that comes back in much the same words is held, whoever lists it, and however the
    tables have changed since.
 7. No other seller can see or change my listings and appeals.
+8. Nothing that's typed after a restricted term hides it, unless an exception covers it there.
 
 ## Other rules that a user would notice
 - The starting tables ignore case, accents, the size of kana and the long vowel mark. So コーチ is
@@ -55,8 +50,9 @@
   ø and o, or a Hangul syllable and its parts.
 - Spaces and punctuation are ignored too, so a term or an excused phrase can span two sentences. It
   can't span the title and the description.
-- Voicing counts: バッグ isn't バック, and たばこ゛ isn't たばこ. A voicing mark that can't voice the
-  letter before it is dropped.
+- Voicing counts in an excused phrase, even after its last letter, and in resemblance. So the phrase
+  バッグ can be excused from the term バック, and ペーパーナイフ doesn't excuse `ペーパーナイフ☆ﾟ`.
+- A voicing mark that can't voice the letter before it is dropped.
 - Staff are shown a voicing mark on a dotted circle, as in ハ◌゙, if the tables don't make that バ.
 - A spelling of several characters, such as a kanji's reading, has to be added as a term of its own.
 - A table is refused if it contradicts another, loops, turns a character into more than 8 letters or

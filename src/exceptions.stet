@@ -1,7 +1,7 @@
 // What a successful appeal excuses from then on.
 import ./flags { Reason }
 import ./listing { Phrase, Wording }
-import ./spelling { Normalizer, Span }
+import ./spelling { Normalizer, Span, is_voicing_mark }
 import ./terms { Word, occurrences, occurs_at }
 
 // A term is excused inside a longer phrase, or a flag is excused for one exact title and
@@ -38,7 +38,8 @@ pub fn Scope.is_wording(self, normalizer: Normalizer, title: [Char], description
 }
 
 // Whether the `size` letters at `start` lie inside an occurrence of the scope's phrase. A phrase
-// that's no longer than they are shelters nothing, or it would excuse its term everywhere.
+// that's no longer than they are shelters nothing, or it would excuse its term everywhere. Unlike a
+// term, a phrase isn't found before a voicing mark, which may make it another word.
 pub spec fn Scope.shelters(
   self,
   normalizer: Normalizer,
@@ -49,7 +50,11 @@ pub spec fn Scope.shelters(
   :phrase(typed) = self else return false
   phrase = normalizer.normal(typed.char_list())
   phrase.size > size and any at in 0..letters.size {
-    occurs_at(letters, phrase, at) and at <= start and start + size <= at + phrase.size
+    end = at + phrase.size
+    occurs_at(letters, phrase, at)
+      and (end == letters.size or not is_voicing_mark(letters[end]))
+      and at <= start
+      and start + size <= end
   }
 }
 
@@ -71,6 +76,7 @@ pub fn Scope.unsheltered(
   phrase = Word.of(normalizer.letters_of(typed)) else return runs
   if phrase.size <= word.size { return runs }
   shelters = occurrences(letters, phrase)
+    .filter(found => found.end == letters.size or not is_voicing_mark(letters[found.end]))
   runs.filter(
     run => not shelters.any(shelter => shelter.start <= run.start and run.end <= shelter.end)
   )

@@ -24,7 +24,12 @@ test "a passage is what was typed, from the term's first character to its last" 
   book = book_with(["タバコ", "キロ", "GUCCI"])
   expect flagged(book, "😀☆ﾀ･ﾊﾞ･ｺ☆とたばこ") == ["ﾀ･ﾊﾞ･ｺ", "たばこ"]
   expect flagged(book, "ｇ ｕ ｃ ｃ ｉ、3㌖") == ["ｇ ｕ ｃ ｃ ｉ", "㌖"]
-  expect flagged(book, "たはこ、たばご、たばのこ").is_empty()
+  expect flagged(book, "たはこ、だばこ、たばのこ").is_empty()
+  expect flagged(book, "たばご、ﾀﾊﾞｺﾞ") == ["たばご", "ﾀﾊﾞｺ"]
+}
+
+test "a term that ends in a voiced kana needs that very mark" {
+  expect flagged(book_with(["ハーブ"]), "ハーフ、ハープ、ﾊｰﾌﾞ、ハーブ☆ﾟ") == ["ﾊｰﾌﾞ", "ハーブ"]
 }
 
 test "a term isn't hidden by its case, its accents, its style or the size of its kana" {
@@ -139,6 +144,14 @@ test "an exception doesn't excuse an occurrence that only overlaps its phrase" {
   var book = book_with(["ああ"])
   excuse(edit book, term("ああ"), :phrase("いああ"))
   expect flagged(book, "いあ・あ★あ") == ["あ★あ"]
+}
+
+test "voicing counts in an excused phrase, even after its last letter" {
+  var book = book_with(["タバコ", "バック"])
+  excuse(edit book, term("タバコ"), :phrase("タバコケース"))
+  excuse(edit book, term("バック"), :phrase("バッグ"))
+  expect flagged(book, "タバコケースとバッグ").is_empty()
+  expect flagged(book, "たばこケーズ、ﾀﾊﾞｺゲース、バック") == ["たばこ", "ﾀﾊﾞｺ", "バック"]
 }
 
 test "a phrase that a new table cuts down to its term excuses nothing" {

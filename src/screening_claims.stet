@@ -171,15 +171,15 @@ pub proof fn nothing_typed_after_a_term_hides_it(
   term: Term,
   is_title: Bool,
   cut: Size,
+  start: Size,
 ) {
   spec typed = if is_title { wording.title.char_list() } else { wording.description.char_list() }
 
   require book.terms.row(id) == some(term), cut <= typed.size
 
   spec so_far = book.normalizer().normal(typed[..cut])
-  spec start = so_far.size - term.letters.size
 
-  require start >= 0 and so_far[start..] == term.letters
+  require start <= so_far.size and so_far[start..] == term.letters
   require case_of(book, wording).has_no_excuse(id, term, book.normalizer().normal(typed), start)
 
   claim if screen(book, wording, own_id) returns flagged {
