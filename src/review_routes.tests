@@ -1,6 +1,9 @@
 import tasks
 import server/scenarios
-import ./helpers { Market, appeal, give_verdict, path_of, rule_on, submit, with_market, wording }
+import ./helpers {
+  Market, appeal, give_verdict, passages, path_of, restrict, rule_on, submit, with_knife_market,
+  with_market, wording,
+}
 
 with scenarios
 
@@ -49,6 +52,19 @@ test "a genuine item with a prohibited term goes back to the screeners" {
   with_market((Market { screener, authenticator, ann, .. }) => {
     referred = give_verdict(screener, submit(ann, "グッチの象牙ケース"), "refer")
     expect give_verdict(authenticator, referred, "genuine").text_at("status") == "held"
+  })
+}
+
+test "a genuine item is held for a term that was prohibited while it was referred" {
+  with_knife_market((Market { admin, screener, authenticator, ann }) => {
+    brooch = give_verdict(screener, submit(ann, "グッチの象牙ブローチ"), "refer")
+    wallet = give_verdict(screener, submit(ann, "グッチの財布"), "refer")
+    _ = restrict(admin, "象牙")
+
+    held = give_verdict(authenticator, brooch, "genuine")
+    expect held.text_at("status") == "held"
+    expect passages(held) == ["グッチ 0..3 グッチ", "象牙 4..6 象牙"]
+    expect give_verdict(authenticator, wallet, "genuine").text_at("status") == "published"
   })
 }
 
