@@ -68,6 +68,42 @@ test "a genuine item is held for a term that was prohibited while it was referre
   })
 }
 
+type Meanwhile =
+  | no_change
+  | new_brand
+  | term_removed
+  | new_term
+  | brand_banned
+  | new_table
+  | copy_rejected
+
+test "whatever changed during its referral, a genuine item is flagged as a new copy would be" {
+  with_market((Market { admin, screener, authenticator, ann }) => {
+    (change, title) = (each(Meanwhile.all), "エルメスの夕バコ入れ、鼈甲とシャネルの飾り付き")
+    brand = restrict(admin, "エルメス", "brand")
+    term = restrict(admin, if change is :term_removed { "鼈甲" } else { "珊瑚" })
+    referred = give_verdict(screener, submit(ann, title), "refer")
+    match change {
+      :no_change => {}
+      :new_brand => _ = restrict(admin, "シャネル", "brand")
+      :term_removed => _ = admin.delete("/terms/{term}")
+      :new_term => _ = restrict(admin, "鼈甲")
+      :brand_banned => {
+        _ = admin.delete("/terms/{brand}")
+        _ = restrict(admin, "エルメス")
+      }
+      :new_table => _ = admin.put("/tables/lookalikes", `{"replace":{"夕":"タ"}}`)
+      :copy_rejected => _ = give_verdict(screener, submit(ann, title), "reject")
+    }
+
+    expect give_verdict(authenticator, referred, "genuine").status() == 200
+    found = ann.get(path_of(referred))
+    expect found.json_at("flags") == submit(ann, title).json_at("flags")
+    has_only_brands = change is :no_change | :new_brand | :term_removed
+    expect found.text_at("status") == if has_only_brands { "published" } else { "held" }
+  })
+}
+
 test "nobody decides about their own listing" {
   with_market((Market { screener, ann, .. }) => {
     expect give_verdict(ann, submit(ann, "象牙"), "pass").status() == 403

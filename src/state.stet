@@ -137,6 +137,10 @@ pub State is saved_state.Stored {
       proved require every id: Text {
         is_screened(before.rulebook, id, before.listings.row(id), listings.row(id))
       }
+
+      proved require every id: Text {
+        is_cleared_afresh(before.rulebook, id, before.listings.row(id), listings.row(id))
+      }
     }
   }
 }

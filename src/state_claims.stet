@@ -18,6 +18,22 @@ spec fn is_screened(
     })
 }
 
+// A listing that an authenticator lets go has the flags that screening gives it now, and only goes
+// on sale if those are all brands.
+spec fn is_cleared_afresh(
+  book: Rulebook,
+  id: Text,
+  was: Private<Listing>?,
+  now: Private<Listing>?,
+) -> Bool {
+  later = opened(now) else return true
+  if status_of(was) != some(:referred) or later.status is :referred | :counterfeit { return true }
+  gives_flags(book, later, id)
+    and if later.status is :published {
+      every flag in later.flags { flag.reason is :term(found) and found.kind is :brand }
+    }
+}
+
 spec fn is_amended(amended: Rulebook, book: Rulebook, appealed: Listing) -> Bool {
   amended.differs_only_in_exceptions(book) and every key: Text {
     amended.exceptions.row(key) == book.exceptions.row(key)
