@@ -15,8 +15,8 @@
 - **Who rejects a listing?** The spec speaks of earlier rejections, but doesn't say who makes them.
   A screener can reject, and an authenticator's finding of a counterfeit is a rejection too.
 - **Does a new term or table reach listings that are already published?** No. A listing is screened
-  when it's submitted, when it's edited, and when an appeal about it is upheld. So a pass or a finding
-  of genuine goes by the flags from then, and a published listing stays so if an appeal finds a new one.
+  when it's submitted, edited or found genuine, and when an appeal about it is upheld. So a pass
+  goes by the flags from then, and a published listing stays so if an appeal finds a new one.
 - **How alike is "the same item"?** Texts are cut into fragments of about two kanji, three kana or
   five Latin letters. A listing is held if 40% of the two texts' fragments are common to both, or if
   it has 40% of those of a rejection with at least 12. That was tuned on a few made-up listings. It
@@ -43,6 +43,7 @@
    tables have changed since.
 7. No other seller can see or change my listings and appeals.
 8. Nothing that's typed after a restricted term hides it, unless an exception covers it there.
+9. A finding of genuine never publishes a listing that would now be flagged for anything but a brand.
 
 ## Other rules that a user would notice
 - The starting tables ignore case, accents, the size of kana and the long vowel mark. So コーチ is
@@ -57,8 +58,8 @@
 - A spelling of several characters, such as a kanji's reading, has to be added as a term of its own.
 - A table is refused if it contradicts another, loops, turns a character into more than 8 letters or
   leaves a term with none. A term is refused if it has no letters, or normalizes like another.
-- After the tables change, submitting, editing and upholding get 503 with Retry-After until the
-  rejections have caught up. With up to a few hundred rejections there's no wait.
+- After the tables change, submitting, editing, upholding and finding genuine get 503 with Retry-After
+  until the rejections have caught up. With up to a few hundred rejections there's no wait.
 - Only the closest rejection is flagged. Sellers aren't told which it is, or who made a decision.
   That goes for staff too, on their own listings and the exceptions that those won.
 - Fragments are compared by a short hash, so a resemblance's passage can be a chance match.

@@ -6,6 +6,7 @@ import server/verbs { Verbs }
 import ./access
 import ./listing { Decision, Note, Status, Verdict }
 import ./pages { Page, Wanted }
+import ./screening { screen }
 import ./state { database }
 import ./views { Summary, summary, view }
 
@@ -32,6 +33,11 @@ fn decide(staff: Staff<Text>, request: Request, id: Str, new: NewDecision) -> Re
     viewer = access.writer_for(tx)
     (seller, found) = access.find_to_review(state, viewer, id, new.verdict.duty)
     var decided = copy found
+    if new.verdict is :genuine {
+      decided.check_version(new.version)  // so that a stale finding isn't told to wait
+      decided.flags = screen(state.rulebook, decided.wording, own_id: id)
+    }
+
     decided.decide(new.version, Decision {
       verdict: new.verdict,
       note: new.note,

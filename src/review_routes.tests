@@ -1,5 +1,5 @@
 import tasks
-import server/scenarios
+import server/scenarios { wait }
 import ./helpers {
   Market, appeal, give_verdict, passages, path_of, restrict, rule_on, submit, with_knife_market,
   with_market, wording,
@@ -101,6 +101,27 @@ test "whatever changed during its referral, a genuine item is flagged as a new c
     expect found.json_at("flags") == submit(ann, title).json_at("flags")
     has_only_brands = change is :no_change | :new_brand | :term_removed
     expect found.text_at("status") == if has_only_brands { "published" } else { "held" }
+  })
+}
+
+test "a finding of genuine waits for the rejections to catch up with the tables, but a pass doesn't" {
+  with_market((Market { admin, screener, authenticator, ann }) => {
+    // These are twelve batches, and the background job gets through one or two during a request.
+    for _ in 0..120 {
+      _ = give_verdict(screener, submit(ann, "象牙", "😀".repeat(5_000)), "reject")
+    }
+
+    (held, stale) = (submit(ann, "象牙色の箸"), submit(ann, "グッチの財布"))
+    referred = give_verdict(screener, stale, "refer")
+    expect admin.delete("/tables/kana").status() == 204
+    early = give_verdict(authenticator, referred, "genuine")
+    expect early.status() == 503 and early.header("retry-after") == "1"
+    expect give_verdict(authenticator, stale, "genuine").text_at("error") == "stale_version"
+    expect give_verdict(screener, held, "pass").text_at("status") == "published"
+    expect give_verdict(authenticator, referred, "genuine").status() == 503
+
+    wait(1m)
+    expect give_verdict(authenticator, referred, "genuine").text_at("status") == "published"
   })
 }
 

@@ -82,6 +82,14 @@ test "an authenticator only publishes a referred listing, whose flags are all br
     == (status is :referred and verdict is :genuine and kind is :brand)
 }
 
+test "a finding of genuine is the only verdict that changes the flags, and goes by the new ones" {
+  brand = Private("ann", flagged(:referred, kind: :brand))
+  expect may_change("abe", :authenticator, brand, decided("abe", :genuine, :held))
+  expect not may_change("abe", :authenticator, brand, decided("abe", :genuine, :published))
+  expect not may_change("sato", :screener, row(:held), decided("sato", :pass, :published, :brand))
+  expect not may_change("sato", :screener, row(:held), decided("sato", :refer, :referred, :brand))
+}
+
 test "a screener only publishes by a pass in their own name, and never a rejected listing" {
   expect not may_change("sato", :screener, row(:held), row(:published))
   expect not may_change("sato", :screener, row(:held), decided("ito", :pass, :published))

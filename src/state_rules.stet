@@ -79,7 +79,8 @@ fn is_open_to_reviewer(was: Private<Listing>?, now: Private<Listing>?, tx: Tx) -
   may_screen = is_screener(tx) and earlier.status is :held | :needs_correction
   may_authenticate = tx.role == Role.authenticator.rank and earlier.status is :referred
   has_only_brands = later.flags.all(flag => flag.reason is :term(found) and found.kind is :brand)
-  later.flags == earlier.flags and match new_verdict(earlier, later, tx) {
+  verdict = new_verdict(earlier, later, tx)
+  (later.flags == earlier.flags or verdict == some(:genuine)) and match verdict {
     none => is_screener(tx) and later.status == earlier.status
     some(:pass) => may_screen and later.status is :published
     some(:request_correction) => may_screen and later.status is :needs_correction
