@@ -106,6 +106,35 @@ test "an appeal can't get a counterfeit, or a copy of it, past the authenticator
   })
 }
 
+test "an appeal can't be upheld until the authenticator has given a finding" {
+  with_knife_market((Market { screener, authenticator, ann, .. }) => {
+    referred = give_verdict(screener, submit(ann, "グッチの財布"), "refer")
+    appealed = appeal(ann, referred, 0, each(some("グッチの財布"), none))
+    refused = rule_on(screener, appealed, "upheld")
+    expect refused.status() == 409 and refused.text_at("error") == "wrong_status"
+    expect ann.get(path_of(appealed)).body == appealed.body
+    expect screener.get("/exceptions").int_at("items.size") == 0
+    expect submit(sign_up("bo"), "グッチの財布").text_at("status") == "held"
+
+    genuine = give_verdict(authenticator, appealed, "genuine")
+    expect genuine.text_at("status") == "published"
+    expect rule_on(screener, genuine, "upheld").text_at("status") == "published"
+    expect screener.get("/exceptions").int_at("items.size") == 1
+  })
+}
+
+test "a referred listing's appeal can be denied, or upheld once it's found counterfeit" {
+  with_market((Market { screener, authenticator, ann, .. }) => {
+    referred = give_verdict(screener, submit(ann, "グッチの財布"), "refer")
+    denied = rule_on(screener, appeal(ann, referred, 0), "denied")
+    expect denied.text_at("status") == "referred"
+    expect rule_on(screener, denied, "upheld").text_at("error") == "no_appeal"
+
+    fake = give_verdict(authenticator, appeal(ann, denied, 0), "counterfeit")
+    expect rule_on(screener, fake, "upheld").text_at("status") == "referred"
+  })
+}
+
 test "a resemblance is appealed for the whole wording" {
   with_market((Market { screener, ann, .. }) => {
     _ = give_verdict(screener, submit(ann, "象牙の箸置き五個組"), "reject")
