@@ -6,7 +6,7 @@ import server/private_rows { Private }
 import server/saved_state { Tx }
 import server/store
 import ./exceptions { Exception }
-import ./listing { Listing, Status, Verdict, Wording }
+import ./listing { Listing, Outcome, Status, Verdict, Wording }
 import ./roles { Role }
 import ./rulebook { Rulebook }
 import ./screening { screen }
@@ -86,6 +86,13 @@ pub State is saved_state.Stored {
 
     kept_referral_holds = tx.keeps_rule("only an authenticator settles a referral", referral_holds)
     proved require kept_referral_holds
+
+    appeals_wait = listings.all_changes(before.listings, (_, was, now) => {
+      status_of(was) != some(:referred) or new_outcome(was, now) != some(:upheld)
+    })
+
+    kept_appeals_wait = tx.keeps_rule("no appeal is upheld during a referral", appeals_wait)
+    proved require kept_appeals_wait
 
     appeals_are_real =
       listings.all_changes(before.listings, (_, was, now) => is_appealed_fairly(was, now, tx))

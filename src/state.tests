@@ -2,7 +2,7 @@
 // would notice if a rule were weakened or removed.
 import ./exceptions { Scope }
 import ./flags { Flag, Reason, TermFound }
-import ./listing { Appeal, Decision, Outcome, Phrase, Ruling, Wording }
+import ./listing { Appeal, Decision, Phrase, Ruling, Wording }
 import ./terms { TermKind }
 
 // Returns whether the rules let `user_id` make this edit to `before`.
@@ -127,6 +127,20 @@ test "an appeal is its seller's, about one of its flags, and can't be altered" {
   expect not may_change("ann", :seller, row(:held), Private("ann", appealed(none, tobacco())))
   expect not may_change("ann", :seller, open, Private("ann", appealed("象牙色", title: "本象牙")))
   expect not may_change(each("ann", "sato"), :screener, open, Private("ann", appealed("象牙の")))
+}
+
+// The listing with its open appeal closed, and nothing else changed.
+fn after_ruling(appealed: Listing, staff: Str, outcome: Outcome) -> Listing {
+  appeal = appealed.open_appeal else panic("it has no appeal")
+  ruling = Ruling { outcome, note: "", staff, at: Moment.epoch() }
+  Listing { ..appealed, open_appeal: none, closed_appeals: [(appeal, ruling)] }
+}
+
+test "no appeal is upheld during a referral" {
+  (was, outcome) = (Listing { ..appealed("象牙色"), status: each(Status.all) }, each(Outcome.all))
+  now = after_ruling(was, "sato", outcome)
+  expect may_change("sato", :screener, Private("ann", was), Private("ann", now))
+    == (was.status is not :referred or outcome is :denied)
 }
 
 // A ruling on Ann's appeal, and the exception that's granted with it. The defaults are a fair one.

@@ -55,6 +55,13 @@ fn new_verdict(earlier: Listing, later: Listing, tx: Tx) -> Verdict? {
   if decision.staff == tx.user_id { decision.verdict } else { none }
 }
 
+// The outcome of the ruling that this change records.
+fn new_outcome(was: Private<Listing>?, now: Private<Listing>?) -> Outcome? {
+  (earlier, later) = (try opened(was), try opened(now))
+  (_, ruling) = try later.closed_appeals.get(earlier.closed_appeals.size)
+  ruling.outcome
+}
+
 // Whether this change is a screener's, and closes the open appeal as upheld in their name.
 fn upholds_appeal(earlier: Listing, later: Listing, tx: Tx) -> Bool {
   (appeal, ruling) = later.closed_appeals.get(earlier.closed_appeals.size) else return false
