@@ -6,8 +6,6 @@
   Text is read in the order typed, even if a right-to-left override displays it backwards.
 - **Can staff take down a published listing?** No. No verdict applies to one, even if it was passed by
   mistake, or has the words of a counterfeit that was found later.
-- **May a screener uphold an appeal while an authenticator has the listing?** Yes. The listing stays
-  referred, but the exception applies at once, so a copy of it is published without review.
 - **Whom does an exception cover?** Every seller, since spellings that normalize alike have to get
   the same result. It's kept narrow by naming one term and one phrase that's longer than the term.
   An appeal with no phrase wins an exception for that exact title and description. Punctuation is
@@ -38,7 +36,8 @@
    outside that phrase. It only comes from an upheld appeal, for just what was appealed.
 4. A flagged listing isn't published until staff have passed the very words that it has now or
    excused every flag, and nobody decides about their own listing.
-5. Once a listing is referred, only an authenticator can settle it.
+5. Once a listing is referred, only an authenticator can settle it, and none of its appeals is upheld
+   until then.
 6. A rejected item that comes back in much the same words is held, whoever lists it, and however the
    tables have changed since.
 7. No other seller can see or change my listings and appeals.
@@ -68,7 +67,7 @@
   It drops any open appeal. A referred, rejected or counterfeit listing can't be edited or withdrawn.
 - A listing has one open appeal at a time. Its phrase has to be in the listing, around the term.
 - When an upheld appeal leaves no flags, the listing is published and its rejection is lifted. But a
-  referred or counterfeit listing goes to an authenticator, and its rejection stands until then.
+  counterfeit goes back to an authenticator, and its rejection stands until then.
 - An exception that normalizes like one already granted for the same flag is kept only once.
 - Revoking an exception doesn't unpublish anything. Removing a term, or lifting a rejection, removes
   its exceptions.

@@ -123,6 +123,25 @@ test "an appeal can't be upheld until the authenticator has given a finding" {
   })
 }
 
+test "if a listing is referred as its appeal is upheld, just one of those happens" {
+  with_market((Market { admin, screener, ann, .. }) => {
+    appealed = appeal(ann, submit(ann, "グッチの財布"), 0, "グッチの財布")
+    _ = simulate(only: [], () => tasks.map_index(2, i => {
+      if i == 0 {
+        give_verdict(admin, appealed, "refer")
+      } else {
+        rule_on(screener, appealed, "upheld")
+      }
+    }))
+
+    end = (
+      ann.get(path_of(appealed)).text_at("status"),
+      screener.get("/exceptions").int_at("items.size"),
+    )
+    expect end == ("referred", 0) or end == ("published", 1)
+  })
+}
+
 test "a referred listing's appeal can be denied, or upheld once it's found counterfeit" {
   with_market((Market { screener, authenticator, ann, .. }) => {
     referred = give_verdict(screener, submit(ann, "グッチの財布"), "refer")

@@ -138,12 +138,15 @@ pub fn Listing.appeal(edit self, take appeal: Appeal) {
   @version += 1
 }
 
-// Returns the appeal that was ruled on.
+// Returns the appeal that was ruled on. None is upheld during a referral, since its exception would
+// let a copy past the authenticator.
 pub fn Listing.close_appeal(edit self, seen: Int, take ruling: Ruling) -> Appeal {
   @check_version(seen)
-  closed = @open_appeal.take()
-    else fail error.conflict("the listing has no open appeal", code: "no_appeal")
+  closed =
+    copy @open_appeal else fail error.conflict("the listing has no open appeal", code: "no_appeal")
 
+  if ruling.outcome is :upheld and @status is :referred { fail wrong_status(@status) }
+  @open_appeal = none
   @closed_appeals.push((closed, ruling))
   @version += 1
   closed
