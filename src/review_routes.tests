@@ -125,6 +125,35 @@ test "a finding of genuine waits for the rejections to catch up with the tables,
   })
 }
 
+test "a screener can reject or refer someone else's published listing" {
+  with_knife_market((Market { screener, authenticator, ann, .. }) => {
+    sticks = submit(ann, "加熱式スティック 1カートン")
+    expect sticks.text_at("status") == "published"
+    expect give_verdict(screener, sticks, "request_correction").status() == 409
+    expect give_verdict(screener, sticks, "reject").text_at("status") == "rejected"
+    again = submit(helpers.sign_up("bo"), "加熱式スティック 1カートン")
+    expect again.text_at("status") == "held" and again.text_at("flags.0.kind") == "resemblance"
+
+    wallet = submit(ann, "革の長財布")
+    referred = give_verdict(screener, wallet, "refer")
+    expect wallet.text_at("status") == "published" and referred.text_at("status") == "referred"
+    expect give_verdict(authenticator, referred, "genuine").text_at("status") == "published"
+
+    own = give_verdict(screener, submit(screener, "文庫本"), "reject")
+    expect own.status() == 403 and own.text_at("error") == "own_listing"
+  })
+}
+
+test "a rejected listing with no flags can't be appealed, but its resemblance can if it's listed again" {
+  with_market((Market { screener, ann, .. }) => {
+    rejected = give_verdict(screener, submit(ann, "加熱式スティック 1カートン"), "reject")
+    expect rejected.status() == 200 and appeal(ann, rejected, 0).status() == 400
+    again = appeal(ann, submit(ann, "加熱式スティック 1カートン"), 0)
+    expect rule_on(screener, again, "upheld").text_at("status") == "published"
+    expect ann.get(path_of(rejected)).text_at("status") == "rejected"
+  })
+}
+
 test "nobody decides about their own listing" {
   with_market((Market { screener, ann, .. }) => {
     expect give_verdict(ann, submit(ann, "象牙"), "pass").status() == 403
