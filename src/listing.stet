@@ -121,6 +121,11 @@ pub fn Listing.decide(edit self, seen: Int, take decision: Decision) {
       or (decision.verdict is :genuine and @flags.all(flag => flag.is_brand()))
   }
 
+  // Whatever is on sale, or that its seller could still put on sale, can be stopped.
+  claim if seen == old @version and (old @status).is_editable and decision.verdict is :refer | :reject {
+    succeeds and @status is :referred | :rejected
+  }
+
   @check_version(seen)
   @status = status_after(@status, decision.verdict, @flags.all(flag => flag.is_brand()))
     else fail wrong_status(@status)

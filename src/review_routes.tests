@@ -1,5 +1,5 @@
 import tasks
-import server/scenarios { wait }
+import server/scenarios { Reply, wait }
 import ./helpers {
   Market, appeal, give_verdict, passages, path_of, restrict, rule_on, submit, with_knife_market,
   with_market, wording,
@@ -141,6 +141,42 @@ test "a screener can reject or refer someone else's published listing" {
 
     own = give_verdict(screener, submit(screener, "文庫本"), "reject")
     expect own.status() == 403 and own.text_at("error") == "own_listing"
+  })
+}
+
+type WayOnSale = clean | edited | passed | excused | found_genuine
+
+fn published(market: Market, way: WayOnSale) -> Reply {
+  Market { screener, authenticator, ann, .. } = market
+  first = submit(ann, if way is :clean { "革の長財布" } else { "グッチ風の長財布" })
+  match way {
+    :clean => first
+    :edited => ann.put(path_of(first), wording("革の長財布"))
+    :passed => give_verdict(screener, first, "pass")
+    :excused => rule_on(screener, appeal(ann, first, 0, "グッチ風"), "upheld")
+    :found_genuine => give_verdict(authenticator, give_verdict(screener, first, "refer"), "genuine")
+  }
+}
+
+test "however a listing went on sale, it can be rejected or referred, and gets no other verdict" {
+  with_market(market => {
+    Market { screener, authenticator, ann, .. } = market
+    on_sale = published(market, each(WayOnSale.all))
+    expect on_sale.text_at("status") == "published"
+    for verdict in ["pass", "request_correction"] {
+      expect give_verdict(screener, on_sale, verdict).text_at("error") == "wrong_status"
+    }
+
+    for verdict in ["genuine", "counterfeit"] {
+      expect give_verdict(authenticator, on_sale, verdict).status() == 404
+    }
+
+    (verdict, status) = each(("reject", "rejected"), ("refer", "referred"))
+    expect give_verdict(screener, on_sale, verdict).text_at("status") == status
+    expect give_verdict(screener, on_sale, verdict).text_at("error") == "stale_version"
+    expect ann.put(path_of(on_sale), wording("財布")).status() == 409
+    expect ann.delete(path_of(on_sale)).status() == 409
+    expect submit(ann, on_sale.text_at("title")).contains("resemblance") == (verdict == "reject")
   })
 }
 
