@@ -4,8 +4,6 @@
 - **Is ㊙ a letter or a symbol?** The starting tables read it, 🈲 and ① as letters, so `象㊙牙` is
   published. They ignore 🅰 and 🅐 as symbols, so `🅶🆄🅲🅲🅸` is too. Either choice leaves one disguise.
   Text is read in the order typed, even if a right-to-left override displays it backwards.
-- **Can staff take down a published listing?** No. No verdict applies to one, even if it was passed by
-  mistake, or has the words of a counterfeit that was found later.
 - **Whom does an exception cover?** Every seller, since spellings that normalize alike have to get
   the same result. It's kept narrow by naming one term and one phrase that's longer than the term.
   An appeal with no phrase wins an exception for that exact title and description. Punctuation is

@@ -103,6 +103,8 @@ table status_after(status: Status, verdict: Verdict, has_only_brands: Bool) -> S
   :held                      | :request_correction | _     => :needs_correction
   :held or :needs_correction | :refer              | _     => :referred
   :held or :needs_correction | :reject             | _     => :rejected
+  :published                 | :refer              | _     => :referred
+  :published                 | :reject             | _     => :rejected
   :referred                  | :genuine            | true  => :published
   :referred                  | :genuine            | false => :held
   :referred                  | :counterfeit        | _     => :counterfeit
@@ -122,7 +124,9 @@ pub fn Listing.decide(edit self, seen: Int, take decision: Decision) {
   }
 
   // Whatever is on sale, or that its seller could still put on sale, can be stopped.
-  claim if seen == old @version and (old @status).is_editable and decision.verdict is :refer | :reject {
+  claim if seen == old @version
+      and (old @status).is_editable
+      and decision.verdict is :refer | :reject {
     succeeds and @status is :referred | :rejected
   }
 

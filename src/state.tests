@@ -100,6 +100,21 @@ test "a screener only publishes by a pass in their own name, and never a rejecte
   expect not may_change("sato", :screener, row(:held), unflagged)
 }
 
+test "only another screener takes down a published listing, and only by referring or rejecting it" {
+  (staff, role) = (each("sato", "ann"), each(Role.all))
+  (verdict, status) = (each(Verdict.all), each(Status.all.filter(other => other != :published)))
+  decision = Decision { verdict, note: "", staff, at: Moment.epoch() }
+  var before = State {}
+  before.rulebook.start_with([], Moment.epoch())
+  before.save_reviewed("1", "ann", book())
+  allowed = is_allowed(before, staff, role, state => {
+    state.save_reviewed("1", "ann", Listing { ..book(), status, decisions: [decision] })
+  })
+
+  is_stopped = (verdict, status) is (:refer, :referred) | (:reject, :rejected)
+  expect allowed == (staff == "sato" and role is :screener | :admin and is_stopped)
+}
+
 test "whatever their role, a seller decides nothing, and can't escape a referral or a rejection" {
   role = each(Role.all)
   expect not may_change("ann", role, row(:held), row(:referred))

@@ -84,6 +84,7 @@ fn is_open_to_reviewer(was: Private<Listing>?, now: Private<Listing>?, tx: Tx) -
   }
 
   may_screen = is_screener(tx) and earlier.status is :held | :needs_correction
+  may_stop = may_screen or (is_screener(tx) and earlier.status is :published)
   may_authenticate = tx.role == Role.authenticator.rank and earlier.status is :referred
   has_only_brands = later.flags.all(flag => flag.reason is :term(found) and found.kind is :brand)
   verdict = new_verdict(earlier, later, tx)
@@ -91,8 +92,8 @@ fn is_open_to_reviewer(was: Private<Listing>?, now: Private<Listing>?, tx: Tx) -
     none => is_screener(tx) and later.status == earlier.status
     some(:pass) => may_screen and later.status is :published
     some(:request_correction) => may_screen and later.status is :needs_correction
-    some(:refer) => may_screen and later.status is :referred
-    some(:reject) => may_screen and later.status is :rejected
+    some(:refer) => may_stop and later.status is :referred
+    some(:reject) => may_stop and later.status is :rejected
     some(:genuine) => may_authenticate
       and later.status == if has_only_brands { :published } else { :held }
     some(:counterfeit) => may_authenticate and later.status is :counterfeit
