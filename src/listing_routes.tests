@@ -89,6 +89,14 @@ test "a voicing mark after a term doesn't hide it, but one inside it makes anoth
   })
 }
 
+test "a term isn't hidden by white letters on black squares or circles" {
+  with_knife_market((Market { ann, .. }) => {
+    title = each("🅶🆄🅲🅲🅸", "🅖🅤🅒🅒🅘", "ⒼⓊⒸⒸⒾ")
+    held = submit(ann, title)
+    expect held.text_at("status") == "held" and passages(held) == ["GUCCI 0..5 {title}"]
+  })
+}
+
 type Padding = Text where it.char_count() <= 60
 
 test "whatever is typed around them, both kinds of passage are sent with their exact positions" (
