@@ -49,6 +49,18 @@ test "every letter and number in Unicode normalizes as its plain form and its lo
   }
 }
 
+// They come in whole alphabets, such as Ⓐ to Ⓩ, and not all of those have a plain form to go by.
+test "every symbol that Unicode gives a case is read as its letter" {
+  cased = characters('0', '\u{10ffff}').filter(
+    c => unicode.category(c).label[0] == 'S' and (unicode.is_upper(c) or unicode.is_lower(c))
+  )
+  expect cased.size > 0
+  for alphabet in cased.chunks(26) {
+    expect (alphabet[0], normalized(text_of(alphabet)))
+      == (alphabet[0], "abcdefghijklmnopqrstuvwxyz")
+  }
+}
+
 // A symbol that only stands for letters can't be used to split a term.
 expect normalized("タ™バ℃コ№") == "たばこ"
 
