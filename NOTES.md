@@ -1,8 +1,8 @@
 # Notes
 
 ## Open questions about the spec
-- **Is ㊙ a letter or a symbol?** The starting tables read it, 🈲 and ① as letters, so `象㊙牙` is
-  published. They ignore 🅰 and 🅐 as symbols, so `🅶🆄🅲🅲🅸` is too. Either choice leaves one disguise.
+- **Is ㊙ a letter or a symbol?** The starting tables read it, 🈲, ①, 🅰 and 🅐 as letters, so
+  `象㊙牙` is published. Either choice leaves one disguise.
   Text is read in the order typed, even if a right-to-left override displays it backwards.
 - **Whom does an exception cover?** Every seller, since spellings that normalize alike have to get
   the same result. It's kept narrow by naming one term and one phrase that's longer than the term.

@@ -17,6 +17,9 @@ fn width() -> SpellingTable {
     if is_spelled_out(c) { add(edit result, c, plain_form(c)) }
   }
 
+  // Unicode gives these two alphabets no plain forms.
+  add_pairs(edit result, characters('🅐', '🅩'), characters('a', 'z'))
+  add_pairs(edit result, characters('🅰', '🆉'), characters('a', 'z'))
   result
 }
 
