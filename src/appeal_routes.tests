@@ -82,6 +82,28 @@ test "a denied appeal changes nothing, and only another screener can rule" {
   })
 }
 
+test "an open appeal outlasts a screener's verdict" {
+  with_knife_market((Market { screener, ann, .. }) => {
+    held = submit(ann, "タバコ柄のシャツ")
+    expect held.text_at("status") == "held"
+    verdict = each("pass", "request_correction", "refer", "reject")
+    decided = give_verdict(screener, appeal(ann, held, 0, "タバコ柄"), verdict)
+    expect screener.get("/appeals").text_at("items.0.id") == held.text_at("id")
+    expect rule_on(screener, decided, "denied").text_at("closed_appeals.0.phrase") == "タバコ柄"
+  })
+}
+
+test "an open appeal outlasts an authenticator's finding, even if its flag doesn't" {
+  with_market((Market { admin, screener, authenticator, ann }) => {
+    term = helpers.restrict(admin, "エルメス", "brand")
+    referred = give_verdict(screener, appeal(ann, submit(ann, "エルメス風の財布"), 0), "refer")
+    expect admin.delete("/terms/{term}").status() == 204
+    found = give_verdict(authenticator, referred, each("genuine", "counterfeit"))
+    expect screener.get("/appeals").text_at("items.0.id") == found.text_at("id")
+    expect rule_on(screener, found, each("upheld", "denied")).int_at("closed_appeals.size") == 1
+  })
+}
+
 test "a rejection is lifted only when every flag has been excused" {
   with_market((Market { screener, ann, .. }) => {
     rejected = give_verdict(screener, submit(ann, "象牙色のタバコ柄シャツ"), "reject")
