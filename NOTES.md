@@ -41,6 +41,7 @@
 7. No other seller can see or change my listings and appeals.
 8. Nothing that's typed after a restricted term hides it, unless an exception covers it there.
 9. A finding of genuine never publishes a listing that would now be flagged for anything but a brand.
+10. My open appeal stays open until someone rules on it, or I edit or withdraw the listing.
 
 ## Other rules that a user would notice
 - The starting tables ignore case, accents, the size of kana and the long vowel mark. So コーチ is

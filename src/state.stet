@@ -87,10 +87,8 @@ pub State is saved_state.Stored {
     kept_referral_holds = tx.keeps_rule("only an authenticator settles a referral", referral_holds)
     proved require kept_referral_holds
 
-    appeals_wait = listings.all_changes(before.listings, (_, was, now) => {
-      status_of(was) != some(:referred) or new_outcome(was, now) != some(:upheld)
-    })
-
+    appeals_wait =
+      listings.all_changes(before.listings, (_, was, now) => not upholds_during_referral(was, now))
     kept_appeals_wait = tx.keeps_rule("no appeal is upheld during a referral", appeals_wait)
     proved require kept_appeals_wait
 
@@ -99,6 +97,12 @@ pub State is saved_state.Stored {
     kept_appeals_are_real =
       tx.keeps_rule("an appeal is its seller's, about one of its flags", appeals_are_real)
     proved require kept_appeals_are_real
+
+    appeals_last =
+      listings.all_changes(before.listings, (_, was, now) => not drops_appeal(was, now, tx))
+    kept_appeals_last =
+      tx.keeps_rule("an appeal ends only by a ruling, an edit or a withdrawal", appeals_last)
+    proved require kept_appeals_last
 
     were_won = book.exceptions.all_changes(before.rulebook.exceptions, (_, was, now) => {
       added = now else return true

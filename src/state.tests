@@ -158,6 +158,49 @@ test "no appeal is upheld during a referral" {
     == (was.status is not :referred or outcome is :denied)
 }
 
+test "no verdict, or anything else that staff do, drops an appeal without a ruling" {
+  (role, status) = (each(Role.screener, Role.admin, Role.authenticator), each(Status.all))
+  var before = State {}, open = Listing { ..appealed("象牙色"), status }
+  before.rulebook.start_with([], Moment.epoch())
+  before.save_reviewed("1", "ann", open)
+  given = each([none] + Verdict.all.map(verdict => some(verdict)))
+  if given is some(verdict) {
+    open.decide(1, Decision { verdict, note: "", staff: "sato", at: Moment.epoch() }) catch _ {
+      return
+    }
+  } else {
+    open.version += 1
+  }
+
+  expect is_allowed(before, "sato", role, state => state.save_reviewed("1", "ann", open))
+    == role.has_duty(given?.duty else :screen)
+  dropped = Listing { ..open, open_appeal: none }
+  expect not is_allowed(before, "sato", role, state => state.save_reviewed("1", "ann", dropped))
+}
+
+test "an appeal ends by another screener's ruling in their own name" {
+  open = appealed("象牙色")
+  (was, now) = (Private("ann", open), Private("ann", after_ruling(open, "sato", each(Outcome.all))))
+  expect may_change("sato", :screener, was, now)
+  expect not may_change("ito", :screener, was, now)
+    and not may_change("sato", :authenticator, was, now)
+  expect not may_change("ann", :screener, was, Private("ann", after_ruling(open, "ann", :denied)))
+}
+
+test "a seller only ends their appeal by editing or withdrawing the listing" {
+  open = Private("ann", appealed("象牙色"))
+  expect may_change("ann", :seller, open, row(:held, "本象牙"))
+    and may_change("ann", :seller, open, none)
+  for status in [Status.published, :needs_correction, :referred, :rejected, :counterfeit] {
+    expect not may_change(
+      "ann",
+      :seller,
+      Private("ann", Listing { ..appealed("象牙色"), status }),
+      row(status),
+    )
+  }
+}
+
 // A ruling on Ann's appeal, and the exception that's granted with it. The defaults are a fair one.
 data Grant {
   staff: Text = "sato",

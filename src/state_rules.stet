@@ -56,18 +56,21 @@ fn new_verdict(earlier: Listing, later: Listing, tx: Tx) -> Verdict? {
 }
 
 // The outcome of the ruling that this change records.
-fn new_outcome(was: Private<Listing>?, now: Private<Listing>?) -> Outcome? {
-  (earlier, later) = (try opened(was), try opened(now))
+fn new_outcome(earlier: Listing, later: Listing) -> Outcome? {
   (_, ruling) = try later.closed_appeals.get(earlier.closed_appeals.size)
   ruling.outcome
 }
 
-// Whether this change is a screener's, and closes the open appeal as upheld in their name.
-fn upholds_appeal(earlier: Listing, later: Listing, tx: Tx) -> Bool {
+// Whether this change is a screener's, and closes the open appeal by a ruling in their name.
+fn rules_on_appeal(earlier: Listing, later: Listing, tx: Tx) -> Bool {
   (appeal, ruling) = later.closed_appeals.get(earlier.closed_appeals.size) else return false
   is_screener(tx)
     and (earlier.open_appeal == some(appeal) and later.open_appeal is none)
-    and (ruling.outcome is :upheld and ruling.staff == tx.user_id)
+    and ruling.staff == tx.user_id
+}
+
+fn upholds_appeal(earlier: Listing, later: Listing, tx: Tx) -> Bool {
+  rules_on_appeal(earlier, later, tx) and new_outcome(earlier, later) == some(:upheld)
 }
 
 fn is_open_to_reviewer(was: Private<Listing>?, now: Private<Listing>?, tx: Tx) -> Bool {
@@ -118,6 +121,24 @@ fn is_appealed_fairly(was: Private<Listing>?, now: Private<Listing>?, tx: Tx) ->
     and is_own(was, tx)
     and earlier.flags.any(flag => flag.reason == appeal.reason)
   changes_only_review(was, now) and (earlier.open_appeal == some(appeal) or is_filed)
+}
+
+fn upholds_during_referral(was: Private<Listing>?, now: Private<Listing>?) -> Bool {
+  opened(was) is some(earlier)
+    and opened(now) is some(later)
+    and earlier.status is :referred
+    and new_outcome(earlier, later) == some(:upheld)
+}
+
+// Whether an open appeal has gone with no ruling, and its seller hasn't edited or withdrawn the
+// listing. An edit may keep the same words, so it's known by the fresh status that it leaves.
+fn drops_appeal(was: Private<Listing>?, now: Private<Listing>?, tx: Tx) -> Bool {
+  earlier = opened(was) else return false
+  if earlier.open_appeal is none or earlier.open_appeal == opened(now)?.open_appeal { return false }
+  may_edit = is_own(was, tx) and earlier.status is :published | :held | :needs_correction
+  later = opened(now) else return not may_edit
+  is_edited = may_edit and later.status == if later.flags.is_empty() { :published } else { :held }
+  not is_edited and not rules_on_appeal(earlier, later, tx)
 }
 
 // `was` and `now` are the listing that the exception names.
