@@ -1,31 +1,7 @@
 # Notes
 
 ## Open questions about the spec
-- **Is ㊙ a letter or a symbol?** The starting tables read it, 🈲, ①, 🅰 and 🅐 as letters, so
-  `象㊙牙` is published. Either choice leaves one disguise.
-  Text is read in the order typed, even if a right-to-left override displays it backwards.
-- **Whom does an exception cover?** Every seller, since spellings that normalize alike have to get
-  the same result. It's kept narrow by naming one term and one phrase that's longer than the term.
-  An appeal with no phrase wins an exception for that exact title and description. Punctuation is
-  ignored, so the phrase 象牙色 also excuses `本物の象牙。色は白`.
-- **Who rejects a listing?** The spec speaks of earlier rejections, but doesn't say who makes them.
-  A screener can reject, and an authenticator's finding of a counterfeit is a rejection too.
-- **Does a new term or table reach listings that are already published?** No. A listing is screened
-  when it's submitted, edited or found genuine, and when an appeal about it is upheld. So a pass
-  goes by the flags from then, and a published listing stays so if an appeal finds a new one.
-- **How alike is "the same item"?** Texts are cut into fragments of about two kanji, three kana or
-  five Latin letters. A listing is held if 40% of the two texts' fragments are common to both, or if
-  it has 40% of those of a rejection with at least 12. That was tuned on a few made-up listings. It
-  misses a rewrite that shares few words, or a very short rejection with a sentence added. Shared
-  boilerplate can hold an innocent listing.
-- **What may a seller learn of someone else's rejected listing?** That theirs resembles one, and which
-  of their own passages it shares, since the spec has them see those. So someone who knows much of a
-  rejected text can test hundreds of guesses at the rest in one listing: four are enough for eight
-  digits of a phone number. Showing sellers no passages for a resemblance would stop most of that.
-  Staff who review another's listing are told the rejection's id and the score.
-- **Can a seller appeal a verdict, or only a flag?** Only a flag. The verdict falls once none is left.
-- **How much may one seller store?** Only their listings are counted. 5,000 of the most heavily
-  flagged would take about 600 MB of memory, and anyone can join.
+None.
 
 ## Rules that must always hold
 1. Every flagged passage points to the exact characters that I typed.
@@ -58,13 +34,24 @@
   leaves a term with none. A term is refused if it has no letters, or normalizes like another.
 - After the tables change, submitting, editing, upholding and finding genuine get 503 with Retry-After
   until the rejections have caught up. With up to a few hundred rejections there's no wait.
-- Only the closest rejection is flagged. Sellers aren't told which it is, or who made a decision.
-  That goes for staff too, on their own listings and the exceptions that those won.
+- A listing is screened when it's submitted, edited or found genuine, and when an appeal about it is
+  upheld. New terms and tables don't reach a published listing by themselves, a pass goes by the flags
+  that it has, and it stays published if an upheld appeal finds a new one.
+- A screener's `reject` and an authenticator's `counterfeit` both count as rejections.
+- For resemblance, texts are cut into fragments of about two kanji, three kana or five Latin letters.
+  A listing is held if 40% of the two texts' fragments are common to both, or if it has 40% of those
+  of a rejection with at least 12.
+- Only the closest rejection is flagged. Sellers see which of their own passages it shares, but aren't
+  told which it is, its score, or who made a decision. That goes for staff too, on their own listings
+  and the exceptions that those won.
 - Fragments are compared by a short hash, so a resemblance's passage can be a chance match.
 - Listings that are nothing but ignored characters all resemble each other.
 - An edit is screened like a new listing, so a clean correction is published without a second look.
   It drops any open appeal. A referred, rejected or counterfeit listing can't be edited or withdrawn.
-- A listing has one open appeal at a time. Its phrase has to be in the listing, around the term.
+- A seller appeals a flag, and not a verdict. A listing has one open appeal at a time, whose phrase has
+  to be in the listing, around the term. It can still be ruled on if its flag has since gone.
+- An exception covers every seller. It names one term and a phrase that's longer than the term, or if
+  the appeal had no phrase, that exact title and description.
 - When an upheld appeal leaves no flags, the listing is published and its rejection is lifted. But a
   counterfeit goes back to an authenticator, and its rejection stands until then.
 - An exception that normalizes like one already granted for the same flag is kept only once.
@@ -74,3 +61,15 @@
 - Limits, in characters: title 200, description 5,000, term 100, phrase 200, note or statement 2,000.
 - Quotas: 5,000 listings for each seller, 10,000 terms, and 50 tables with up to 10,000 replacements
   each and 50,000 in all.
+
+### Known limits
+- The starting tables read ㊙, 🈲, ①, 🅰 and 🅐 as letters, so one splits a term, and `象㊙牙` is
+  published. They ignore the letters that make up flags, such as 🇯🇵, so a term can be spelled in those.
+- Text is read in the order typed, even if a right-to-left override displays it backwards.
+- An exception ignores punctuation, so the phrase 象牙色 also excuses `本物の象牙。色は白`.
+- Resemblance was tuned on a few made-up listings. It misses a rewrite that shares few words, or a
+  very short rejection with a sentence added. Shared boilerplate can hold an innocent listing.
+- A resemblance's passages let someone who knows much of a rejected text test hundreds of guesses at
+  the rest in one listing. Four are enough for eight digits of a phone number.
+- Only a seller's listings are counted. 5,000 of the most heavily flagged would take about 600 MB of
+  memory, and anyone can join.
