@@ -9,6 +9,7 @@ import web
 
 data Login is Json { name: Text, password: Text }
 data Joined is Json { token: Text }
+data Member is Json { id: Text }
 data NewTerm is Json { text: Text, kind: Text = "prohibited" }
 data Table is Json { replace: Map<Text, Text> }
 data Draft is Json { title: Text, description: Text }
@@ -63,6 +64,19 @@ fn submit(seller: web.Client, title: Str, description: Str) -> Listing {
   seller.post_json<Listing>("/listings", json.encode(Draft { title, description }))
 }
 
+fn decide(staff: web.Client, listing: Listing, verdict: Str) -> Listing {
+  decision = Decision { version: listing.version, verdict }
+  staff.post_json<Listing>("/listings/{listing.id}/decisions", json.encode(decision))
+}
+
+fn new_authenticator(admin: web.Client) -> web.Client {
+  login = Login { name: "abe", password: "another long password" }
+  id = web.Client { site: admin.site }.post_json<Member>("/join", json.encode(login)).id
+  request = web.Request { method: "PUT", body: :json(`{"role":"authenticator"}`) }
+  _ = admin.request("/members/{id}/role", request)
+  signed_in("/login", login)
+}
+
 // Table 0 replaces the kanji that listings use, and the others replace rare ones.
 fn put_table(admin: web.Client, number: Int, size: Int) -> Int? {
   first = if number == 0 { 0x4e00 } else { 0x20000 + number * 10_000 }
@@ -97,9 +111,7 @@ fn main() {
 
   timed("submitting and rejecting listings", () => {
     _ = tasks.map_index(rejection_count, max_tasks: 16, number => {
-      held = submit(ann, "キロ", rejected_text(number))
-      decision = Decision { version: held.version, verdict: "reject" }
-      admin.post_json<Ignored>("/listings/{held.id}/decisions", json.encode(decision))
+      decide(admin, submit(ann, "キロ", rejected_text(number)), "reject")
     })
   })
 
@@ -115,6 +127,13 @@ fn main() {
     passages = submit(ann, "㌕".repeat(200), "㌕".repeat(5_000)).flags[0].passages
     last = Passage { start: 4_999, end: 5_000, text: "㌕" }
     if passages.size != 5_200 or passages[5_199] != last { panic("the passages are wrong") }
+  })
+
+  authenticator = new_authenticator(admin)
+  passed = decide(admin, submit(ann, "㌕".repeat(200), "㌕".repeat(5_000)), "pass")
+  timed("referring that listing once it's published, and finding it genuine", () => {
+    found = decide(authenticator, decide(admin, passed, "refer"), "genuine")
+    if found.status != "held" or found.flags != passed.flags { panic("the finding is wrong") }
   })
 
   for number in 1..=3 { _ = put_table(admin, number, 10_000) }
