@@ -13,11 +13,13 @@ None.
 5. Once a listing is referred, only an authenticator can settle it, and none of its appeals is upheld
    until then.
 6. A rejected item that comes back in much the same words is held, whoever lists it, and however the
-   tables have changed since.
+   tables and the stock phrases have changed since. That includes any listing that normalizes like a
+   rejected one once their stock phrases are out, unless that wording was excused.
 7. No other seller can see or change my listings and appeals.
 8. Nothing that's typed after a restricted term hides it, unless an exception covers it there.
 9. A finding of genuine never publishes a listing that would now be flagged for anything but a brand.
 10. My open appeal stays open until someone rules on it, or I edit or withdraw the listing.
+11. A stock phrase never hides or excuses a restricted term.
 
 ## Other rules that a user would notice
 - The starting tables ignore case, accents, the size of kana and the long vowel mark. So コーチ is
@@ -32,11 +34,12 @@ None.
 - A spelling of several characters, such as a kanji's reading, has to be added as a term of its own.
 - A table is refused if it contradicts another, loops, turns a character into more than 8 letters or
   leaves a term with none. A term is refused if it has no letters, or normalizes like another.
-- After the tables change, submitting, editing, upholding and finding genuine get 503 with Retry-After
-  until the rejections have caught up. With up to a few hundred rejections there's no wait.
+- After the tables or the stock phrases are saved, even unchanged, submitting, editing, upholding and
+  finding genuine get 503 with Retry-After until the rejections have caught up. With up to a few
+  hundred rejections there's no wait.
 - A listing is screened when it's submitted, edited or found genuine, and when an appeal about it is
-  upheld. New terms and tables don't reach a published listing by themselves, a pass goes by the flags
-  that it has, and it stays published if an upheld appeal finds a new one.
+  upheld. New terms, tables and stock phrases don't reach a listing by themselves, a pass goes by the
+  flags that it has, and a published one stays published if an upheld appeal finds a new one.
 - A screener's `reject` and an authenticator's `counterfeit` both count as rejections.
 - For resemblance, texts are cut into fragments of about two kanji, three kana or five Latin letters.
   A listing is held if 40% of the two texts' fragments are common to both, or if it has 40% of those
@@ -45,7 +48,20 @@ None.
   told which it is, its score, or who made a decision. That goes for staff too, on their own listings
   and the exceptions that those won.
 - Fragments are compared by a short hash, so a resemblance's passage can be a chance match.
-- Listings that are nothing but ignored characters all resemble each other.
+- Resemblance leaves out stock phrases, from both the listing and the rejection. One is matched as an
+  excused phrase is, so not before a voicing mark. Every letter of every occurrence is taken out, even
+  if they overlap. That's done once, and what's left of the field is joined up.
+- A resemblance's passage breaks in two where a stock phrase was taken out of it.
+- Listings that are nothing but ignored characters and stock phrases all resemble each other.
+- Terms, appeals, exceptions and `POST /normalize` see the whole text, with its stock phrases.
+- A list of stock phrases is refused if one has no letters. But a table may leave one with none, and
+  then it stays listed and matches nothing. It has to be left out when the list is next saved.
+- Suggestions come from the descriptions of the 2,000 published listings that were first submitted
+  most recently. A sentence ends at a line feed, a carriage return or one of `。｡!！?？`. It's skipped
+  if it has over 200 typed characters, or no letters besides stock phrases.
+- Sentences that normalize alike are one suggestion, which needs three different sellers. It's shown
+  as first typed in the newest listing that has it, spaces and all. Most sellers come first, then
+  code point order, and there are 50 at most.
 - An edit is screened like a new listing, so a clean correction is published without a second look.
   It drops any open appeal. A referred, rejected or counterfeit listing can't be edited or withdrawn.
 - A seller appeals a flag, and not a verdict. A listing has one open appeal at a time, whose phrase has
@@ -60,7 +76,7 @@ None.
 - An admin can't change their own role or another admin's, and can't act as an authenticator.
 - Limits, in characters: title 200, description 5,000, term 100, phrase 200, note or statement 2,000.
 - Quotas: 5,000 listings for each seller, 10,000 terms, and 50 tables with up to 10,000 replacements
-  each and 50,000 in all.
+  each and 50,000 in all. The list of stock phrases holds 1,000, counting repeats.
 
 ### Known limits
 - The starting tables read ㊙, 🈲, ①, 🅰 and 🅐 as letters, so one splits a term, and `象㊙牙` is
@@ -68,7 +84,8 @@ None.
 - Text is read in the order typed, even if a right-to-left override displays it backwards.
 - An exception ignores punctuation, so the phrase 象牙色 also excuses `本物の象牙。色は白`.
 - Resemblance was tuned on a few made-up listings. It misses a rewrite that shares few words, or a
-  very short rejection with a sentence added. Shared boilerplate can hold an innocent listing.
+  very short rejection with a sentence added. Shared boilerplate can hold an innocent listing,
+  until it's listed as a stock phrase.
 - A resemblance's passages let someone who knows much of a rejected text test hundreds of guesses at
   the rest in one listing. Four are enough for eight digits of a phone number.
 - Only a seller's listings are counted. 5,000 of the most heavily flagged would take about 600 MB of
