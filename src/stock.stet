@@ -1,0 +1,100 @@
+// Stock phrases are the courtesies that sellers paste into every listing. Resemblance ignores them.
+import ./listing { Phrase }
+import ./spelling { Normalizer, is_voicing_mark }
+
+pub type Phrases = List<Phrase> where it.size <= 1_000
+
+// The staff's list, and an Aho-Corasick automaton for its normalized phrases. That finds them all
+// in one pass over a text, however many there are and however they overlap.
+pub data Stock { phrases: Phrases, nodes: List<Node> }
+
+// A node stands for the first few letters of some phrase, and the root stands for none.
+pub data Node {
+  letter: Char,  // the last of those
+
+  // Its children are next to each other, in the order of their letters.
+  first_child: u32 = 0,
+  child_count: u16 = 0,
+
+  fallback: u32 = 0,     // the longest other node that its letters end with
+  phrase_size: u16 = 0,  // that of the longest phrase that they end with
+}
+
+const root: u32 = 0
+
+pub fn Stock.empty() -> Stock { Stock { phrases: [], nodes: [Node { letter: ' ' }] } }
+
+// A phrase that has no letters matches nothing.
+pub fn Stock.new(normalizer: Normalizer, take phrases: Phrases) -> Stock {
+  words = phrases.map(phrase => normalizer.letters_of(phrase)).sorted()
+  var stock = Stock { ..Stock.empty(), phrases }
+
+  // Each round adds one letter of every word, since a fallback needs all the shorter nodes.
+  var reached = List.filled(words.size, root)
+  for depth in 0..(words.map(word => word.size).max() else 0) {
+    for at, word in words {
+      reached[at] = stock.add_child(reached[at], word.get(depth) else continue)
+      if word.size == depth + 1 { stock.nodes[reached[at]].phrase_size = u16(word.size) }
+    }
+  }
+
+  stock
+}
+
+// Returns the child, which may be there already. A parent's letters have to be added in order, with
+// no other parent's between them.
+fn Stock.add_child(edit self, parent: u32, letter: Char) -> u32 {
+  if @child(parent, letter) is some(known) { return known }
+  fallback = if parent == root { root } else { @step(@nodes[parent].fallback, letter) }
+  added = u32(@nodes.size)
+  @nodes.push(Node { letter, fallback, phrase_size: @nodes[fallback].phrase_size })
+  if @nodes[parent].child_count == 0 { @nodes[parent].first_child = added }
+  @nodes[parent].child_count += 1
+  added
+}
+
+fn Stock.child(self, parent: u32, letter: Char) -> u32? {
+  Node { first_child, child_count, .. } = @nodes[parent]
+  children = @nodes[first_child..first_child + child_count]
+  at = children.partition_point(child => child.letter < letter)
+  if children.get(at)?.letter == some(letter) { first_child + u32(at) } else { none }
+}
+
+// The longest node that a text ends with, if that was `from` before the text's last letter.
+fn Stock.step(self, from: u32, letter: Char) -> u32 {
+  var node = from
+  loop {
+    if @child(node, letter) is some(next) { return next }
+    if node == root { return root }
+    node = @nodes[node].fallback
+  }
+}
+
+// For each letter, the size of the longest phrase that ends with it, or 0. Like an excused phrase,
+// a stock phrase isn't found before a voicing mark, which may make it another word.
+fn Stock.phrase_sizes(self, letters: [Char]) -> List<Size> {
+  var sizes = List<Size>(), node = root
+  for at, letter in letters {
+    node = @step(node, letter)
+    is_voiced = letters.get(at + 1) is some(next) and is_voicing_mark(next)
+    sizes.push(if is_voiced { 0 } else { @nodes[node].phrase_size })
+  }
+
+  sizes
+}
+
+// The positions of the letters that are in no stock phrase, in order.
+pub fn Stock.positions_left(self, letters: [Char]) -> List<Size> {
+  var left = List<Size>()
+  for at, size in @phrase_sizes(letters) {
+    left.push(at)
+    while left.last() is some(last) and last > at - size { _ = left.pop() }
+  }
+
+  left
+}
+
+// What's left of a normalized text once its stock phrases are out, joined up.
+pub fn Stock.strip(self, letters: [Char]) -> List<Char> {
+  @positions_left(letters).map(at => letters[at])
+}
