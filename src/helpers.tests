@@ -29,6 +29,10 @@ pub fn restrict(admin: TestClient, text: Str, kind: Str = "prohibited") -> Text 
   admin.post("/terms", json.object().put("text", text).put("kind", kind).finish()).text_at("id")
 }
 
+pub fn put_stock(staff: TestClient, phrases: List<Text>) -> Reply {
+  staff.put("/stock-phrases", json.object().put("phrases", phrases).finish())
+}
+
 pub fn wording(title: Str, description: Str = "") -> Text {
   json.object().put("title", title).put("description", description).finish()
 }

@@ -21,6 +21,7 @@ import ./roles { Role }
 import ./rulebook_routes
 import ./starting_tables
 import ./state { database }
+import ./stock_routes
 
 // A saved listing can only be opened by the function that checks who is asking, and by the rules.
 claim never uses private_rows.read_as except [access.read_listing, state.State.rules]
@@ -31,6 +32,7 @@ fn add_routes(edit router: http.Router<Text>) {
   review_routes.add_routes(edit router)
   appeal_routes.add_routes(edit router)
   rulebook_routes.add_routes(edit router)
+  stock_routes.add_routes(edit router)
   router.health("/healthz", () => true)
 }
 

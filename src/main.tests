@@ -19,6 +19,7 @@ fn set_up_customer(name: Str) -> Customer {
   screener = appoint("{name}-screener", "screener")
   authenticator = appoint("{name}-authenticator", "authenticator")
   expect admin.put("/tables/lookalikes", `{"replace":{"夕":"タ","力":"カ"}}`).status() == 204
+  expect admin.put("/stock-phrases", `{"phrases":["sold by"]}`).status() == 204
 
   _ = submit(seller, "{name} book")
   _ = submit(seller, "{name} グッチ")
@@ -35,6 +36,7 @@ fn set_up_customer(name: Str) -> Customer {
       "/tables/*",
       "/normalize",
       "/terms/*",
+      "/stock-phrases/*",
       "/queues/*",
       "/appeals",
       "/exceptions/*",

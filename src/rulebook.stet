@@ -1,5 +1,5 @@
-// The stored tables, terms, rejections and exceptions that listings are screened against. Only this
-// module can edit them, so what's derived from the spelling tables can't be left out of date.
+// The stored tables, terms, stock phrases, rejections and exceptions that listings are screened
+// against. Only this module can edit them, so what's derived from them can't be left out of date.
 part rulebook_claims
 
 import error
@@ -8,6 +8,7 @@ import ./exceptions { Exception }
 import ./listing { Wording }
 import ./resemblance { Fingerprint }
 import ./spelling { Normalizer }
+import ./stock { Phrases, Stock }
 import ./tables { SpellingTable }
 import ./terms { Term, TermKind, TermText, Word }
 
@@ -50,6 +51,7 @@ pub type Rulebook {
   pub readonly spelling_tables: store.Table<Text, SpellingTable> = store.Table(),
   merged: store.Table<Int, Frozen<Normalizer>> = store.Table(),
   pub readonly terms: store.Table<Text, Term, store.InMemory, TermIndexes> = store.Table(),
+  stock_phrases: store.Table<Int, Frozen<Stock>> = store.Table(),
 
   // By listing. Each screening reads them all, and the store needn't unpack a Frozen row.
   pub readonly rejections: store.Table<Text, Frozen<Rejection>> = store.Table(),
@@ -116,6 +118,10 @@ fn Rulebook.merge_tables(edit self, now: Moment) {
     if letters != term.letters { @terms.put(id, Term { ..term, letters }) }
   }
 
+  if @stock_phrases.get(only) is some(listed) {
+    @stock_phrases.put(only, Frozen.of(Stock(normalizer, listed.phrases)))
+  }
+
   @merged.put(only, Frozen.of(normalizer))
   @refresh_after(none, now)
 }
@@ -144,6 +150,21 @@ pub fn Rulebook.remove_term(edit self, id: Str) {
   if not @terms.has(id) { fail error.not_found() }
   @terms.remove(id)
   @revoke_all_to(id)
+}
+
+// There's no row until an admin first saves a list.
+pub fn Rulebook.stock(self) -> Frozen<Stock> {
+  @stock_phrases.get(only) else Frozen.of(Stock.empty())
+}
+
+pub fn Rulebook.put_stock_phrases(edit self, phrases: Phrases) {
+  normalizer = @normalizer()
+  for at, phrase in phrases {
+    word = Word.of(normalizer.letters_of(phrase))
+    _ = error.check_field("phrases[{at}]", word, "has only characters that the tables ignore")
+  }
+
+  @stock_phrases.put(only, Frozen.of(Stock(normalizer, phrases)))
 }
 
 pub fn Rulebook.add_rejection(edit self, listing: Str, wording: Wording) {
