@@ -37,8 +37,8 @@ spec fn resembled_print(book: Rulebook, reason: Reason) -> Fingerprint? {
 }
 
 // The harm itself, with no mention of scores or of what's stored: a rejected listing's words, in
-// any spelling that today's tables allow, get through only if someone has won an exception for
-// them.
+// any spelling that today's tables allow and with any of today's stock phrases, get through only if
+// someone has won an exception for them.
 pub proof fn a_rejected_listing_cannot_come_back(
   book: Rulebook,
   id: Str,
@@ -47,10 +47,10 @@ pub proof fn a_rejected_listing_cannot_come_back(
 ) {
   require book.follows_tables(), id != own_id
   require book.rejections.row(id) is some(rejection)
-    and book.normalizer().letters_of(rejection.wording.title)
-      == book.normalizer().letters_of(again.title)
-    and book.normalizer().letters_of(rejection.wording.description)
-      == book.normalizer().letters_of(again.description)
+    and book.stock().strip(book.normalizer().letters_of(rejection.wording.title))
+      == book.stock().strip(book.normalizer().letters_of(again.title))
+    and book.stock().strip(book.normalizer().letters_of(rejection.wording.description))
+      == book.stock().strip(book.normalizer().letters_of(again.description))
   require not case_of(book, again).is_excused_from(id)
   claim if screen(book, again, own_id) returns flagged {
     any flag in flagged { flag.reason is :resemblance(_) }
@@ -58,7 +58,7 @@ pub proof fn a_rejected_listing_cannot_come_back(
 
   if screen(book, again, own_id) returns _
       and book.normalizer() returns normalizer
-      and fingerprint_of(normalizer, again) returns print
+      and fingerprint_of(normalizer, book.stock(), again) returns print
       and book.rejections.row(id) is some(rejection) {
     prove book.rejections_follow(normalizer, none)
     prove rejection.fingerprint == print

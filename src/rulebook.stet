@@ -28,10 +28,12 @@ pub TermIndexes is store.Indexes<Text, Term> {
   fn add_keys(edit self, _id: Text, term: Term) { @opening.add(terms.opening_of(term.letters)) }
 }
 
-// `fingerprint` is that of `wording`, normalized by the current tables once any Refresh is over.
+// `fingerprint` is that of `wording`, by the current tables and stock phrases once any Refresh is
+// over.
 pub data Rejection { wording: Wording, fingerprint: Fingerprint }
 
-// The tables have changed, and the rejections after this id still have their old fingerprints.
+// The tables or the stock phrases have changed, and the rejections after this id still have their
+// old fingerprints.
 pub data Refresh { after: Text, due: Moment }
 pub data RefreshIndexes { due: store.Due }
 
@@ -157,7 +159,7 @@ pub fn Rulebook.stock(self) -> Frozen<Stock> {
   @stock_phrases.get(only) else Frozen.of(Stock.empty())
 }
 
-pub fn Rulebook.put_stock_phrases(edit self, phrases: Phrases) {
+pub fn Rulebook.put_stock_phrases(edit self, phrases: Phrases, now: Moment) {
   normalizer = @normalizer()
   for at, phrase in phrases {
     word = Word.of(normalizer.letters_of(phrase))
@@ -165,12 +167,13 @@ pub fn Rulebook.put_stock_phrases(edit self, phrases: Phrases) {
   }
 
   @stock_phrases.put(only, Frozen.of(Stock(normalizer, phrases)))
+  @refresh_after(none, now)
 }
 
 pub fn Rulebook.add_rejection(edit self, listing: Str, wording: Wording) {
   claim if (old self).follows_tables() { @follows_tables() }
 
-  fingerprint = fingerprint_of(@normalizer(), wording)
+  fingerprint = fingerprint_of(@normalizer(), @stock(), wording)
   @rejections.put(listing, Frozen.of(Rejection { wording, fingerprint }))
 }
 
@@ -213,6 +216,7 @@ fn Rulebook.refresh_after(edit self, after: Text?, due: Moment) {
   }
 
   normalizer = @normalizer()
+  listed = @stock()
   var last = after, bytes = 0
   while @rejections.all().after(last).limit(1).to_list() is [(id, rejection)] {
     invariant if after is none or (old self).rejections_follow(normalizer, after) {
@@ -223,7 +227,7 @@ fn Rulebook.refresh_after(edit self, after: Text?, due: Moment) {
       return @refresh.put(only, Refresh { after: done, due })
     }
 
-    fingerprint = fingerprint_of(normalizer, rejection.wording)
+    fingerprint = fingerprint_of(normalizer, listed, rejection.wording)
     if fingerprint != rejection.fingerprint {
       @rejections.put(id, Frozen.of(Rejection { ..rejection.value, fingerprint }))
     }
@@ -235,9 +239,9 @@ fn Rulebook.refresh_after(edit self, after: Text?, due: Moment) {
   @refresh.remove(only)
 }
 
-pub fn fingerprint_of(normalizer: Normalizer, wording: Wording) -> Fingerprint {
+pub fn fingerprint_of(normalizer: Normalizer, listed: Stock, wording: Wording) -> Fingerprint {
   title = normalizer.letters_of(wording.title)
-  resemblance.fingerprint(title, normalizer.letters_of(wording.description))
+  listed.fingerprint(title, normalizer.letters_of(wording.description))
 }
 
 // The exceptions that were won against one term or rejection.

@@ -26,8 +26,8 @@ spec fn letters_follow(normalizer: Normalizer, row: Term?) -> Bool {
 pub spec fn Rulebook.rejections_follow(self, normalizer: Normalizer, through: Text?) -> Bool {
   every id: Text {
     if @rejections.row(id) is some(rejection) and not (through is some(last) and id > last) {
-      fingerprint_of(normalizer, rejection.wording) returns _
-        and if fingerprint_of(normalizer, rejection.wording) returns print {
+      fingerprint_of(normalizer, @stock(), rejection.wording) returns _
+        and if fingerprint_of(normalizer, @stock(), rejection.wording) returns print {
           rejection.fingerprint == print
         }
     }

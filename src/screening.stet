@@ -28,7 +28,7 @@ pub fn screen(book: Rulebook, wording: Wording, own_id: Str = "") -> List<Flag> 
     }
   }
 
-  spec print = fingerprint_of(book.normalizer(), wording)
+  spec print = fingerprint_of(book.normalizer(), book.stock(), wording)
   spec compared = Comparison { case: case_of(book, wording), print, own_id }
   claim if succeeds {
     every flag in result { compared.is_right_reason(flag.reason) }
@@ -48,8 +48,8 @@ pub fn screen(book: Rulebook, wording: Wording, own_id: Str = "") -> List<Flag> 
   claim if succeeds {
     every flag in result {
       if resembled_print(book, flag.reason) is some(rejected) {
-        title_runs = resemblance.shared_runs(title_letters, rejected)
-        description_runs = resemblance.shared_runs(description_letters, rejected)
+        title_runs = book.stock().shared_runs(title_letters, rejected)
+        description_runs = book.stock().shared_runs(description_letters, rejected)
         are_traced(flag.in_title, title_runs, book.normalizer(), wording.title.char_list())
           and are_traced(
             flag.in_description,
@@ -113,7 +113,7 @@ fn findings(book: Rulebook, title: [Char], description: [Char], own_id: Str) -> 
     }
   }
 
-  spec compared = Comparison { case, print: resemblance.fingerprint(title, description), own_id }
+  spec compared = Comparison { case, print: book.stock().fingerprint(title, description), own_id }
   claim every finding in result { compared.is_right_reason(finding.reason) }
   claim every id: Text {
     if compared.resembles(id, 40) {
@@ -123,8 +123,8 @@ fn findings(book: Rulebook, title: [Char], description: [Char], own_id: Str) -> 
 
   claim every finding in result {
     if resembled_print(book, finding.reason) is some(rejected) {
-      finding.in_title == resemblance.shared_runs(title, rejected)
-        and finding.in_description == resemblance.shared_runs(description, rejected)
+      finding.in_title == book.stock().shared_runs(title, rejected)
+        and finding.in_description == book.stock().shared_runs(description, rejected)
     }
   }
 
@@ -212,7 +212,7 @@ fn resemblance_finding(
   description: [Char],
   own_id: Str,
 ) -> Finding? {
-  spec print = resemblance.fingerprint(title, description)
+  spec print = book.stock().fingerprint(title, description)
   spec compared = Comparison { case: Case { book, title, description }, print, own_id }
   claim if result is some(finding) {
     finding.reason is :resemblance(_) and compared.is_right_reason(finding.reason)
@@ -221,11 +221,11 @@ fn resemblance_finding(
   }
 
   claim if result is some(finding) and resembled_print(book, finding.reason) is some(rejected) {
-    finding.in_title == resemblance.shared_runs(title, rejected)
-      and finding.in_description == resemblance.shared_runs(description, rejected)
+    finding.in_title == book.stock().shared_runs(title, rejected)
+      and finding.in_description == book.stock().shared_runs(description, rejected)
   }
 
-  probe = Probe(resemblance.fingerprint(title, description))
+  probe = Probe(book.stock().fingerprint(title, description))
   var closest: Text? = none, best = resemblance.threshold - 1
   for row in book.rejections.all() {
     invariant if closest is some(id) {
@@ -254,7 +254,7 @@ fn resemblance_finding(
   rejection = book.rejections.get(id) else panic("it was just found")
   Finding {
     reason: :resemblance(Likeness { listing: id, percent: best }),
-    in_title: resemblance.shared_runs(title, rejection.fingerprint),
-    in_description: resemblance.shared_runs(description, rejection.fingerprint),
+    in_title: book.stock().shared_runs(title, rejection.fingerprint),
+    in_description: book.stock().shared_runs(description, rejection.fingerprint),
   }
 }

@@ -118,6 +118,25 @@ test "nothing is screened until every rejection has caught up with the latest ta
   expect resembled(book, "ﾍﾞｯｺｳ") == some("last")
 }
 
+test "nothing is screened until every rejection has caught up with the latest stock phrases" {
+  var book = book_with([])
+  for number in 10..50 {
+    book.add_rejection("{number}", Wording { title: "本", description: "ホ".repeat(5_000) })
+  }
+
+  book.add_rejection("last", Wording { title: "鼈甲、送料込みで即購入できます" })
+  book.put_stock_phrases(["ホ"], Moment.epoch())
+  book.continue_refresh()
+  book.put_stock_phrases(["送料込みで即購入できます"], Moment.epoch())
+  expect book.is_refreshing()
+  while book.is_refreshing() {
+    expect resembled(book, "鼈甲") fails error.Error { status: 503, .. }
+    book.continue_refresh()
+  }
+
+  expect resembled(book, "鼈甲") == some("last")
+}
+
 fn excuse(edit book: Rulebook, reason: Reason, scope: Scope) {
   exception = Exception { reason, scope, listing: "appealed", staff: "sato", at: Moment.epoch() }
   book.grant("{book.exceptions.size()}", exception)

@@ -3,7 +3,7 @@
 import random { Rng }
 import ./exceptions { Exception, Scope }
 import ./flags { Flag, Likeness, Reason, TermFound }
-import ./listing { Wording }
+import ./listing { Phrase, Wording }
 import ./rulebook { Rulebook }
 import ./screening { screen }
 import ./spelling { Span }
@@ -24,12 +24,14 @@ const entries: List<(Char, Text)> = [
 data Model {
   in_force: Map<Char, Text> = Map(),
   terms: List<(Text, Text)> = [],
+  stock_phrases: List<Text> = [],
   rejections: List<(Text, Wording)> = [],
   exceptions: List<(Text, Scope)> = [],
 }
 
-// A text's letters, and the position at which each was typed.
-data Letters { chars: List<Char> = [], typed_at: List<Size> = [] }
+// A text's letters, the position at which each was typed, and those before which a stock phrase was
+// taken out.
+data Letters { chars: List<Char> = [], typed_at: List<Size> = [], gaps: List<Size> = [] }
 
 fn Model.spell_out(self, c: Char) -> List<Char> {
   replacement = @in_force.get(c) else return [c]
@@ -92,7 +94,7 @@ table weight(letter: Char) -> Int {
 }
 
 fn Model.fragments(self, wording: Wording) -> Set<List<Char>> {
-  texts = [@letters(wording.title), @letters(wording.description)]
+  texts = [@without_stock(wording.title), @without_stock(wording.description)]
   Set.of(texts.flat_map(letters => letters.fragments().map(run => letters.within(run))))
 }
 
@@ -144,6 +146,22 @@ fn Model.phrase_runs(self, letters: Letters, phrase: Str) -> List<Span> {
   letters.runs_where(chars => chars == wanted)
 }
 
+fn Model.without_stock(self, text: Str) -> Letters {
+  letters = @letters(text)
+  taken = @stock_phrases.flat_map(phrase => @phrase_runs(letters, phrase))
+  var left = Letters {}
+  for at, letter in letters.chars {
+    if taken.any(run => run.start <= at < run.end) {
+      left.gaps.push(left.chars.size)
+    } else {
+      left.chars.push(letter)
+      left.typed_at.push(letters.typed_at[at])
+    }
+  }
+
+  left
+}
+
 fn Model.term_passages(self, id: Str, term: Str, text: Str) -> List<Span> {
   letters = @letters(text)
   var runs = @term_runs(letters, term)
@@ -158,13 +176,14 @@ fn Model.term_passages(self, id: Str, term: Str, text: Str) -> List<Span> {
 }
 
 fn Model.shared_passages(self, rejected: Wording, text: Str) -> List<Span> {
-  (letters, theirs) = (@letters(text), @fragments(rejected))
+  (letters, theirs) = (@without_stock(text), @fragments(rejected))
   shared = letters.fragments().filter(run => theirs.has(letters.within(run)))
   var passages = List<Span>(), start: Size = 0
   for at in 0..=letters.chars.size {
-    if shared.any(run => run.start <= at < run.end) { continue }
+    is_shared = shared.any(run => run.start <= at < run.end)
+    if is_shared and not letters.gaps.has(at) { continue }
     if start < at { passages.push(letters.typed(Span { start, end: at })) }
-    start = at + 1
+    start = if is_shared { at } else { at + 1 }
   }
 
   passages
@@ -237,12 +256,12 @@ test "screening agrees with a plain model, however the rulebook has changed" (se
   book.start_with([], Moment.epoch())
   source = made_up_text(edit rng, 36)
   var wording = Wording { title: source }
-  for step in 10..50 {
+  for step in 10..54 {
     id = "{step}"
     flagged = model.screen(wording)
     expect screen(book, wording) == flagged
 
-    match rng.below(10) {
+    match rng.below(11) {
       0 | 1 => {
         (key, replacement) = entries[rng.below(entries.size)]
         toggle_table(edit book, edit model, key, replacement)
@@ -276,6 +295,15 @@ test "screening agrees with a plain model, however the rulebook has changed" (se
         if reason is :term(_) { book.remove_term(gone) } else { book.lift_rejection(gone) }
         model.terms.retain(term => term.0 != gone)
         model.rejections.retain(rejection => rejection.0 != gone)
+      }
+      7 => {
+        phrases = List.filled_by(rng.below(5), _ => Phrase(excerpt(edit rng, source, 6)))
+        if phrases.any(phrase => model.letters(phrase).chars.is_empty()) {
+          expect book.put_stock_phrases(phrases, Moment.epoch()) fails _
+        } else {
+          book.put_stock_phrases(phrases, Moment.epoch())
+          model.stock_phrases = phrases.map(phrase => "{phrase}")
+        }
       }
       else => {
         padding = made_up_text(edit rng, rng.below(20))

@@ -1,6 +1,7 @@
 // Stock phrases are the courtesies that sellers paste into every listing. Resemblance ignores them.
 import ./listing { Phrase }
-import ./spelling { Normalizer, is_voicing_mark }
+import ./resemblance { Fingerprint }
+import ./spelling { Normalizer, Span, is_voicing_mark }
 
 pub type Phrases = List<Phrase> where it.size <= 1_000
 
@@ -97,4 +98,30 @@ pub fn Stock.positions_left(self, letters: [Char]) -> List<Size> {
 // What's left of a normalized text once its stock phrases are out, joined up.
 pub fn Stock.strip(self, letters: [Char]) -> List<Char> {
   @positions_left(letters).map(at => letters[at])
+}
+
+pub fn Stock.fingerprint(self, title: [Char], description: [Char]) -> Fingerprint {
+  resemblance.fingerprint(@strip(title), @strip(description))
+}
+
+// The runs of the whole text that a rejected listing has too, once the stock phrases are out. A run
+// breaks in two where one was taken out of it.
+pub fn Stock.shared_runs(self, letters: [Char], rejected: Fingerprint) -> List<Span> {
+  left = @positions_left(letters)
+  shared = resemblance.shared_runs(@strip(letters), rejected)
+  runs_of(shared.flat_map(run => copy left[run.start..run.end]))
+}
+
+// Joins rising positions where they touch.
+fn runs_of(positions: [Size]) -> List<Span> {
+  var runs = List<Span>()
+  for at in positions {
+    if edit runs.last() is some(last) and last.end == at {
+      last.end += 1
+    } else {
+      runs.push(Span { start: at, end: at + 1 })
+    }
+  }
+
+  runs
 }

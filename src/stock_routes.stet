@@ -26,8 +26,8 @@ fn show_list(staff: Staff<Text>) -> StockList {
 fn put_list(staff: Staff<Text>, request: Request, body: http.Later<StockList>) -> Response {
   access.permit(staff, :configure)
   new = body.read()
-  database.write(request, staff, (state, _) => {
-    state.rulebook.put_stock_phrases(new.phrases)
+  database.write(request, staff, (state, tx) => {
+    state.rulebook.put_stock_phrases(new.phrases, tx.now)
     http.empty(204)
   })
 }

@@ -1,12 +1,50 @@
-import server/scenarios { TestClient, kill, start }
-import ./helpers { Market, put_stock, with_market }
+import tasks
+import server/scenarios { Reply, TestClient, kill, start, wait }
+import ./helpers {
+  Market, appeal, give_verdict, passages, path_of, put_stock, rule_on, submit, with_market, wording,
+}
 
 with scenarios
 
 const thanks = "ご覧いただきありがとうございます"
+const warning = "素人保管のため神経質な方はご遠慮ください"
 
 fn listed(staff: TestClient) -> List<Text> {
   json.decode<StockList>(staff.get("/stock-phrases").body).phrases
+}
+
+fn reject(market: Market, title: Str, description: Str = "") {
+  rejected = give_verdict(market.screener, submit(market.ann, title, description), "reject")
+  expect rejected.status() == 200
+}
+
+fn reject_seal(market: Market) {
+  reject(market, "天然素材の印鑑", "{thanks}。祖父の遺品の実印です。{warning}。")
+}
+
+// Submits a listing, and returns it as a screener sees it.
+fn screened(market: Market, title: Str, description: Str = "") -> Reply {
+  market.screener.get(path_of(submit(market.ann, title, description)))
+}
+
+// The score of a listing that's held only for a resemblance, or else its status.
+fn score(listing: Reply) -> Text {
+  if listing.text_at("status") != "held" { return listing.text_at("status") }
+  expect listing.int_at("flags.size") == 1
+  "{listing.int_at("flags.0.percent")}%"
+}
+
+fn result(market: Market, title: Str, description: Str = "") -> Text {
+  score(screened(market, title, description))
+}
+
+// Each passage of the first flag, as in "title 2..4 印鑑".
+fn places(listing: Reply) -> List<Text> {
+  List.filled_by(listing.int_at("flags.0.passages.size"), number => {
+    at = "flags.0.passages.{number}"
+    span = "{listing.int_at("{at}.start")}..{listing.int_at("{at}.end")}"
+    "{listing.text_at("{at}.field")} {span} {listing.text_at("{at}.text")}"
+  })
 }
 
 test "the list starts empty, and is stored as typed, in order and with its repeats" {
@@ -51,10 +89,122 @@ test "a list is refused whole if it's beyond the limits, or a phrase has no lett
   })
 }
 
-test "a table may leave a stock phrase with no letters, and it stays listed" {
-  with_market((Market { admin, .. }) => {
+test "a table may leave a stock phrase with no letters, and it stays listed and matches nothing" {
+  with_market(market => {
+    admin = market.admin
     _ = put_stock(admin, ["美品"])
     expect admin.put("/tables/more", `{"replace":{"美":"","品":""}}`).status() == 204
     expect listed(admin) == ["美品"]
+
+    reject(market, "革の財布")
+    expect result(market, "革の財布美品") == "100%" and result(market, "本") == "published"
+  })
+}
+
+test "listed courtesies neither hold an innocent listing nor hide a rejected item" {
+  with_market(market => {
+    reject_seal(market)
+    (courtesies, item) = ("{thanks}。{warning}。", "祖父の遺品の実印です。")
+    earlier = [screened(market, "絵本3冊", courtesies), screened(market, "白い印鑑", item)]
+    expect score(earlier[0]) == "76%" and score(earlier[1]) == "published"
+
+    _ = put_stock(market.admin, [thanks, warning])
+    for listing in earlier {
+      expect market.screener.get(path_of(listing)).body == listing.body
+    }
+
+    expect result(market, "絵本3冊", courtesies) == "published"
+    again = screened(market, "白い印鑑", item)
+    expect score(again) == "72%"
+    expect places(again) == ["title 2..4 印鑑", "description 0..9 祖父の遺品の実印で"]
+
+    _ = put_stock(market.admin, [])
+    expect result(market, "絵本3冊", courtesies) == "76%"
+    expect result(market, "白い印鑑", item) == "published"
+  })
+}
+
+test "a passage breaks at a stock phrase, and an exception names the wording with it" {
+  with_market(market => {
+    reject_seal(market)
+    _ = put_stock(market.admin, [thanks, warning])
+    padded = "祖父の遺品の☆ご覧ｲﾀﾀﾞｷアリガトウございます！実印です"
+    held = screened(market, "天然素材の印鑑", padded)
+    expect score(held) == "100%"
+    expect places(held)
+      == ["title 0..7 天然素材の印鑑", "description 0..6 祖父の遺品の", "description 25..28 実印で"]
+
+    expect score(rule_on(market.screener, appeal(market.ann, held, 0), "upheld")) == "published"
+    expect result(market, "天然素材の印鑑", padded) == "published"
+    expect result(market, "天然素材の印鑑", "祖父の遺品の実印です") == "100%"
+  })
+}
+
+test "a stock phrase neither hides a term nor makes one, and staff still see it normalized" {
+  with_market((Market { admin, ann, .. }) => {
+    _ = put_stock(admin, ["タバコは吸いません", warning])
+    expect passages(submit(ann, "上着", "タバコは吸いません。")) == ["タバコ 0..3 タバコ"]
+    expect submit(ann, "上着", "タバ{warning}コ").text_at("status") == "published"
+    expect admin.post("/normalize", `{"text":"タバコは吸いません"}`).text_at("normalized")
+      == "たばこは吸いません"
+  })
+}
+
+test "overlapping phrases are taken out once, and listings with nothing left are alike" {
+  with_market(market => {
+    reject(market, "革の財布")
+    _ = put_stock(market.admin, ["送料込み", "込みです", "バック"])
+    for title in ["革の財布 送料込みです", "革の財布バック"] {
+      expect result(market, title) == "100%"
+    }
+
+    for title in ["革の財布バッグ", "革の財布バ送料込みック"] {
+      expect result(market, title) == "75%"
+    }
+
+    bare = screened(market, "送料込み")
+    expect score(bare) == "published"
+    _ = give_verdict(market.screener, bare, "reject")
+    other = screened(market, "バック")
+    expect score(other) == "100%" and places(other).is_empty()
+  })
+}
+
+test "stock phrases follow the tables, and are still listed as typed" {
+  with_market(market => {
+    reject_seal(market)
+    typed: List<Text> = ["ご覧頂きありがとうございます", warning]
+    _ = put_stock(market.admin, typed)
+    expect result(market, "絵本3冊", "{thanks}。") == "60%"
+
+    expect market.admin.put("/tables/readings", `{"replace":{"頂":"いただ"}}`).status() == 204
+    kill()
+    start([])
+    expect listed(market.screener) == typed
+    expect result(market, "絵本3冊", "{thanks}。") == "published"
+  })
+}
+
+test "whatever fails while the list changes, no rejection is missed" {
+  set_time_limit(120s)
+  with_market(market => {
+    // These are more than one batch, so the last rejection is left to the background job.
+    for _ in 0..11 { reject(market, "象牙", "😀".repeat(5_000)) }
+    reject(market, "印鑑", thanks + warning)
+
+    // Either list finds this, unless the rejection's fingerprint goes by the other.
+    again = wording("印鑑", thanks + warning)
+    during = simulate(() => tasks.map_index(2, i => {
+      if i == 0 { _ = put_stock(market.admin, [thanks, warning]) }
+
+      market.ann.post("/listings", again)
+    }))
+
+    for reply in during {
+      if reply.end is :status(201) { expect reply.text_at("status") == "held" }
+    }
+
+    wait(1m)
+    expect result(market, "印鑑", thanks + warning) == "100%"
   })
 }
