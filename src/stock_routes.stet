@@ -1,13 +1,16 @@
-// The routes by which staff keep the list of stock phrases.
+// The routes by which staff keep the list of stock phrases, and find more for it.
 import json { Json }
 import server/http { Request, Response, Staff }
 import server/verbs { Verbs }
-import ./access
-import ./state { database }
+import ./access { Viewer }
+import ./listing { Status }
+import ./state { State, database }
 import ./stock { Phrases }
+import ./suggestions { Source, Suggestion }
 
 pub fn add_routes(edit router: http.Router<Text>) {
   router.read("GET /stock-phrases", show_list)
+  router.read("GET /stock-phrases/suggestions", suggest)
 
   // The longest list takes 2.4 MB if JSON escapes each character as a surrogate pair.
   router.with(
@@ -29,5 +32,28 @@ fn put_list(staff: Staff<Text>, request: Request, body: http.Later<StockList>) -
   database.write(request, staff, (state, tx) => {
     state.rulebook.put_stock_phrases(new.phrases, tx.now)
     http.empty(204)
+  })
+}
+
+data Suggestions is Json { items: List<Suggestion> }
+
+fn suggest(staff: Staff<Text>, request: Request) -> Suggestions {
+  database.read(request, state => {
+    viewer = access.viewer_for(http.caller_of_staff(staff))
+    viewer.permit(:screen)
+    sources = latest_published(state, viewer)
+    Suggestions {
+      items: suggestions.suggest(state.rulebook.normalizer(), state.rulebook.stock(), sources),
+    }
+  })
+}
+
+// Newest first. Ids are in the order that listings were first submitted.
+fn latest_published(state: State, viewer: Viewer) -> List<Source> {
+  rows = state.listings.all_with_key(it => it.status, Status.published.name)
+  rows.reversed().limit(suggestions.max_sources).map(row => {
+    stored = row.value()
+    found = access.read_listing(viewer, stored) else panic("a screener may read any listing")
+    Source { seller: stored.owner, description: found.wording.description }
   })
 }

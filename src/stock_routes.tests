@@ -1,7 +1,12 @@
 import tasks
+import server/private_rows { Private }
+import server/saved_state
 import server/scenarios { Reply, TestClient, kill, start, wait }
+import ./listing { Listing, Wording }
+import ./roles { Role }
 import ./helpers {
-  Market, appeal, give_verdict, passages, path_of, put_stock, rule_on, submit, with_market, wording,
+  sign_up, Market, appeal, give_verdict, passages, path_of, put_stock, rule_on, submit, with_market,
+  wording,
 }
 
 with scenarios
@@ -59,14 +64,18 @@ test "the list starts empty, and is stored as typed, in order and with its repea
   })
 }
 
-test "screeners can read the list, and only an admin can replace it" {
+test "screeners can read the list and the suggestions, and only an admin can replace the list" {
   with_market((Market { admin, screener, authenticator, ann }) => {
     _ = put_stock(admin, [thanks])
     for other in [screener, authenticator, ann] {
       expect put_stock(other, ["美品"]).status() == 403 and put_stock(other, [""]).status() == 403
     }
 
-    for other in [authenticator, ann] { expect other.get("/stock-phrases").status() == 403 }
+    for path in ["/stock-phrases", "/stock-phrases/suggestions"] {
+      for other in [authenticator, ann] { expect other.get(path).status() == 403 }
+      for staff in [screener, admin] { expect staff.get(path).status() == 200 }
+    }
+
     expect listed(screener) == [thanks]
   })
 }
@@ -207,4 +216,50 @@ test "whatever fails while the list changes, no rejection is missed" {
     wait(1m)
     expect result(market, "印鑑", thanks + warning) == "100%"
   })
+}
+
+fn suggested(staff: TestClient) -> Text { staff.get("/stock-phrases/suggestions").json_at("items") }
+
+test "the sentences that three sellers have published are suggested, until they're listed" {
+  with_market((Market { admin, screener, ann, .. }) => {
+    (bob, cat, dan) = (sign_up("bob"), sign_up("cat"), sign_up("dan"))
+    _ = submit(ann, "本", "即購入OKです。送料込み！美品")
+    _ = submit(bob, "本", "即購入ＯＫです！送料込み。美品")
+    _ = submit(ann, "本", "美品")
+    cats = submit(cat, "本", "送料込み。即購入okです")
+    _ = submit(dan, "本", "送料込み")
+    expect submit(dan, "タバコ", "美品").text_at("status") == "held"
+    expect screener.get("/stock-phrases/suggestions").body
+      == `{"items":[{"text":"送料込み","sellers":4},{"text":"即購入okです","sellers":3}]}`
+
+    _ = put_stock(admin, ["送料", "込み"])
+    expect suggested(screener) == `[{"text":"即購入okです","sellers":3}]`
+    _ = cat.delete(path_of(cats))
+    expect suggested(screener) == "[]"
+  })
+}
+
+test "neither an edit nor a pass makes a listing newer, and its title isn't read" {
+  with_market((Market { screener, ann, .. }) => {
+    edited = submit(ann, "本")
+    passed = submit(sign_up("bob"), "タバコ", "送料込ﾐ")
+    _ = submit(sign_up("cat"), "本", "送料込み")
+    _ = submit(sign_up("dan"), "送料込み")
+    _ = ann.put(path_of(edited), wording("本", "送料込ミ"))
+    _ = give_verdict(screener, passed, "pass")
+    expect suggested(screener) == `[{"text":"送料込み","sellers":3}]`
+  })
+}
+
+test "suggestions read the newest 2,000 of the listings that are published" {
+  var market = State {}
+  for number in 10_000..12_100 {
+    new = Listing(Wording { title: "本", description: "{number}" }, [], Moment.epoch())
+    status: Status = if number < 12_050 { :published } else { :held }
+    market.listings.put("{number}", Private("ann", Listing { ..new, status }))
+  }
+
+  viewer = access.writer_for(saved_state.fake_tx("sato", Moment.epoch(), Role.screener.rank))
+  expect latest_published(market, viewer).map(source => "{source.description}")
+    == List.filled_by(2_000, at => "{12_049 - at}")
 }
