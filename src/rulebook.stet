@@ -19,6 +19,10 @@ const max_terms = 10_000
 // How much rejected text one change fingerprints again, while other writers wait.
 const bytes_per_refresh = 200_000
 
+// The CPU time for a change that rebuilds the stock phrases' automaton. The largest takes over half
+// of the usual second, and a slower machine mustn't refuse a table for that.
+pub const time_to_rebuild = 5s
+
 // The key of a table that has a single row.
 const only = 0
 

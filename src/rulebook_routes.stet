@@ -7,6 +7,7 @@ import server/verbs { Verbs }
 import ./access
 import ./listing { Description }
 import ./pages { Page, Wanted }
+import ./rulebook
 import ./spelling { Normalizer }
 import ./state { database }
 import ./tables { SpellingTable }
@@ -16,11 +17,14 @@ pub fn add_routes(edit router: http.Router<Text>) {
   router.read("GET /tables", list_tables)
   router.read("GET /tables/:name", show_table)
   router.with(
-    http.Options { max_body: 2 << 20 },
+    http.Options { max_body: 2 << 20, cpu: rulebook.time_to_rebuild },
     // allow(mass-assignment): an admin supplies the whole table.
     group => group.write("PUT /tables/:name", put_table),
   )
-  router.write("DELETE /tables/:name", remove_table)
+  router.with(
+    http.Options { cpu: rulebook.time_to_rebuild },
+    group => group.write("DELETE /tables/:name", remove_table),
+  )
   router.read("POST /normalize", normalize)
   router.background(
     () => jobs.when_due(

@@ -1,4 +1,5 @@
 // Stock phrases are the courtesies that sellers paste into every listing. Resemblance ignores them.
+import server/store
 import ./listing { Phrase }
 import ./resemblance { Fingerprint }
 import ./spelling { Normalizer, Span, is_voicing_mark }
@@ -7,10 +8,11 @@ pub type Phrases = List<Phrase> where it.size <= 1_000
 
 // The staff's list, and an Aho-Corasick automaton for its normalized phrases. That finds them all
 // in one pass over a text, however many there are and however they overlap.
-pub data Stock { phrases: Phrases, nodes: List<Node> }
+pub type Stock { pub readonly phrases: Phrases, nodes: List<Node> }
+pub Stock is store.Row
 
 // A node stands for the first few letters of some phrase, and the root stands for none.
-pub data Node {
+data Node {
   letter: Char,  // the last of those
 
   // Its children are next to each other, in the order of their letters.

@@ -4,17 +4,23 @@ import server/http { Request, Response, Staff }
 import server/verbs { Verbs }
 import ./access { Viewer }
 import ./listing { Status }
+import ./rulebook
 import ./state { State, database }
 import ./stock { Phrases }
 import ./suggestions { Source, Suggestion }
 
 pub fn add_routes(edit router: http.Router<Text>) {
   router.read("GET /stock-phrases", show_list)
-  router.read("GET /stock-phrases/suggestions", suggest)
+
+  // This can take seconds, and would otherwise be stopped when the server is busy.
+  router.with(
+    http.Options { slow: :finish },
+    group => group.read("GET /stock-phrases/suggestions", suggest),
+  )
 
   // The longest list takes 2.4 MB if JSON escapes each character as a surrogate pair.
   router.with(
-    http.Options { max_body: 4 << 20 },
+    http.Options { max_body: 4 << 20, cpu: rulebook.time_to_rebuild },
     group => group.write("PUT /stock-phrases", put_list),
   )
 }

@@ -17,6 +17,9 @@ data Decision is Json { version: Int, verdict: Text }
 data Passage is Json { start: Int, end: Int, text: Text }
 data Flag is Json { kind: Text, passages: List<Passage> }
 data Listing is Json { id: Text, status: Text, version: Int, flags: List<Flag> }
+data StockList is Json { phrases: List<Text> }
+data Suggestion is Json { text: Text, sellers: Int }
+data Suggestions is Json { items: List<Suggestion> }
 data Ignored is Json {}
 
 const term_count = 10_000
@@ -64,6 +67,15 @@ fn submit(seller: web.Client, title: Str, description: Str) -> Listing {
   seller.post_json<Listing>("/listings", json.encode(Draft { title, description }))
 }
 
+// A client for one request, which waits for the rejections to catch up.
+fn patient(client: web.Client, key: Str) -> web.Client {
+  web.Client {
+    ..client,
+    headers: [("idempotency-key", key)],
+    retry: web.Retry { max_attempts: 20 },
+  }
+}
+
 fn decide(staff: web.Client, listing: Listing, verdict: Str) -> Listing {
   decision = Decision { version: listing.version, verdict }
   staff.post_json<Listing>("/listings/{listing.id}/decisions", json.encode(decision))
@@ -89,6 +101,16 @@ fn put_table(admin: web.Client, number: Int, size: Int) -> Int? {
   admin.send("/tables/{number}", request).status().map(status => Int(status))
 }
 
+fn put_stock(admin: web.Client, body: Str) {
+  _ = admin.request("/stock-phrases", web.Request { method: "PUT", body: :json(body) })
+}
+
+// The most sentences that can all be different. Three listings in a row have the same ones.
+fn short_sentences(number: Int) -> Text {
+  first = character(0x8000 + number / 3)
+  List.filled_by(1_666, at => "{first}{character(0x8000 + at)}。").join("")
+}
+
 fn rejected_text(number: Int) -> Text { made_up_text(term_count + number, 300) }
 
 fn timed<E>(what: Literal, step: fn() fails E) fails E {
@@ -101,6 +123,20 @@ fn main() {
   var server = start()
   admin = signed_in("/login", admin_login)
   ann = signed_in("/join", Login { name: "ann", password: "a long password" })
+  authenticator = new_authenticator(admin)
+
+  // These come before the terms, which would make them slow to submit.
+  sellers = [copy ann, copy admin, copy authenticator]
+  _ = tasks.map_index(2_000, max_tasks: 16, number => {
+    submit(sellers[number % 3], "本", short_sentences(number))
+  })
+
+  timed("suggesting stock phrases from the most sentences", () => {
+    items = admin.get_json<Suggestions>("/stock-phrases/suggestions").items
+    if items.size != 50 or items[49] != Suggestion { text: "\u{8000}\u{8031}", sellers: 3 } {
+      panic("the suggestions are wrong")
+    }
+  })
 
   _ = admin.post_json<Ignored>("/terms", json.encode(NewTerm { text: "キロ" }))
   timed("adding the most terms", () => {
@@ -129,17 +165,38 @@ fn main() {
     if passages.size != 5_200 or passages[5_199] != last { panic("the passages are wrong") }
   })
 
-  authenticator = new_authenticator(admin)
   passed = decide(admin, submit(ann, "㌕".repeat(200), "㌕".repeat(5_000)), "pass")
   timed("referring that listing once it's published, and finding it genuine", () => {
     found = decide(authenticator, decide(admin, passed, "refer"), "genuine")
     if found.status != "held" or found.flags != passed.flags { panic("the finding is wrong") }
   })
 
+  timed("saving the list of stock phrases with the most bytes", () => {
+    escaped = json.quote("P").replace("P", `\ud842\udfb7`.repeat(200))
+    put_stock(admin, `{"phrases":[L]}`.replace("L", List.filled(1_000, escaped).join(",")))
+  })
+
+  // The first 200 all overlap in a run of ㌕, which is six letters. The others share no beginning.
+  phrases = List.filled_by(1_000, at => {
+    if at < 200 { "㌕".repeat(at + 1) } else { "{character(0x8000 + at)}{"㌕".repeat(199)}" }
+  })
+
+  timed("saving a list with almost the most letters", () => put_stock(admin, json.encode(StockList {
+    phrases,
+  })))
+
+  timed("catching up, and screening a listing that's full of its phrases", () => {
+    flags =
+      submit(patient(ann, "padded"), "㌕".repeat(200), "㌕".repeat(4_700) + rejected_text(0)).flags
+    if flags[0].kind != "prohibited" or flags[flags.size - 1].passages[0].start != 4_700 {
+      panic("the flags are wrong")
+    }
+  })
+
   for number in 1..=3 { _ = put_table(admin, number, 10_000) }
   _ = put_table(admin, 4, 3_000)
 
-  // This changes every term and fingerprint.
+  // This changes every term and fingerprint, and normalizes the stock phrases again.
   timed("saving the largest table, with almost the most entries in all", () => {
     if put_table(admin, 0, 10_000) != some(204) { panic("the table was refused") }
   })
@@ -148,13 +205,7 @@ fn main() {
   _ = exec.stop(server, :kill, 0s)
   timed("restarting, and recognizing the last rejection", () => {
     server = start()
-    patient = web.Client {
-      ..ann,
-      headers: [("idempotency-key", "again")],
-      retry: web.Retry { max_attempts: 20 },
-    }
-
-    again = submit(patient, "本", rejected_text(rejection_count - 1))
+    again = submit(patient(ann, "again"), "本", rejected_text(rejection_count - 1))
     if not again.flags.any(flag => flag.kind == "resemblance") { panic("the rejection is lost") }
   })
 
