@@ -1,4 +1,5 @@
-// What it means for the rulebook's derived data to agree with its spelling tables.
+// What it means for the rulebook's derived data to agree with its spelling tables and stock
+// phrases.
 part of rulebook
 
 // state.stet proves that every change keeps this true. Nothing can be screened against a new
@@ -8,10 +9,11 @@ pub spec fn Rulebook.follows_tables(self) -> Bool {
   normalizer = @merged.row(only) else return true
   is_merged(normalizer, @spelling_tables)
     and every id: Text { letters_follow(normalizer, @terms.row(id)) }
+    and stock_follows(normalizer, @stock_phrases.row(only))
     and @rejections_follow(normalizer, @refresh.row(only)?.after)
 }
 
-// A rule on the store can't call code that might not return, so these three ask whether it does.
+// A rule on the store can't call code that might not return, so these four ask whether it does.
 spec fn is_merged(normalizer: Normalizer, from: store.Table<Text, SpellingTable>) -> Bool {
   merge_all(from) returns _ and if merge_all(from) returns merged { identical(normalizer, merged) }
 }
@@ -20,6 +22,12 @@ spec fn letters_follow(normalizer: Normalizer, row: Term?) -> Bool {
   term = row else return true
   normalizer.letters_of(term.text) returns _
     and if normalizer.letters_of(term.text) returns letters { term.letters == letters }
+}
+
+spec fn stock_follows(normalizer: Normalizer, row: Frozen<Stock>?) -> Bool {
+  listed = row else return true
+  Stock.new(normalizer, listed.phrases) returns _
+    and if Stock.new(normalizer, listed.phrases) returns built { identical(listed.value, built) }
 }
 
 // With `through`, it leaves out the rejections after that id, which a Refresh has yet to reach.

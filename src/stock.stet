@@ -29,6 +29,8 @@ pub fn Stock.empty() -> Stock { Stock { phrases: [], nodes: [Node { letter: ' ' 
 
 // A phrase that has no letters matches nothing.
 pub fn Stock.new(normalizer: Normalizer, take phrases: Phrases) -> Stock {
+  claim result.phrases == phrases
+
   words = phrases.map(phrase => normalizer.letters_of(phrase)).sorted()
   var stock = Stock { ..Stock.empty(), phrases }
 
@@ -76,6 +78,8 @@ fn Stock.step(self, from: u32, letter: Char) -> u32 {
 // For each letter, the size of the longest phrase that ends with it, or 0. Like an excused phrase,
 // a stock phrase isn't found before a voicing mark, which may make it another word.
 fn Stock.phrase_sizes(self, letters: [Char]) -> List<Size> {
+  claim result.size == letters.size
+
   var sizes = List<Size>(), node = root
   for at, letter in letters {
     node = @step(node, letter)
@@ -86,12 +90,41 @@ fn Stock.phrase_sizes(self, letters: [Char]) -> List<Size> {
   sizes
 }
 
+// Whether the letter at `at` is part of a phrase, given the sizes of those that end at each letter.
+spec fn is_in_phrase(sizes: [Size], at: Int) -> Bool {
+  any last in 0..sizes.size { last - sizes[last] < at <= last }
+}
+
 // The positions of the letters that are in no stock phrase, in order.
 pub fn Stock.positions_left(self, letters: [Char]) -> List<Size> {
+  claim is_rising(result) and every at in result { at < letters.size }
+  claim every at in 0..letters.size {
+    result.has(at) == not is_in_phrase(@phrase_sizes(letters), at)
+  }
+
   var left = List<Size>()
-  for at, size in @phrase_sizes(letters) {
+  sizes = @phrase_sizes(letters)
+  for at, size in sizes {
+    invariant is_rising(left) and every kept in left { kept < at }
+    invariant every earlier in 0..at { left.has(earlier) == not is_in_phrase(sizes[..at], earlier) }
+
     left.push(at)
-    while left.last() is some(last) and last > at - size { _ = left.pop() }
+    spec before = left
+    while left.last() is some(last) and last > at - size {
+      invariant left.size <= before.size and left == before[..left.size]
+      invariant every gone in left.size..before.size { before[gone] > at - size }
+
+      _ = left.pop()
+    }
+
+    prove every earlier in 0..=at {
+      left.has(earlier) == (before.has(earlier) and earlier <= at - size)
+    }
+
+    prove every earlier in 0..=at {
+      is_in_phrase(sizes[..at + 1], earlier)
+        == (is_in_phrase(sizes[..at], earlier) or earlier > at - size)
+    }
   }
 
   left
@@ -99,6 +132,8 @@ pub fn Stock.positions_left(self, letters: [Char]) -> List<Size> {
 
 // What's left of a normalized text once its stock phrases are out, joined up.
 pub fn Stock.strip(self, letters: [Char]) -> List<Char> {
+  claim if letters.is_empty() { result.is_empty() }
+
   @positions_left(letters).map(at => letters[at])
 }
 
@@ -109,13 +144,53 @@ pub fn Stock.fingerprint(self, title: [Char], description: [Char]) -> Fingerprin
 // The runs of the whole text that a rejected listing has too, once the stock phrases are out. A run
 // breaks in two where one was taken out of it.
 pub fn Stock.shared_runs(self, letters: [Char], rejected: Fingerprint) -> List<Span> {
+  claim every run in result { run.start < run.end <= letters.size }
+  claim every at in 1..result.size { result[at - 1].end < result[at].start }
+
+  // They cover each letter that's left just if it's shared, and no letter of a stock phrase.
+  claim every place, at in @positions_left(letters) {
+    result.any(run => run.covers(at))
+      == resemblance.shared_runs(@strip(letters), rejected).any(run => run.covers(place))
+  }
+
+  claim every at in 0..letters.size {
+    if is_in_phrase(@phrase_sizes(letters), at) { not result.any(run => run.covers(at)) }
+  }
+
   left = @positions_left(letters)
   shared = resemblance.shared_runs(@strip(letters), rejected)
-  runs_of(shared.flat_map(run => copy left[run.start..run.end]))
+  runs_of(picked(left, shared))
+}
+
+// The positions whose places in the list are in one of the runs.
+fn picked(positions: [Size], runs: [Span]) -> List<Size> {
+  proved require is_rising(positions)
+  proved require every run in runs { run.start < run.end <= positions.size }
+  proved require every at in 1..runs.size { runs[at - 1].end < runs[at].start }
+  claim is_rising(result) and every at in result { positions.has(at) }
+  claim every place, at in positions { result.has(at) == runs.any(run => run.covers(place)) }
+
+  var found = List<Size>()
+  for done, run in runs {
+    invariant is_rising(found) and every at in found { positions.has(at) }
+    invariant every at in found { done > 0 and at <= positions[runs[done - 1].end - 1] }
+    invariant every place, at in positions {
+      found.has(at) == runs[..done].any(earlier => earlier.covers(place))
+    }
+
+    found.extend(positions[run.start..run.end])
+  }
+
+  found
 }
 
 // Joins rising positions where they touch.
 fn runs_of(positions: [Size]) -> List<Span> {
+  proved require is_rising(positions)
+  claim every run in result { run.start < run.end }
+  claim every at in 1..result.size { result[at - 1].end < result[at].start }
+  claim every at: Size { result.any(run => run.covers(at)) == positions.has(at) }
+
   var runs = List<Span>()
   for at in positions {
     if edit runs.last() is some(last) and last.end == at {
@@ -126,4 +201,10 @@ fn runs_of(positions: [Size]) -> List<Span> {
   }
 
   runs
+}
+
+spec fn is_rising(positions: [Size]) -> Bool {
+  every later in 0..positions.size {
+    every earlier in 0..later { positions[earlier] < positions[later] }
+  }
 }

@@ -19,6 +19,9 @@ data Place { source: u16, start: u16, end: u16 }
 
 // `sources` go from the newest to the oldest.
 pub fn suggest(normalizer: Normalizer, listed: Stock, sources: [Source]) -> List<Suggestion> {
+  // The list would accept each one as it stands.
+  claim every suggestion in result { has_letters(normalizer, suggestion.text) }
+
   // Tallying all the sentences at once could take more memory than a request has. So they're sorted
   // into piles by a hash of their letters, and only the best so far outlast each pile's tally.
   var piles = Map<u16, List<Place>>()
@@ -38,6 +41,10 @@ pub fn suggest(normalizer: Normalizer, listed: Stock, sources: [Source]) -> List
   }
 
   best
+}
+
+spec fn has_letters(normalizer: Normalizer, text: Str) -> Bool {
+  normalizer.normal(text.char_list()).size > 0
 }
 
 // The byte range of each sentence that's of a size to be a phrase.
@@ -64,8 +71,14 @@ fn common_sentences(
   sources: [Source],
   places: [Place],
 ) -> List<Suggestion> {
+  claim every suggestion in result { has_letters(normalizer, suggestion.text) }
+
   var tallies = Map<List<Char>, Tally>()
   for place in places {
+    invariant every letters, tally in tallies {
+      letters == normalizer.normal(tally.text.char_list())
+    }
+
     source = sources[place.source]
     text = source.description[place.start..place.end]
     tallies.get_or_insert(normalizer.letters_of(text), Tally { text }).sellers.add(source.seller)
