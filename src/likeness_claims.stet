@@ -61,7 +61,7 @@ pub proof fn a_rejected_listing_cannot_come_back(
       and fingerprint_of(normalizer, book.stock(), again) returns print
       and book.rejections.row(id) is some(rejection) {
     prove book.rejections_follow(normalizer, none)
-    prove rejection.fingerprint == print
+    prove rejection.fingerprint == print  // No refresh is under way, so the stored one is current.
     prove resemblance.scores(print, print, 40)
   }
 }

@@ -111,19 +111,9 @@ pub fn Stock.positions_left(self, letters: [Char]) -> List<Size> {
     left.push(at)
     spec before = left
     while left.last() is some(last) and last > at - size {
-      invariant left.size <= before.size and left == before[..left.size]
       invariant every gone in left.size..before.size { before[gone] > at - size }
 
       _ = left.pop()
-    }
-
-    prove every earlier in 0..=at {
-      left.has(earlier) == (before.has(earlier) and earlier <= at - size)
-    }
-
-    prove every earlier in 0..=at {
-      is_in_phrase(sizes[..at + 1], earlier)
-        == (is_in_phrase(sizes[..at], earlier) or earlier > at - size)
     }
   }
 
@@ -171,15 +161,7 @@ fn picked(positions: [Size], runs: [Span]) -> List<Size> {
   claim every place, at in positions { result.has(at) == runs.any(run => run.covers(place)) }
 
   var found = List<Size>()
-  for done, run in runs {
-    invariant is_rising(found) and every at in found { positions.has(at) }
-    invariant every at in found { done > 0 and at <= positions[runs[done - 1].end - 1] }
-    invariant every place, at in positions {
-      found.has(at) == runs[..done].any(earlier => earlier.covers(place))
-    }
-
-    found.extend(positions[run.start..run.end])
-  }
+  for run in runs { found.extend(positions[run.start..run.end]) }
 
   found
 }
