@@ -122,12 +122,16 @@ pub fn Stock.positions_left(self, letters: [Char]) -> List<Size> {
 
 // What's left of a normalized text once its stock phrases are out, joined up.
 pub fn Stock.strip(self, letters: [Char]) -> List<Char> {
-  claim if letters.is_empty() { result.is_empty() }
+  claim result.size == @positions_left(letters).size
+  claim every place, at in @positions_left(letters) { result[place] == letters[at] }
 
   @positions_left(letters).map(at => letters[at])
 }
 
 pub fn Stock.fingerprint(self, title: [Char], description: [Char]) -> Fingerprint {
+  // Screening's claims go by this function, so they wouldn't notice a slip in it.
+  claim result == resemblance.fingerprint(@strip(title), @strip(description))
+
   resemblance.fingerprint(@strip(title), @strip(description))
 }
 
