@@ -76,7 +76,8 @@ None.
 - An admin can't change their own role or another admin's, and can't act as an authenticator.
 - Limits, in characters: title 200, description 5,000, term 100, phrase 200, note or statement 2,000.
 - Quotas: 5,000 listings for each seller, 10,000 terms, and 50 tables with up to 10,000 replacements
-  each and 50,000 in all. The list of stock phrases holds 1,000, counting repeats.
+  each and 50,000 in all. Repeats count toward the 1,000 stock phrases, and a list of over 4 MiB gets
+  413.
 
 ### Known limits
 - The starting tables read ㊙, 🈲, ①, 🅰 and 🅐 as letters, so one splits a term, and `象㊙牙` is
@@ -86,6 +87,8 @@ None.
 - Resemblance was tuned on a few made-up listings. It misses a rewrite that shares few words, or a
   very short rejection with a sentence added. Shared boilerplate can hold an innocent listing,
   until it's listed as a stock phrase.
+- A stock phrase with one letter changed or added is no longer left out. One that's found inside a
+  single typed character, such as ㌕, can leave two passages that both have that character.
 - A resemblance's passages let someone who knows much of a rejected text test hundreds of guesses at
   the rest in one listing. Four are enough for eight digits of a phone number.
 - Only a seller's listings are counted. 5,000 of the most heavily flagged would take about 600 MB of
