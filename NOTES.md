@@ -1,7 +1,10 @@
 # Notes
 
 ## Open questions about the spec
-None.
+- Should staff be able to read or lift the rejection of a withdrawn listing? The listing is gone, but
+  rule 6 needs its rejection, so its words stay stored and go on holding listings that resemble them.
+  No route shows those words, and only an appeal about the listing itself could have lifted it. For
+  now, a screener passes each innocent listing that it holds, or upholds that listing's appeal.
 
 ## Rules that must always hold
 1. Every flagged passage points to the exact characters that I typed.
@@ -14,12 +17,15 @@ None.
    until then.
 6. A rejected item that comes back in much the same words is held, whoever lists it, and however the
    tables and the stock phrases have changed since. That includes any listing that normalizes like a
-   rejected one once their stock phrases are out, unless that wording was excused.
+   rejected one once their stock phrases are out, unless that wording was excused. Withdrawing the
+   rejected listing makes no difference.
 7. No other seller can see or change my listings and appeals.
 8. Nothing that's typed after a restricted term hides it, unless an exception covers it there.
 9. A finding of genuine never publishes a listing that would now be flagged for anything but a brand.
 10. My open appeal stays open until someone rules on it, or I edit or withdraw the listing.
 11. A stock phrase never hides or excuses a restricted term.
+12. Nobody but me can withdraw my listing, and I can't while it's referred.
+13. Once I've withdrawn a listing, it's in no list or queue, even after a restart.
 
 ## Other rules that a user would notice
 - The starting tables ignore case, accents, the size of kana and the long vowel mark. So コーチ is
@@ -63,7 +69,10 @@ None.
   as first typed in the newest listing that has it, spaces and all. Most sellers come first, then
   code point order, and there are 50 at most.
 - An edit is screened like a new listing, so a clean correction is published without a second look.
-  It drops any open appeal. A referred, rejected or counterfeit listing can't be edited or withdrawn.
+  It drops any open appeal.
+- Withdrawing a listing drops its open appeal, and frees its place in the seller's quota. Exceptions
+  that it won stay, and so do those that were won against its rejection.
+- A resemblance to a withdrawn listing still gives staff its id, though reading that gets 404.
 - A seller appeals a flag, and not a verdict. A listing has one open appeal at a time, whose phrase has
   to be in the listing, around the term. It can still be ruled on if its flag has since gone.
 - An exception covers every seller. It names one term and a phrase that's longer than the term, or if
@@ -92,4 +101,4 @@ None.
 - A resemblance's passages let someone who knows much of a rejected text test hundreds of guesses at
   the rest in one listing. Four are enough for eight digits of a phone number.
 - Only a seller's listings are counted. 5,000 of the most heavily flagged would take about 600 MB of
-  memory, and anyone can join.
+  memory, and anyone can join. A withdrawn listing's rejection counts toward no quota.
