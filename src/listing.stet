@@ -11,14 +11,15 @@ pub type Note = Text where it.char_count() <= 2_000
 
 pub data Wording { title: Title, description: Description = "" }
 
-// A seller can't edit or withdraw a listing to escape an authenticator or a rejection.
-pub table Status   | is_editable: Bool {
-  published        | true
-  held             | true
-  needs_correction | true
-  referred         | false
-  rejected         | false
-  counterfeit      | false
+// A seller can't edit a listing to escape a rejection, or edit or withdraw it to escape an
+// authenticator.
+pub table Status   | is_editable: Bool | is_withdrawable: Bool {
+  published        | true              | true
+  held             | true              | true
+  needs_correction | true              | true
+  referred         | false             | false
+  rejected         | false             | true
+  counterfeit      | false             | true
 }
 
 pub Status is Json
@@ -65,8 +66,12 @@ fn first_status(flags: [Flag]) -> Status {
   if flags.is_empty() { :published } else { :held }
 }
 
-pub fn Listing.check_editable(self) {
+fn Listing.check_editable(self) {
   if not @status.is_editable { fail wrong_status(@status) }
+}
+
+pub fn Listing.check_withdrawable(self) {
+  if not @status.is_withdrawable { fail wrong_status(@status) }
 }
 
 fn wrong_status(status: Status) -> error.Error {

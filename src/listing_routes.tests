@@ -1,8 +1,8 @@
 import tasks
 import server/scenarios { anonymous, kill, start }
 import ./helpers {
-  Market, appoint, give_verdict, log_in, passages, path_of, restrict, sign_up, submit,
-  with_knife_market, with_market, with_server, wording,
+  Market, appeal, appoint, give_verdict, log_in, passages, path_of, restrict, rule_on, sign_up,
+  submit, with_knife_market, with_market, with_server, wording,
 }
 
 with scenarios
@@ -157,7 +157,7 @@ test "a screener can't pass words that the seller swaps in at the same time" {
   })
 }
 
-test "only its seller edits or withdraws a listing, and not once it's referred or rejected" {
+test "only its seller edits or withdraws a listing, and neither once it's referred" {
   with_market((Market { screener, ann, .. }) => {
     path = path_of(submit(ann, "象牙の箸"))
     for (other, status) in [(screener, 403), (sign_up("bo"), 404)] {
@@ -167,7 +167,115 @@ test "only its seller edits or withdraws a listing, and not once it's referred o
 
     expect ann.delete(path).status() == 204 and ann.get(path).status() == 404
 
-    frozen = path_of(give_verdict(screener, submit(ann, "グッチ"), each("refer", "reject")))
-    expect ann.put(frozen, wording("財布")).status() == 409 and ann.delete(frozen).status() == 409
+    (verdict, withdrawal) = each(("refer", 409), ("reject", 204))
+    frozen = path_of(give_verdict(screener, submit(ann, "グッチ"), verdict))
+    expect ann.put(frozen, wording("財布")).status() == 409
+    expect ann.delete(frozen).status() == withdrawal
+  })
+}
+
+fn is_wrong_status(reply: scenarios.Reply) -> Bool {
+  reply.status() == 409 and reply.text_at("error") == "wrong_status"
+}
+
+fn found_counterfeit(market: Market, title: Str, description: Str = "") -> scenarios.Reply {
+  referred = give_verdict(market.screener, submit(market.ann, title, description), "refer")
+  give_verdict(market.authenticator, referred, "counterfeit")
+}
+
+test "a rejected listing that's withdrawn is gone, even after a restart" {
+  with_market((Market { screener, ann, .. }) => {
+    expect submit(ann, "絵本3冊").text_at("status") == "published"
+    rejected = give_verdict(screener, submit(ann, "タバコ 1カートン"), "reject")
+    path = path_of(rejected)
+    expect ann.delete(path).status() == 204
+    if each(false, true) {
+      kill()
+      start([])
+    }
+
+    for reply in [
+      ann.get(path),
+      screener.get(path),
+      ann.delete(path),
+      ann.put(path, wording("本")),
+      appeal(ann, rejected, 0),
+      give_verdict(screener, rejected, "pass"),
+    ] {
+      expect reply.status() == 404
+    }
+
+    own = ann.get("/listings")
+    expect own.int_at("items.size") == 1 and own.text_at("items.0.title") == "絵本3冊"
+    expect screener.get("/queues/rejected").int_at("items.size") == 0
+  })
+}
+
+test "a referred listing can be withdrawn once it's found counterfeit, but not edited" {
+  with_market((Market { screener, authenticator, ann, .. }) => {
+    referred = give_verdict(screener, submit(ann, "グッチの財布"), "refer")
+    path = path_of(referred)
+    expect is_wrong_status(ann.delete(path))
+    expect give_verdict(authenticator, referred, "counterfeit").text_at("status") == "counterfeit"
+    expect is_wrong_status(ann.put(path, wording("財布")))
+    expect ann.delete(path).status() == 204
+    expect screener.get("/queues/counterfeit").int_at("items.size") == 0
+  })
+}
+
+test "nobody else can withdraw a rejected listing, and a refusal changes nothing" {
+  with_market((Market { admin, screener, authenticator, ann }) => {
+    path = path_of(give_verdict(screener, submit(ann, "タバコ 1カートン"), "reject"))
+    for other in [sign_up("bob"), authenticator] { expect other.delete(path).status() == 404 }
+    for other in [screener, admin] { expect other.delete(path).status() == 403 }
+    expect is_wrong_status(ann.put(path, wording("本")))
+    now = ann.get(path)
+    expect now.text_at("status") == "rejected" and now.int_at("version") == 2
+  })
+}
+
+test "withdrawing a rejected listing drops its open appeal" {
+  with_market((Market { screener, ann, .. }) => {
+    rejected = give_verdict(screener, submit(ann, "タバコ柄のシャツ"), "reject")
+    appealed = appeal(ann, rejected, 0, "タバコ柄")
+    expect screener.get("/appeals").int_at("items.size") == 1
+    expect ann.delete(path_of(appealed)).status() == 204
+    expect screener.get("/appeals").int_at("items.size") == 0
+    expect rule_on(screener, appealed, "upheld").status() == 404
+    expect screener.get("/exceptions").int_at("items.size") == 0
+  })
+}
+
+test "a counterfeit that's referred again can't be withdrawn" {
+  with_market(market => {
+    Market { screener, ann, .. } = market
+    again = rule_on(screener, appeal(ann, found_counterfeit(market, "グッチの財布"), 0), "upheld")
+    expect again.text_at("status") == "referred"
+    expect is_wrong_status(ann.delete(path_of(again)))
+    expect screener.get("/queues/referred").text_at("items.0.id") == again.text_at("id")
+  })
+}
+
+test "an exception outlasts the rejected listing that won it" {
+  with_market((Market { screener, ann, .. }) => {
+    rejected = give_verdict(screener, submit(ann, "タバコ柄の缶と外国製タバコ十箱"), "reject")
+    won = rule_on(screener, appeal(ann, rejected, 0, "タバコ柄"), "upheld")
+    expect won.text_at("status") == "rejected"
+    expect ann.delete(path_of(won)).status() == 204
+    expect screener.get("/exceptions").text_at("items.0.phrase") == "タバコ柄"
+    expect submit(sign_up("bob"), "綿のハンカチ、タバコ柄、未使用の贈答品です").text_at("status")
+      == "published"
+  })
+}
+
+test "withdrawing a rejected listing frees one of its seller's 5,000 places" {
+  set_time_limit(120s)
+  with_market((Market { screener, ann, .. }) => {
+    rejected = give_verdict(screener, submit(ann, "タバコ 1カートン"), "reject")
+    for _ in 0..4_999 { _ = submit(ann, "本") }
+    expect ann.post("/listings", wording("絵本3冊")).status() == 409
+    expect ann.delete(path_of(rejected)).status() == 204
+    expect submit(ann, "絵本3冊").text_at("status") == "published"
+    expect ann.post("/listings", wording("絵本3冊")).status() == 409
   })
 }

@@ -175,8 +175,8 @@ test "however a listing went on sale, it can be rejected or referred, and gets n
     expect give_verdict(screener, on_sale, verdict).text_at("status") == status
     expect give_verdict(screener, on_sale, verdict).text_at("error") == "stale_version"
     expect ann.put(path_of(on_sale), wording("財布")).status() == 409
-    expect ann.delete(path_of(on_sale)).status() == 409
     expect submit(ann, on_sale.text_at("title")).contains("resemblance") == (verdict == "reject")
+    expect ann.delete(path_of(on_sale)).status() == if verdict == "reject" { 204 } else { 409 }
   })
 }
 

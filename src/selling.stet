@@ -36,8 +36,9 @@ pub fn reword(edit state: State, viewer: Viewer, id: Str, wording: Wording) -> L
   view(viewer, id, viewer.id, own)
 }
 
+// Any rejection stays in the rulebook, or its seller could list the same item again.
 pub fn withdraw(edit state: State, viewer: Viewer, id: Str) {
-  access.find_own_listing(state, viewer, id).check_editable()
+  access.find_own_listing(state, viewer, id).check_withdrawable()
   state.listings.remove(id)
 }
 

@@ -57,6 +57,13 @@ test "only its seller writes or removes a listing" {
   expect not may_change(each("ann", "bo"), :seller, row(:held), row(:held, owner: "bo"))
 }
 
+test "only its seller withdraws a listing, with any appeal, and not while it's referred" {
+  (user, role, status) = (each("ann", "bo"), each(Role.all), each(Status.all))
+  was = Listing { ..each(flagged(status), appealed("象牙色")), status }
+  expect may_change(user, role, Private("ann", was), none)
+    == (user == "ann" and status is not :referred)
+}
+
 test "flagged words are published only by other staff" {
   expect may_change("sato", :screener, row(:held), decided("sato", :pass, :published))
   expect not may_change("bo", :seller, row(:held), decided("bo", :pass, :published))
@@ -120,7 +127,7 @@ test "whatever their role, a seller decides nothing, and can't escape a referral
   expect not may_change("ann", role, row(:held), row(:referred))
   expect not may_change("ann", role, row(:held), decided("ann", :genuine, :held))
   for status in [Status.referred, :rejected, :counterfeit] {
-    expect not may_change("ann", role, row(status), none)
+    expect may_change("ann", role, row(status), none) == (status is not :referred)
     expect not may_change("ann", role, row(status), row(:held))
     expect not may_change("ann", role, row(status), Private("ann", book()))
   }

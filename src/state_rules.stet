@@ -36,14 +36,15 @@ fn is_published_fairly(was: Private<Listing>?, now: Private<Listing>?, tx: Tx) -
 fn is_screener(tx: Tx) -> Bool { tx.role == Role.screener.rank or tx.role == Role.admin.rank }
 
 // Whatever their role, a seller only gets the status that their flags call for, records no
-// decision, and can't get a listing out of a referral or a rejection.
+// decision, and can't get a listing out of a referral or a rejection. They may withdraw a rejected
+// one, since `follows_listing` keeps its rejection.
 fn is_open_to_seller(was: Private<Listing>?, now: Private<Listing>?) -> Bool {
+  later = opened(now) else return status_of(was) != some(:referred)
   is_unmoved = changes_only_review(was, now) and status_of(was) == status_of(now)
   if status_of(was) is some(:referred | :rejected | :counterfeit) and not is_unmoved {
     return false
   }
 
-  later = opened(now) else return true
   (is_unmoved or later.status == if later.flags.is_empty() { :published } else { :held })
     and later.decisions == (opened(was)?.decisions else [])
     and later.closed_appeals == (opened(was)?.closed_appeals else [])
@@ -135,8 +136,9 @@ fn upholds_during_referral(was: Private<Listing>?, now: Private<Listing>?) -> Bo
 fn drops_appeal(was: Private<Listing>?, now: Private<Listing>?, tx: Tx) -> Bool {
   earlier = opened(was) else return false
   if earlier.open_appeal is none or earlier.open_appeal == opened(now)?.open_appeal { return false }
+  may_withdraw = is_own(was, tx) and earlier.status is not :referred
+  later = opened(now) else return not may_withdraw
   may_edit = is_own(was, tx) and earlier.status is :published | :held | :needs_correction
-  later = opened(now) else return not may_edit
   is_edited = may_edit and later.status == if later.flags.is_empty() { :published } else { :held }
   not is_edited and not rules_on_appeal(earlier, later, tx)
 }
@@ -152,7 +154,7 @@ fn was_won(exception: Exception, was: Private<Listing>?, now: Private<Listing>?,
 }
 
 // A rejection takes its words from a rejected listing, and stands until that's cleared. That
-// includes a counterfeit that has been referred again.
+// includes a counterfeit that has been referred again, and a listing that has been withdrawn.
 fn follows_listing(was: Wording?, now: Wording?, row: Private<Listing>?) -> Bool {
   was == now or match status_of(row) {
     some(:rejected | :counterfeit) => now == opened(row)?.wording
