@@ -1,8 +1,8 @@
 import tasks
 import server/scenarios { anonymous, kill, start }
 import ./helpers {
-  Market, appeal, appoint, give_verdict, log_in, passages, path_of, restrict, rule_on, sign_up,
-  submit, with_knife_market, with_market, with_server, wording,
+  Market, appeal, appoint, give_verdict, log_in, passages, path_of, put_stock, restrict, rule_on,
+  sign_up, submit, with_knife_market, with_market, with_server, wording,
 }
 
 with scenarios
@@ -277,5 +277,84 @@ test "withdrawing a rejected listing frees one of its seller's 5,000 places" {
     expect ann.delete(path_of(rejected)).status() == 204
     expect submit(ann, "絵本3冊").text_at("status") == "published"
     expect ann.post("/listings", wording("絵本3冊")).status() == 409
+  })
+}
+
+const seal = "祖父の遺品整理で出てきた実印です。直径15mm、ワニ革のケース付き。"
+
+test "a rejected item is still held once it's withdrawn, after a restart and a new rulebook too" {
+  with_market(market => {
+    Market { admin, screener, ann, .. } = market
+    original = if each(true, false) {
+      give_verdict(screener, submit(ann, "象牙の印鑑", seal), "reject")
+    } else {
+      found_counterfeit(market, "グッチの印鑑", seal)
+    }
+
+    expect ann.delete(path_of(original)).status() == 204
+    expect submit(ann, "白いハンコ", seal).text_at("flags.0.kind") == "resemblance"
+
+    kill()
+    start([])
+    expect admin.delete("/tables/kana").status() == 204
+    expect put_stock(admin, ["ワニ革のケース付き"]).status() == 204
+    again = screener.get(path_of(submit(sign_up("bob"), "白いハンコ", seal)))
+    expect again.text_at("status") == "held"
+    expect again.text_at("flags.0.rejected_listing") == original.text_at("id")
+  })
+}
+
+test "a resemblance to a withdrawn listing can be appealed, and one that was excused stays so" {
+  with_market((Market { screener, ann, .. }) => {
+    original = give_verdict(screener, submit(ann, "象牙の印鑑", seal), "reject")
+    bob = sign_up("bob")
+    _ = rule_on(screener, appeal(bob, submit(bob, "木の印鑑", seal), 0), "upheld")
+    held = submit(bob, "石の印鑑", seal)
+    expect ann.delete(path_of(original)).status() == 204
+
+    expect submit(bob, "木の印鑑", seal).text_at("status") == "published"
+    expect rule_on(screener, appeal(bob, held, 0), "upheld").text_at("status") == "published"
+    expect submit(ann, "白い印鑑", seal).text_at("status") == "held"
+  })
+}
+
+test "if a counterfeit is withdrawn as its appeal is upheld, just one of those happens" {
+  with_market(market => {
+    Market { screener, ann, .. } = market
+    appealed = appeal(ann, found_counterfeit(market, "グッチの財布"), 0)
+    statuses = simulate(only: [], () => tasks.map_index(2, i => {
+      if i == 0 {
+        ann.delete(path_of(appealed)).status()
+      } else {
+        rule_on(screener, appealed, "upheld").status()
+      }
+    }))
+
+    expect statuses == [204, 404] or statuses == [409, 200]
+    for page in [
+      ann.get("/listings"),
+      screener.get("/queues/referred"),
+      screener.get("/exceptions"),
+    ] {
+      expect page.int_at("items.size") == if statuses[0] == 204 { 0 } else { 1 }
+    }
+
+    expect submit(ann, "グッチの財布").contains("resemblance")
+  })
+}
+
+test "whatever fails during a withdrawal, the listing leaves every list or none, and is remembered" {
+  set_time_limit(120s)
+  with_market((Market { screener, ann, .. }) => {
+    appealed = appeal(ann, give_verdict(screener, submit(ann, "象牙の印鑑", seal), "reject"), 0)
+    reply = simulate(() => ann.delete(path_of(appealed)))
+
+    is_gone = ann.get(path_of(appealed)).status() == 404
+    if reply.end is :status(204) { expect is_gone }
+    for page in [ann.get("/listings"), screener.get("/queues/rejected"), screener.get("/appeals")] {
+      expect page.int_at("items.size") == if is_gone { 0 } else { 1 }
+    }
+
+    expect submit(ann, "白いハンコ", seal).text_at("flags.0.kind") == "resemblance"
   })
 }

@@ -292,6 +292,24 @@ test "a rejection keeps its listing's words, and stands while an authenticator l
   expect not is_allowed(before, "sato", :admin, state => state.rulebook.lift_rejection("1"))
 }
 
+test "a rejection can't be lifted or reworded as its listing is withdrawn, or afterwards" {
+  var before = State {}
+  before.rulebook.start_with([], Moment.epoch())
+  before.save_reviewed("1", "ann", flagged(each(Status.rejected, Status.counterfeit)))
+  role = each(Role.all)
+  expect is_allowed(before, "ann", role, state => state.listings.remove("1"))
+  expect not is_allowed(before, "ann", role, state => {
+    state.listings.remove("1")
+    state.rulebook.lift_rejection("1")
+  })
+
+  before.listings.remove("1")
+  expect not is_allowed(before, "ann", role, state => state.rulebook.lift_rejection("1"))
+  expect not is_allowed(before, "ann", role, state => {
+    state.rulebook.add_rejection("1", book().wording)
+  })
+}
+
 test "a seller has at most 5,000 listings" {
   count = each(5_000, 5_001)
   allowed = is_allowed(State {}, "ann", :seller, state => {
