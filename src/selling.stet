@@ -38,6 +38,14 @@ pub fn reword(edit state: State, viewer: Viewer, id: Str, wording: Wording) -> L
 
 // Any rejection stays in the rulebook, or its seller could list the same item again.
 pub fn withdraw(edit state: State, viewer: Viewer, id: Str) {
+  spec row = (old state).listings.row(id)
+  claim succeeds
+    == (row is some(stored)
+      and stored.owner == viewer.id
+      and access.read_listing(viewer, stored)?.status != some(:referred))
+  claim if succeeds { state.listings.row(id) is none } else { identical(state, old state) }
+  claim identical(state.rulebook, old state.rulebook)
+
   access.find_own_listing(state, viewer, id).check_withdrawable()
   state.listings.remove(id)
 }

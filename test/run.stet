@@ -81,6 +81,10 @@ fn decide(staff: web.Client, listing: Listing, verdict: Str) -> Listing {
   staff.post_json<Listing>("/listings/{listing.id}/decisions", json.encode(decision))
 }
 
+fn withdraw(seller: web.Client, listing: Listing) {
+  _ = seller.request("/listings/{listing.id}", web.Request { method: "DELETE" })
+}
+
 fn new_authenticator(admin: web.Client) -> web.Client {
   login = Login { name: "abe", password: "another long password" }
   id = web.Client { site: admin.site }.post_json<Member>("/join", json.encode(login)).id
@@ -145,8 +149,9 @@ fn main() {
     })
   })
 
+  var rejected = List<Listing>()
   timed("submitting and rejecting listings", () => {
-    _ = tasks.map_index(rejection_count, max_tasks: 16, number => {
+    rejected = tasks.map_index(rejection_count, max_tasks: 16, number => {
       decide(admin, submit(ann, "キロ", rejected_text(number)), "reject")
     })
   })
@@ -170,6 +175,12 @@ fn main() {
     found = decide(authenticator, decide(admin, passed, "refer"), "genuine")
     if found.status != "held" or found.flags != passed.flags { panic("the finding is wrong") }
   })
+
+  largest = decide(admin, submit(ann, "㌕".repeat(200), "㌕".repeat(5_000)), "reject")
+  timed("withdrawing such a listing once it's rejected", () => withdraw(ann, largest))
+
+  // Its rejection has to last through the changes and the restart below.
+  withdraw(ann, rejected[rejection_count - 1])
 
   timed("saving the list of stock phrases with the most bytes", () => {
     escaped = json.quote("P").replace("P", `\ud842\udfb7`.repeat(200))
