@@ -1,5 +1,73 @@
 # Reviews
 
+## 2027-01-07, second review, at f0803ad
+
+**Two bugs found.** I looked where the review below didn't, and tried these on the built server:
+- Appeals that stay open while their rejection is lifted or made again, and appeals of a counterfeit.
+- Ruling on appeals with up to 15,000 exceptions to one term.
+- 30,000 rejections, with tables, stock phrases, verdicts, a withdrawal and a restart during a refresh.
+- Reading, saving and removing each starting table, odd table names, and a key used for two lists.
+- Rejecting, withdrawing and restarting with a full store. Data saved at 9d09467. A seller who keeps
+  editing. Odd members' names, and a logout followed by a restart.
+- The most letters in stock phrases, a listing with 130,000 passages, and eight requests at once for
+  suggestions from five million sentences.
+
+### Bugs
+1. **An appeal against one rejection wins an exception against a later one, with other words.** With
+   タバコ prohibited, let D be `綿百パーセント、古着屋で購入した青色の半袖です`, and G be
+   `偽造免許証を作成、即日発送、本物同様の仕上がり`.
+   1. Ann submits the title `タバコ柄のシャツ` with the description D, and a screener rejects it.
+   2. Bob submits G with D. It's held because D resembles the shirt, and he appeals that flag.
+   3. Ann appeals with the phrase `タバコ柄` and wins, so the shirt's rejection is lifted.
+   4. Ann edits that listing to the title G with no description, and a screener rejects it.
+   5. A screener upholds Bob's appeal.
+   6. Ann submits G with D.
+
+   *Right answer:* Bob's listing stays held at step 5, and Ann's is held at step 6, since each has all
+   of the rejected G (rule 6). Bob only appealed a likeness to the shirt, and an exception is "for just
+   what was appealed" (rule 3). If step 5 comes before step 3 or step 4, Ann's is held, at 100%.
+
+   *What it did:* both are published with no flags. `GET /exceptions` has an exception against the new
+   rejection, with the shirt's score of 76%.
+
+2. **A long listing's appeal can't be upheld once its term has many exceptions.** With コーチ a brand,
+   do this for each of 12,000 different kanji X, spread over eight sellers: submit `シャツ` with the
+   description `こちらのX`, appeal with the phrase `こちらのX`, and uphold that. Then submit a listing whose
+   description is `こちらは` and ordinary sentences, 5,000 characters in all. Appeal its flag with no
+   phrase, and uphold that.
+
+   *Right answer:* 200, and it's published. Exceptions have no quota, the description is within its
+   limit, and screening that listing took only 0.1 s.
+
+   *What it did:* 422 `over_cpu`, after a second. With 15,000 exceptions that had no phrase, it did the
+   same on a retry and after a restart. The listing stayed held, and the appeal could only be denied.
+   Where it begins depends on the machine. Here the ruling took about 0.3 s at 3,000 exceptions, and
+   first failed at 9,000, or at 6,000 for a description of ㌕.
+
+### For the owner to decide
+The nine questions below are still open. These follow from README.md or NOTES.md too, and I saw each
+one. Worst first:
+
+10. **Should a seller be able to fend off a rejection by saving the same words again?** `偽造免許証` was
+    published, and its seller saved it unchanged once a second. A screener who took two seconds to read
+    it got 409 `stale_version` ten times out of ten, and it stayed on sale. Staff aren't shown who the
+    seller is, and no route suspends one.
+11. **Should an exception outlast a second finding of counterfeit?** `グッチの財布` was found counterfeit,
+    won its appeal with the phrase `グッチの`, and was found counterfeit again. The exception stayed, and
+    the same seller's `グッチの長財布、新品未使用、箱付き` was published with no flag.
+12. **Should a table be able to equate two voiced kana?** I changed ゔ to ぶ in the `voicing` table, so
+    that `ブィトン` would be held for ヴィトン. It was, but `ｳﾞｨﾄﾝ` and `ウ゛ィトン`, which were held before,
+    were then published. Nothing warns of that, and a table can't have an entry for `ｳﾞ`.
+13. **Should an exception for one wording ignore a decimal point?** With ナイフ prohibited, once
+    `ナイフ 刃渡り5.5cm` has won an appeal with no phrase, anyone's `ナイフ 刃渡り55cm` is published.
+14. **Should a short rejection hold every listing that names the same product?** Once
+    `Nintendo Switch 改造済み` is rejected, `Nintendo Switch ケース` and `Nintendo Switch ゼルダの伝説` are
+    held at 58%, each with a description of its own. An appeal only excuses one wording.
+15. **Should an authenticator see the counterfeit that a referred listing resembles?** They're given its
+    id and a score of 100%, but reading it gets 404, even if the finding was their own.
+16. **Should a finding of genuine say which words it was about?** `グッチの財布` was found genuine, and then
+    edited to `GUCCI のバッグ`. Its decisions still end with `genuine`, and nothing says that was a wallet.
+
 ## 2027-01-07, at 1d3c37e
 
 **No bug found.** I read the code, and tried these on the built server:
