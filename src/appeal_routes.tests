@@ -1,8 +1,8 @@
 import tasks
-import server/scenarios
+import server/scenarios { kill, start }
 import ./helpers {
-  Market, appeal, give_verdict, passages, path_of, rule_on, sign_up, submit, with_knife_market,
-  with_market, wording,
+  Market, appeal, give_verdict, passages, path_of, rule_on, sign_up, submit, with_coach_market,
+  with_knife_market, with_market, wording,
 }
 
 with scenarios
@@ -114,6 +114,50 @@ test "a rejection is lifted only when every flag has been excused" {
     expect rule_on(screener, appeal(ann, one_left, 0, "タバコ柄"), "upheld").text_at("status")
       == "published"
     expect submit(ann, "象牙色の葉柄シャツ").text_at("status") == "published"
+  })
+}
+
+test "winning a harmless appeal leaves a rejected item rejected" {
+  with_coach_market((Market { screener, ann, .. }) => {
+    (title, description) = ("エアガン改造品、威力3倍", "こちらは規制値を超えています")
+    appealed = appeal(ann, submit(ann, title, description), 0, "こちら")
+    upheld = rule_on(screener, give_verdict(screener, appealed, "reject"), "upheld")
+    expect upheld.status() == 200 and upheld.text_at("status") == "rejected"
+    expect upheld.int_at("flags.size") == 0 and not upheld.contains("open_appeal")
+    expect screener.get("/exceptions").text_at("items.0.phrase") == "こちら"
+    bob = sign_up("bob")
+    if each(false, true) {
+      kill()
+      start([])
+    }
+
+    copied = screener.get(path_of(submit(bob, title, description)))
+    expect copied.text_at("status") == "held" and copied.int_at("flags.0.percent") == 100
+    expect submit(bob, "こちらは絵本です").text_at("status") == "published"
+  })
+}
+
+test "a rejection is overturned by an upheld appeal that says so, and not by a denial" {
+  with_coach_market((Market { screener, ann, .. }) => {
+    rejected = give_verdict(screener, submit(ann, "タバコ柄のシャツ"), "reject")
+    denied = rule_on(screener, appeal(ann, rejected, 0, "タバコ柄"), "denied", overturn: true)
+    expect denied.status() == 200 and denied.text_at("status") == "rejected"
+    upheld = rule_on(screener, appeal(ann, denied, 0, "タバコ柄"), "upheld", overturn: true)
+    expect upheld.text_at("status") == "published"
+    expect submit(sign_up("bob"), "タバコ柄のシャツ").text_at("status") == "published"
+  })
+}
+
+test "saying to overturn does nothing for a counterfeit, or for a listing with a flag left" {
+  with_coach_market((Market { screener, authenticator, ann, .. }) => {
+    bob = sign_up("bob")
+    referred = give_verdict(screener, submit(bob, "グッチの財布"), "refer")
+    fake = appeal(bob, give_verdict(authenticator, referred, "counterfeit"), 0)
+    expect rule_on(screener, fake, "upheld", each(none, some(true))).text_at("status") == "referred"
+
+    rejected = give_verdict(screener, submit(ann, "タバコ柄の缶と外国製タバコ十箱"), "reject")
+    upheld = rule_on(screener, appeal(ann, rejected, 0, "タバコ柄"), "upheld", overturn: true)
+    expect upheld.text_at("status") == "rejected" and passages(upheld) == ["タバコ 10..13 タバコ"]
   })
 }
 

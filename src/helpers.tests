@@ -71,8 +71,9 @@ pub fn appeal(seller: TestClient, listing: Reply, flag: Int, phrase: Text? = non
   seller.post("{path_of(listing)}/appeals", body.put("phrase", phrase).finish())
 }
 
-pub fn rule_on(staff: TestClient, listing: Reply, outcome: Str) -> Reply {
-  body = json.object().put("version", listing.int_at("version")).put("outcome", outcome)
+pub fn rule_on(staff: TestClient, listing: Reply, outcome: Str, overturn: Bool? = none) -> Reply {
+  var body = json.object().put("version", listing.int_at("version")).put("outcome", outcome)
+  if overturn is some(said) { body = body.put("overturn", said) }
   staff.post("{path_of(listing)}/rulings", body.finish())
 }
 
@@ -102,4 +103,8 @@ pub fn with_market(scene: fn(Market)) { with_terms(["象牙", "タバコ"], ["�
 
 pub fn with_knife_market(scene: fn(Market)) {
   with_terms(["ナイフ", "タバコ"], ["グッチ", "GUCCI"], scene)
+}
+
+pub fn with_coach_market(scene: fn(Market)) {
+  with_terms(["タバコ", "大麻"], ["コーチ", "グッチ"], scene)
 }
