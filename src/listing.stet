@@ -43,7 +43,8 @@ pub data Appeal { reason: Reason, phrase: Phrase?, statement: Note, at: Moment }
 pub type Outcome = upheld | denied
 pub Outcome is Json
 
-pub data Ruling { outcome: Outcome, note: Note, staff: Text, at: Moment }
+// `overturn` is the screener's word that the listing's rejection, if it has one, was wrong too.
+pub data Ruling { outcome: Outcome, note: Note, staff: Text, at: Moment, overturn: Bool = false }
 
 pub data Listing {
   wording: Wording,

@@ -87,6 +87,12 @@ pub State is saved_state.Stored {
     kept_referral_holds = tx.keeps_rule("only an authenticator settles a referral", referral_holds)
     proved require kept_referral_holds
 
+    rejection_holds =
+      listings.all_changes(before.listings, (_, was, now) => not escapes_rejection(was, now, tx))
+    kept_rejection_holds =
+      tx.keeps_rule("a listing stays rejected until a screener overturns that", rejection_holds)
+    proved require kept_rejection_holds
+
     appeals_wait =
       listings.all_changes(before.listings, (_, was, now) => not upholds_during_referral(was, now))
     kept_appeals_wait = tx.keeps_rule("no appeal is upheld during a referral", appeals_wait)

@@ -152,10 +152,24 @@ test "an appeal is its seller's, about one of its flags, and can't be altered" {
 }
 
 // The listing with its open appeal closed, and nothing else changed.
-fn after_ruling(appealed: Listing, staff: Str, outcome: Outcome) -> Listing {
+fn after_ruling(
+  appealed: Listing,
+  staff: Str,
+  outcome: Outcome,
+  overturn: Bool = false,
+) -> Listing {
   appeal = appealed.open_appeal else panic("it has no appeal")
-  ruling = Ruling { outcome, note: "", staff, at: Moment.epoch() }
+  ruling = Ruling { outcome, note: "", staff, at: Moment.epoch(), overturn }
   Listing { ..appealed, open_appeal: none, closed_appeals: [(appeal, ruling)] }
+}
+
+test "a listing stays rejected until another screener upholds an appeal, and says to overturn that" {
+  (staff, outcome, overturn) = (each("sato", "ann"), each(Outcome.all), each(false, true))
+  status = each(Status.all.filter(other => other != :rejected))
+  was = Listing { ..appealed("象牙色"), status: :rejected }
+  now = Listing { ..after_ruling(was, staff, outcome, overturn), status, flags: [] }
+  expect may_change(staff, :screener, Private("ann", was), Private("ann", now))
+    == (staff == "sato" and outcome is :upheld and overturn and status is :published)
 }
 
 test "no appeal is upheld during a referral" {

@@ -74,6 +74,20 @@ fn upholds_appeal(earlier: Listing, later: Listing, tx: Tx) -> Bool {
   rules_on_appeal(earlier, later, tx) and new_outcome(earlier, later) == some(:upheld)
 }
 
+// Whether this change upholds an appeal by a ruling that says to overturn the rejection.
+fn overturns(earlier: Listing, later: Listing, tx: Tx) -> Bool {
+  (_, ruling) = later.closed_appeals.get(earlier.closed_appeals.size) else return false
+  upholds_appeal(earlier, later, tx) and ruling.overturn
+}
+
+// Whether a rejected listing has got any other status, without another screener saying so.
+fn escapes_rejection(was: Private<Listing>?, now: Private<Listing>?, tx: Tx) -> Bool {
+  opened(was) is some(earlier)
+    and opened(now) is some(later)
+    and (earlier.status is :rejected and later.status is not :rejected)
+    and (is_own(was, tx) or not overturns(earlier, later, tx))
+}
+
 fn is_open_to_reviewer(was: Private<Listing>?, now: Private<Listing>?, tx: Tx) -> Bool {
   earlier = opened(was) else return false
   later = opened(now) else return false

@@ -98,7 +98,7 @@ fn decision_view(audience: Audience, decision: Decision) -> DecisionView {
 }
 
 fn ruling_view(audience: Audience, ruling: Ruling) -> RulingView {
-  Ruling { outcome, note, staff, at } = ruling
+  Ruling { outcome, note, staff, at, overturn: _ } = ruling
   RulingView { outcome, note, at, staff: staff_view(audience, staff) }
 }
 
