@@ -26,6 +26,7 @@
 11. A stock phrase never hides or excuses a restricted term.
 12. Nobody but me can withdraw my listing, and I can't while it's referred.
 13. Once I've withdrawn a listing, it's in no list or queue, even after a restart.
+14. A listing that a screener rejected stays rejected until a screener says to overturn that.
 
 ## Other rules that a user would notice
 - The starting tables ignore case, accents, the size of kana and the long vowel mark. So コーチ is
@@ -77,8 +78,9 @@
   to be in the listing, around the term. It can still be ruled on if its flag has since gone.
 - An exception covers every seller. It names one term and a phrase that's longer than the term, or if
   the appeal had no phrase, that exact title and description.
-- When an upheld appeal leaves no flags, the listing is published and its rejection is lifted. But a
-  counterfeit goes back to an authenticator, and its rejection stands until then.
+- When an upheld appeal leaves no flags, the listing is published, unless it's rejected and the ruling
+  doesn't say `overturn`. A counterfeit goes back to an authenticator, and its rejection stands until
+  then.
 - An exception that normalizes like one already granted for the same flag is kept only once.
 - Revoking an exception doesn't unpublish anything. Removing a term, or lifting a rejection, removes
   its exceptions.

@@ -38,14 +38,21 @@ fn list_appealed(staff: Staff<Text>, request: Request, wanted: Wanted) -> Page<S
   })
 }
 
-data NewRuling is Json { version: Int, outcome: Outcome, note: Note = "" }
+data NewRuling is Json { version: Int, outcome: Outcome, note: Note = "", overturn: Bool = false }
 
 fn rule(staff: Staff<Text>, request: Request, id: Str, new: NewRuling) -> Response {
   database.write(request, staff, (state, tx) => {
     viewer = access.writer_for(tx)
     (seller, found) = access.find_to_review(state, viewer, id, :screen)
     var ruled = copy found
-    ruling = Ruling { outcome: new.outcome, note: new.note, staff: viewer.id, at: tx.now }
+    ruling = Ruling {
+      outcome: new.outcome,
+      note: new.note,
+      staff: viewer.id,
+      at: tx.now,
+      overturn: new.overturn,
+    }
+
     appeal = ruled.close_appeal(new.version, ruling)
     if new.outcome is :upheld {
       scope: Scope = if appeal.phrase is some(phrase) {
@@ -64,7 +71,7 @@ fn rule(staff: Staff<Text>, request: Request, id: Str, new: NewRuling) -> Respon
       }
 
       state.rulebook.grant(tx.new_id(), exception)
-      ruled.rescreen(screen(state.rulebook, ruled.wording, own_id: id))
+      ruled.rescreen(screen(state.rulebook, ruled.wording, own_id: id), new.overturn)
     }
 
     state.save_reviewed(id, seller, ruled)

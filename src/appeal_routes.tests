@@ -107,12 +107,12 @@ test "an open appeal outlasts an authenticator's finding, even if its flag doesn
 test "a rejection is lifted only when every flag has been excused" {
   with_market((Market { screener, ann, .. }) => {
     rejected = give_verdict(screener, submit(ann, "象牙色のタバコ柄シャツ"), "reject")
-    one_left = rule_on(screener, appeal(ann, rejected, 0, "象牙色"), "upheld")
+    one_left = rule_on(screener, appeal(ann, rejected, 0, "象牙色"), "upheld", overturn: true)
     expect one_left.text_at("status") == "rejected" and one_left.int_at("flags.size") == 1
     expect submit(ann, "象牙色の葉柄シャツ").text_at("flags.0.kind") == "resemblance"
 
-    expect rule_on(screener, appeal(ann, one_left, 0, "タバコ柄"), "upheld").text_at("status")
-      == "published"
+    none_left = rule_on(screener, appeal(ann, one_left, 0, "タバコ柄"), "upheld", overturn: true)
+    expect none_left.text_at("status") == "published"
     expect submit(ann, "象牙色の葉柄シャツ").text_at("status") == "published"
   })
 }
@@ -158,6 +158,27 @@ test "saying to overturn does nothing for a counterfeit, or for a listing with a
     rejected = give_verdict(screener, submit(ann, "タバコ柄の缶と外国製タバコ十箱"), "reject")
     upheld = rule_on(screener, appeal(ann, rejected, 0, "タバコ柄"), "upheld", overturn: true)
     expect upheld.text_at("status") == "rejected" and passages(upheld) == ["タバコ 10..13 タバコ"]
+  })
+}
+
+test "whichever flag was appealed, and whenever, only a rejected listing needs `overturn`" {
+  with_coach_market((Market { screener, ann, .. }) => {
+    _ = give_verdict(screener, submit(ann, "象牙の箸置き五個組"), "reject")
+    title = each("タバコ柄のシャツ", "陶器の箸置き五個組")
+    (held, verdict) = (submit(ann, title), each("pass", "request_correction", "reject"))
+    appealed = if each(true, false) {
+      give_verdict(screener, appeal(ann, held, 0), verdict)
+    } else {
+      appeal(ann, give_verdict(screener, held, verdict), 0)
+    }
+
+    overturn = each(none, some(false), some(true))
+    upheld = rule_on(screener, appealed, "upheld", overturn)
+    stands = verdict == "reject" and overturn != some(true)
+    expect upheld.text_at("status") == if stands { "rejected" } else { "published" }
+    expect upheld.int_at("flags.size") == 0
+    expect screener.get("/exceptions").int_at("items.size") == 1
+    expect submit(ann, title).text_at("status") == if stands { "held" } else { "published" }
   })
 }
 

@@ -167,15 +167,20 @@ pub fn Listing.close_appeal(edit self, seen: Int, take ruling: Ruling) -> Appeal
   closed
 }
 
-// Takes the flags that are left after a successful appeal. If there are none, the screeners'
-// verdict is overturned, but an authenticator still has the last word on a brand.
-pub fn Listing.rescreen(edit self, take flags: List<Flag>) {
+// Takes the flags that are left after a successful appeal. If there are none, the listing is
+// published. But a rejection may have been for something that was never flagged, so it takes
+// `overturn` too, and an authenticator still has the last word on a brand.
+pub fn Listing.rescreen(edit self, take flags: List<Flag>, overturn: Bool) {
   claim if not flags.is_empty() { @status == old @status }
   claim if (old @status) is :referred | :counterfeit { @status is :referred | :counterfeit }
+  claim if (old @status) is :rejected {
+    @status == if overturn and flags.is_empty() { :published } else { :rejected }
+  }
 
   if flags.is_empty() {
     @status = match @status {
-      :published | :held | :needs_correction | :rejected => :published
+      :published | :held | :needs_correction => :published
+      :rejected => if overturn { :published } else { :rejected }
       :referred | :counterfeit => :referred
     }
   }

@@ -94,6 +94,8 @@ fn is_open_to_reviewer(was: Private<Listing>?, now: Private<Listing>?, tx: Tx) -
   if upholds_appeal(earlier, later, tx) {
     cleared: Status = if earlier.status is :referred | :counterfeit {
       :referred
+    } else if earlier.status is :rejected and not overturns(earlier, later, tx) {
+      :rejected
     } else {
       :published
     }
