@@ -251,6 +251,32 @@ test "a resemblance is appealed for the whole wording" {
   })
 }
 
+const cotton = "綿百パーセント、古着屋で購入した青色の半袖です"
+const forgery = "偽造免許証を作成、即日発送、本物同様の仕上がり"
+
+test "an appeal against one rejection doesn't excuse a later one, with other words" {
+  with_coach_market((Market { screener, ann, .. }) => {
+    (bob, is_filed_first) = (sign_up("bob"), each(true, false))
+    shirt = give_verdict(screener, submit(ann, "タバコ柄のシャツ", cotton), "reject")
+    var held = submit(bob, forgery, cotton)
+    expect screener.get(path_of(held)).int_at("flags.0.percent") == 76
+    if is_filed_first { held = appeal(bob, held, 0) }
+    _ = rule_on(screener, appeal(ann, shirt, 0, "タバコ柄"), "upheld", overturn: true)
+    _ = give_verdict(screener, ann.put(path_of(shirt), wording(forgery)), "reject")
+    if not is_filed_first { held = appeal(bob, held, 0) }
+
+    upheld = rule_on(screener, held, "upheld")
+    expect upheld.status() == 200 and not upheld.contains("open_appeal")
+    for listing in [copy upheld, screener.get(path_of(submit(ann, forgery, cotton)))] {
+      expect listing.text_at("status") == "held" and listing.int_at("flags.0.percent") == 100
+    }
+
+    granted = screener.get("/exceptions")
+    expect granted.int_at("items.size") == 1 and granted.text_at("items.0.phrase") == "タバコ柄"
+    expect rule_on(screener, appeal(bob, upheld, 0), "upheld").text_at("status") == "published"
+  })
+}
+
 test "screeners can see and revoke an exception, and it goes when its term does" {
   with_market((Market { admin, screener, ann, .. }) => {
     _ = rule_on(screener, appeal(ann, submit(ann, "象牙色の箸"), 0, "象牙色"), "upheld")
