@@ -277,6 +277,36 @@ test "an appeal against one rejection doesn't excuse a later one, with other wor
   })
 }
 
+type Remade = same_words | new_title | new_description | respelled | split_elsewhere
+
+test "however a rejection is made again, an old flag only wins an exception if its words are the same" {
+  with_coach_market((Market { screener, ann, .. }) => {
+    (bob, remade) = (sign_up("bob"), each(Remade.all))
+    shirt = give_verdict(screener, submit(ann, "タバコ柄のシャツ", cotton), "reject")
+    appealed = appeal(bob, submit(bob, "青いシャツ", cotton), 0)
+    _ = rule_on(screener, appeal(ann, shirt, 0, "タバコ柄"), "upheld", overturn: true)
+    edited = ann.put(path_of(shirt), match remade {
+      :same_words => wording("タバコ柄のシャツ", cotton)
+      :new_title => wording("盗品のシャツ", cotton)
+      :new_description => wording("タバコ柄のシャツ", "{cotton}。盗品です")
+      :respelled => wording("ﾀﾊﾞｺ柄のシャツ", cotton)
+      :split_elsewhere => wording("タバコ柄の", "シャツ{cotton}")
+    })
+
+    expect give_verdict(screener, edited, "reject").text_at("status") == "rejected"
+    if each(false, true) {
+      expect ann.delete(path_of(shirt)).status() == 204
+      kill()
+      start([])
+    }
+
+    (status, granted) = if remade is :same_words { ("published", 2) } else { ("held", 1) }
+    expect rule_on(screener, appealed, "upheld").text_at("status") == status
+    expect screener.get("/exceptions").int_at("items.size") == granted
+    expect submit(ann, "青いシャツ", cotton).text_at("status") == status
+  })
+}
+
 test "screeners can see and revoke an exception, and it goes when its term does" {
   with_market((Market { admin, screener, ann, .. }) => {
     _ = rule_on(screener, appeal(ann, submit(ann, "象牙色の箸"), 0, "象牙色"), "upheld")

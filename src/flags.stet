@@ -5,8 +5,12 @@ import ./terms { TermKind }
 // The term's text and kind are copied, so the flag still reads well if the term is removed.
 pub data TermFound { id: Text, text: Text, kind: TermKind }
 
-// `listing` is the id of the closest rejected listing.
-pub data Likeness { listing: Text, percent: Int }
+// Stands for one exact title and description, without taking their room.
+pub type Digest = [u8; 32]
+
+// `listing` is the id of the closest rejected listing. That may be cleared, edited and rejected
+// again, so `digest` says which of its wordings this is about. Only older rows have none.
+pub data Likeness { listing: Text, percent: Int, digest: Digest? = none }
 
 pub type Reason = term(TermFound) | resemblance(Likeness)
 

@@ -21,11 +21,13 @@ spec fn Comparison.resembles(self, id: Str, at_least: Int) -> Bool {
     and not @case.is_excused_from(id)
 }
 
-// If the reason is a resemblance, it has the exact score of a rejection that's close enough, and no
-// other is closer.
+// If the reason is a resemblance, it has the exact score and the digest of a rejection that's close
+// enough, and no other is closer.
 spec fn Comparison.is_right_reason(self, reason: Reason) -> Bool {
-  :resemblance(Likeness { listing, percent }) = reason else return true
+  :resemblance(Likeness { listing, percent, digest }) = reason else return true
   percent >= 40
+    and @case.book.rejections.row(listing) is some(rejection)
+    and digest == some(rejection.wording.digest())
     and @resembles(listing, percent)
     and every id: Text { not @resembles(id, percent + 1) }
 }

@@ -1,7 +1,8 @@
 // A listing, and how it moves through review.
 import error
 import json { Json }
-import ./flags { Flag, Reason }
+import sha256 { Sha256 }
+import ./flags { Digest, Flag, Reason }
 import ./roles { Duty }
 
 pub type Title = Text where 1 <= it.char_count() <= 200
@@ -10,6 +11,14 @@ pub type Phrase = Text where 1 <= it.char_count() <= 200
 pub type Note = Text where it.char_count() <= 2_000
 
 pub data Wording { title: Title, description: Description = "" }
+
+// The title is hashed first, so that it can't run into the description. Digests are stored, so this
+// mustn't change.
+pub fn Wording.digest(self) -> Digest {
+  var hash = Sha256()
+  hash.add(sha256.sha256(@title))
+  hash.digest_with(@description)
+}
 
 // A seller can't edit a listing to escape a rejection, or edit or withdraw it to escape an
 // authenticator.

@@ -33,8 +33,8 @@ pub TermIndexes is store.Indexes<Text, Term> {
 }
 
 // `fingerprint` is that of `wording`, by the current tables and stock phrases once any Refresh is
-// over.
-pub data Rejection { wording: Wording, fingerprint: Fingerprint }
+// over. Only older rows predate digests, so a flag that has none can't be about any other.
+pub data Rejection { wording: Wording, fingerprint: Fingerprint, predates_digests: Bool = true }
 
 // The tables or the stock phrases have changed, and the rejections after this id still have their
 // old fingerprints.
@@ -178,11 +178,13 @@ pub fn Rulebook.put_stock_phrases(edit self, phrases: Phrases, now: Moment) {
   @refresh_after(none, now)
 }
 
+// One that already stands, with these words, is left as it is.
 pub fn Rulebook.add_rejection(edit self, listing: Str, wording: Wording) {
   claim if (old self).follows_tables() { @follows_tables() }
 
+  if @rejections.get(listing)?.wording == some(wording) { return }
   fingerprint = fingerprint_of(@normalizer(), @stock(), wording)
-  @rejections.put(listing, Frozen.of(Rejection { wording, fingerprint }))
+  @rejections.put(listing, Frozen.of(Rejection { wording, fingerprint, predates_digests: false }))
 }
 
 pub fn Rulebook.lift_rejection(edit self, listing: Str) {
@@ -190,6 +192,8 @@ pub fn Rulebook.lift_rejection(edit self, listing: Str) {
   claim every key: Text {
     @exceptions.row(key) is none or @exceptions.row(key) == (old @exceptions).row(key)
   }
+
+  claim @exceptions.count_by(it => it.subject, listing) == 0
 
   @rejections.remove(listing)
   @revoke_all_to(listing)

@@ -253,7 +253,11 @@ fn resemblance_finding(
   id = try closest
   rejection = book.rejections.get(id) else panic("it was just found")
   Finding {
-    reason: :resemblance(Likeness { listing: id, percent: best }),
+    reason: :resemblance(Likeness {
+      listing: id,
+      percent: best,
+      digest: rejection.wording.digest(),
+    }),
     in_title: book.stock().shared_runs(title, rejection.fingerprint),
     in_description: book.stock().shared_runs(description, rejection.fingerprint),
   }

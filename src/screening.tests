@@ -187,8 +187,8 @@ test "a phrase that a new table cuts down to its term excuses nothing" {
 test "an exception to a rejection covers one wording and that rejection alone" {
   var book = book_with([])
   book.add_rejection("first", Wording { title: "鼈甲の眼鏡枠、大正時代" })
-  likeness = Likeness { listing: "first", percent: 70 }
-  excuse(edit book, :resemblance(likeness), :wording(Wording { title: "木の眼鏡枠、大正時代" }))
+  wooden = Wording { title: "木の眼鏡枠、大正時代" }
+  excuse(edit book, screen(book, wooden)[0].reason, :wording(wooden))
   expect resembled(book, "木ノ眼鏡枠★大正時代") is none
   expect resembled(book, "亀の眼鏡枠、大正時代") == some("first")
   book.add_rejection("second", Wording { title: "象の眼鏡枠、大正時代" })

@@ -1,6 +1,7 @@
 // A slow, plain version of screening, written from NOTES.md. It keeps nothing but what people
 // typed, and has no hashes, indexes or merged tables. It must share no helper with the real code.
 import random { Rng }
+import sha256
 import ./exceptions { Exception, Scope }
 import ./flags { Flag, Likeness, Reason, TermFound }
 import ./listing { Phrase, Wording }
@@ -206,8 +207,9 @@ fn Model.screen(self, wording: Wording) -> List<Flag> {
 
   percent = @score(closest, wording)
   if percent >= 40 {
+    digest = sha256.sha256(concat([sha256.sha256(closest.title), closest.description]))
     found.push(Flag {
-      reason: :resemblance(Likeness { listing, percent }),
+      reason: :resemblance(Likeness { listing, percent, digest }),
       in_title: @shared_passages(closest, wording.title),
       in_description: @shared_passages(closest, wording.description),
     })

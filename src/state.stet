@@ -119,6 +119,18 @@ pub State is saved_state.Stored {
     kept_were_won = tx.keeps_rule("an exception is just what an upheld appeal asked for", were_won)
     proved require kept_were_won
 
+    are_on_target = book.exceptions.all_changes(before.rulebook.exceptions, (_, _, now) => {
+      added = now else return true
+      not is_against_other_words(added, before.rulebook)
+    })
+      and book.rejections.all_changes(before.rulebook.rejections, (id, _, now) => {
+        now is not none or book.exceptions.count_by(it => it.subject, id) == 0
+      })
+
+    kept_are_on_target =
+      tx.keeps_rule("an exception is against the rejected words that were flagged", are_on_target)
+    proved require kept_are_on_target
+
     // A proof starts from any rows at all, so this says that no change is the one that forgets.
     is_remembered = listings.all_changes(before.listings, (id, _, _) => {
       not after.has_forgotten(id) or before.has_forgotten(id)

@@ -1,7 +1,7 @@
 // These tests break each rule in `State.rules` on purpose. The routes never do, so nothing else
 // would notice if a rule were weakened or removed.
 import ./exceptions { Scope }
-import ./flags { Flag, Reason, TermFound }
+import ./flags { Flag, Likeness, Reason, TermFound }
 import ./listing { Appeal, Decision, Phrase, Ruling, Wording }
 import ./terms { TermKind }
 
@@ -269,6 +269,24 @@ test "an exception is for the very term and phrase that were appealed" {
 
 test "an exception records the seller who won it" {
   expect not may_grant(Grant { seller: "bo" }) and not may_grant(Grant { seller: none })
+}
+
+test "an exception is against the rejected words that were flagged" {
+  (at, shirt, forgery) = (Moment.epoch(), Wording { title: "シャツ" }, Wording { title: "免許証" })
+  digest = each(some(shirt.digest()), some(forgery.digest()), none)
+  reason = Reason.resemblance(Likeness { listing: "2", percent: 76, digest })
+  var before = State {}, open = appealed(none, reason)
+  before.rulebook.start_with([], at)
+  before.listings.put("1", Private("ann", open))
+  before.rulebook.add_rejection("2", forgery)
+  scope = Scope.wording(open.wording)
+  allowed = is_allowed(before, "sato", :screener, state => {
+    state.listings.put("1", Private("ann", after_ruling(open, "sato", :upheld)))
+    exception = Exception { reason, scope, listing: "1", staff: "sato", at, seller: "ann" }
+    rulebook.add_unchecked(edit state.rulebook, exception)
+  })
+
+  expect allowed == (digest == some(forgery.digest()))
 }
 
 test "a rejected listing is remembered" {

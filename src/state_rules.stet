@@ -169,6 +169,14 @@ fn was_won(exception: Exception, was: Private<Listing>?, now: Private<Listing>?,
     and exception.seller == was?.owner
 }
 
+// Whether it would excuse a likeness to any words but those that its flag was about.
+fn is_against_other_words(exception: Exception, book: Rulebook) -> Bool {
+  :resemblance(likeness) = exception.reason else return false
+  rejection = book.rejections.get(likeness.listing) else return true
+  digest = likeness.digest else return not rejection.predates_digests
+  digest != rejection.wording.digest()
+}
+
 // A rejection takes its words from a rejected listing, and stands until that's cleared. That
 // includes a counterfeit that has been referred again, and a listing that has been withdrawn.
 fn follows_listing(was: Wording?, now: Wording?, row: Private<Listing>?) -> Bool {

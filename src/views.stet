@@ -119,7 +119,7 @@ fn appeal_view(audience: Audience, appeal: Appeal) -> AppealView {
 fn reason_view(audience: Audience, reason: Reason) -> Flat<ReasonView> {
   shown = match reason {
     :term(found) => ReasonView { kind: reason_kind(found.kind), term: found.text }
-    :resemblance(Likeness { listing, percent }) if audience is :reviewer => {
+    :resemblance(Likeness { listing, percent, digest: _ }) if audience is :reviewer => {
       ReasonView { kind: :resemblance, rejected_listing: listing, percent }
     }
     :resemblance(_) => ReasonView { kind: :resemblance }
