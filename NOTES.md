@@ -27,6 +27,8 @@
 12. Nobody but me can withdraw my listing, and I can't while it's referred.
 13. Once I've withdrawn a listing, it's in no list or queue, even after a restart.
 14. A listing that a screener rejected stays rejected until a screener says to overturn that.
+15. An exception against a rejection only excuses a likeness to the words that the appealed flag was
+    about.
 
 ## Other rules that a user would notice
 - The starting tables ignore case, accents, the size of kana and the long vowel mark. So コーチ is

@@ -5,6 +5,7 @@ part rulebook_claims
 import error
 import server/store
 import ./exceptions { Exception }
+import ./flags { Likeness, Reason }
 import ./listing { Wording }
 import ./resemblance { Fingerprint }
 import ./spelling { Normalizer }
@@ -272,20 +273,36 @@ pub fn Rulebook.exceptions_to(self, subject: Str) -> List<Exception> {
   @exceptions.all_with_key(it => it.subject, subject).values()
 }
 
+// Whether the term or the rejection that a flag named is still there. A rejection that has been
+// made again with other words isn't the same one.
+fn Rulebook.still_has(self, reason: Reason) -> Bool {
+  match reason {
+    :term(found) => @terms.has(found.id)
+    :resemblance(Likeness { listing, digest, .. }) => {
+      rejection = @rejections.get(listing) else return false
+      if digest is none {
+        rejection.predates_digests
+      } else {
+        digest == some(rejection.wording.digest())
+      }
+    }
+  }
+}
+
 // One that's already granted isn't added again, so revoking it once is enough. Nor is one whose
 // term or rejection has gone since it was flagged.
 pub fn Rulebook.grant(edit self, id: Str, take exception: Exception) {
   claim if (old self).follows_tables() { @follows_tables() }
   claim @differs_only_in_exceptions(old self)
+  claim if not (old self).still_has(exception.reason) { identical(self, old self) }
   claim every key: Text {
     @exceptions.row(key) == (old @exceptions).row(key)
       or ((old @exceptions).row(key) is none and @exceptions.row(key) == some(exception))
   }
 
-  subject = exception.reason.subject()
-  if not @terms.has(subject) and not @rejections.has(subject) { return }
+  if not @still_has(exception.reason) { return }
   normalizer = @normalizer()
-  granted = @exceptions_to(subject)
+  granted = @exceptions_to(exception.reason.subject())
   if granted.any(other => other.scope.is_same_as(exception.scope, normalizer)) { return }
   @exceptions.insert(id, exception)
 }
