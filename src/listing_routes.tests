@@ -2,7 +2,7 @@ import tasks
 import server/scenarios { anonymous, kill, start }
 import ./helpers {
   Market, appeal, appoint, give_verdict, log_in, passages, path_of, put_stock, restrict, rule_on,
-  sign_up, submit, with_knife_market, with_market, with_server, wording,
+  sign_up, submit, with_coach_market, with_knife_market, with_market, with_server, wording,
 }
 
 with scenarios
@@ -138,6 +138,43 @@ test "a pass doesn't carry over to new words" {
   with_market((Market { screener, ann, .. }) => {
     path = path_of(give_verdict(screener, submit(ann, "象牙色の箸"), "pass"))
     expect ann.put(path, wording("象牙の箸")).text_at("status") == "held"
+  })
+}
+
+test "saving a published listing unchanged doesn't fend off its rejection" {
+  with_coach_market((Market { screener, ann, .. }) => {
+    on_sale = submit(ann, "偽造免許証")
+    expect on_sale.text_at("status") == "published" and on_sale.int_at("version") == 1
+    for _ in 0..3 {
+      saved = ann.put(path_of(on_sale), `{"title":"偽造免許証"}`)
+      expect saved.status() == 200 and saved.int_at("version") == 1
+    }
+
+    expect give_verdict(screener, on_sale, "reject").status() == 200
+  })
+}
+
+test "a genuine item stays published if it's saved unchanged, but not if it's respelled" {
+  with_coach_market((Market { screener, authenticator, .. }) => {
+    bob = sign_up("bob")
+    referred = give_verdict(screener, submit(bob, "グッチの財布"), "refer")
+    path = path_of(give_verdict(authenticator, referred, "genuine"))
+    saved = bob.put(path, wording("グッチの財布"))
+    expect saved.text_at("status") == "published" and saved.int_at("version") == 3
+    expect passages(saved) == ["グッチ 0..3 グッチ"]
+    respelled = bob.put(path, wording("ｸﾞｯﾁの財布"))
+    expect respelled.text_at("status") == "held" and respelled.int_at("version") == 4
+  })
+}
+
+test "saving a listing unchanged screens it again if it isn't published" {
+  with_coach_market((Market { screener, ann, .. }) => {
+    (held, bob) = (submit(ann, "タバコ柄のシャツ"), sign_up("bob"))
+    version = each(1, 2)
+    if version == 2 { _ = give_verdict(screener, held, "request_correction") }
+    _ = rule_on(screener, appeal(bob, submit(bob, "タバコ柄の缶"), 0, "タバコ柄"), "upheld")
+    saved = ann.put(path_of(held), wording("タバコ柄のシャツ"))
+    expect saved.text_at("status") == "published" and saved.int_at("version") == version + 1
   })
 }
 
