@@ -104,7 +104,7 @@ test "whatever changed during its referral, a genuine item is flagged as a new c
   })
 }
 
-test "a finding of genuine waits for the rejections to catch up with the tables, but a pass doesn't" {
+test "a finding of genuine waits for the rejections to catch up, but a pass or an unchanged save doesn't" {
   with_market((Market { admin, screener, authenticator, ann }) => {
     // These are twelve batches, and the background job gets through one or two during a request.
     for _ in 0..120 {
@@ -118,6 +118,7 @@ test "a finding of genuine waits for the rejections to catch up with the tables,
     expect early.status() == 503 and early.header("retry-after") == "1"
     expect give_verdict(authenticator, stale, "genuine").text_at("error") == "stale_version"
     expect give_verdict(screener, held, "pass").text_at("status") == "published"
+    expect ann.put(path_of(held), wording("象牙色の箸")).status() == 200
     expect give_verdict(authenticator, referred, "genuine").status() == 503
 
     wait(1m)
@@ -177,6 +178,29 @@ test "however a listing went on sale, it can be rejected or referred, and gets n
     expect ann.put(path_of(on_sale), wording("財布")).status() == 409
     expect submit(ann, on_sale.text_at("title")).contains("resemblance") == (verdict == "reject")
     expect ann.delete(path_of(on_sale)).status() == if verdict == "reject" { 204 } else { 409 }
+  })
+}
+
+test "however a listing went on sale, and whatever is restricted since, an unchanged save keeps it as it is" {
+  with_market(market => {
+    Market { admin, screener, ann, .. } = market
+    on_sale = published(market, each(WayOnSale.all))
+    if on_sale.int_at("flags.size") > 0 and each(false, true) { _ = appeal(ann, on_sale, 0) }
+    if each(false, true) { _ = restrict(admin, "財布") }
+    seen = ann.get(path_of(on_sale))
+    saved = ann.put(path_of(seen), wording(seen.text_at("title")))
+    expect saved.status() == 200 and saved.body == seen.body
+    expect ann.get(path_of(seen)).body == seen.body
+
+    statuses = simulate(only: [], () => tasks.map_index(2, i => {
+      if i == 0 {
+        ann.put(path_of(seen), wording(seen.text_at("title"))).status()
+      } else {
+        give_verdict(screener, seen, "reject").status()
+      }
+    }))
+
+    expect statuses == [200, 200] or statuses == [409, 200]
   })
 }
 

@@ -78,6 +78,12 @@ pub State is saved_state.Stored {
       tx.keeps_rule("each step of a review is taken by the right person", is_authorized)
     proved require kept_is_authorized
 
+    is_undisturbed =
+      listings.all_changes(before.listings, (_, was, now) => not disturbs_published(was, now, tx))
+    kept_is_undisturbed =
+      tx.keeps_rule("saving a published listing unchanged changes nothing", is_undisturbed)
+    proved require kept_is_undisturbed
+
     referral_holds = listings.all_changes(before.listings, (_, was, now) => {
       status_of(was) != some(:referred)
         or status_of(now) == some(:referred)

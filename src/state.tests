@@ -222,6 +222,25 @@ test "a seller only ends their appeal by editing or withdrawing the listing" {
   }
 }
 
+test "a seller who keeps a published listing's words changes nothing, unless they file an appeal" {
+  (plain, open) = (flagged(:published), Listing { ..appealed("象牙色"), status: :published })
+  expect may_change(
+    "ann",
+    :seller,
+    Private("ann", plain),
+    Private("ann", Listing { ..open, version: 2 }),
+  )
+  was = each(plain, open)
+  for now in [
+    Listing { ..was, version: 2 },
+    Listing { ..was, flags: [] },
+    Listing { ..was, status: :held },
+    flagged(:held),
+  ] {
+    expect not may_change("ann", :seller, Private("ann", was), Private("ann", now))
+  }
+}
+
 // A ruling on Ann's appeal, and the exception that's granted with it. The defaults are a fair one.
 data Grant {
   staff: Text = "sato",

@@ -50,6 +50,22 @@ fn is_open_to_seller(was: Private<Listing>?, now: Private<Listing>?) -> Bool {
     and later.closed_appeals == (opened(was)?.closed_appeals else [])
 }
 
+// Whether a seller has kept a published listing's words, and yet changed something about it other
+// than by filing an appeal.
+fn disturbs_published(was: Private<Listing>?, now: Private<Listing>?, tx: Tx) -> Bool {
+  earlier = opened(was) else return false
+  later = opened(now) else return false
+  if not is_own(was, tx) or earlier.status is not :published or earlier.wording != later.wording {
+    return false
+  }
+
+  if earlier.open_appeal is none and later.open_appeal is some(appeal) {
+    return later != Listing { ..earlier, open_appeal: appeal, version: later.version }
+  }
+
+  later != earlier
+}
+
 // The verdict that this change records in its caller's name.
 fn new_verdict(earlier: Listing, later: Listing, tx: Tx) -> Verdict? {
   decision = try later.decisions.get(earlier.decisions.size)
