@@ -29,6 +29,7 @@
 14. A listing that a screener rejected stays rejected until a screener says to overturn that.
 15. An exception against a rejection only excuses a likeness to the words that the appealed flag was
     about.
+16. Saving my published listing unchanged changes nothing.
 
 ## Other rules that a user would notice
 - The starting tables ignore case, accents, the size of kana and the long vowel mark. So コーチ is
@@ -45,7 +46,7 @@
   leaves a term with none. A term is refused if it has no letters, or normalizes like another.
 - After the tables or the stock phrases are saved, even unchanged, submitting, editing, upholding and
   finding genuine get 503 with Retry-After until the rejections have caught up. With up to a few
-  hundred rejections there's no wait.
+  hundred rejections there's no wait. An unchanged save of a published listing never waits.
 - A listing is screened when it's submitted, edited or found genuine, and when an appeal about it is
   upheld. New terms, tables and stock phrases don't reach a listing by themselves, a pass goes by the
   flags that it has, and a published one stays published if an upheld appeal finds a new one.

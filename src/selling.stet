@@ -29,8 +29,17 @@ pub fn show(state: State, viewer: Viewer, id: Str) -> ListingView {
   view(viewer, id, seller, found)
 }
 
+// Saving a published listing unchanged isn't an edit, or repeating it would make every verdict
+// stale.
 pub fn reword(edit state: State, viewer: Viewer, id: Str, wording: Wording) -> ListingView {
+  claim if access.find_own_listing(old state, viewer, id) returns was
+      and was.status is :published
+      and was.wording == wording {
+    succeeds and identical(state, old state)
+  }
+
   var own = access.find_own_listing(state, viewer, id)
+  if own.status is :published and own.wording == wording { return view(viewer, id, viewer.id, own) }
   own.reword(wording, screen(state.rulebook, wording))
   state.listings.put(id, Private(viewer.id, own))
   view(viewer, id, viewer.id, own)
