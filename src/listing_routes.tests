@@ -97,6 +97,20 @@ test "a term isn't hidden by white letters on black squares or circles" {
   })
 }
 
+test "a term isn't hidden by 〇, or by a mark that Unicode counts as a letter" {
+  with_coach_market((Market { ann, .. }) => {
+    for (title, expected) in [
+      ("大〇麻", "大麻 0..3 大〇麻"),
+      ("タˇバˇコ", "タバコ 0..5 タˇバˇコ"),
+    ] {
+      held = submit(ann, title)
+      expect held.text_at("status") == "held" and passages(held) == [expected]
+    }
+
+    expect submit(ann, "二〇二四年の手帳").text_at("status") == "published"
+  })
+}
+
 type Padding = Text where it.char_count() <= 60
 
 test "whatever is typed around them, both kinds of passage are sent with their exact positions" (
