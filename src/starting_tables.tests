@@ -61,6 +61,29 @@ test "every symbol that Unicode gives a case is read as its letter" {
   }
 }
 
+// Unicode calls some of these letters. Those that really are, such as ʰ, have a plain form.
+test "every spacing modifier that has no plain form is ignored" {
+  for c in characters('\u{2b0}', '\u{2ff}') {
+    if unicode.nfkd("{c}") == "{c}" { expect (c, normalized("タ{c}バ{c}コ")) == (c, "たばこ") }
+  }
+}
+
+test "every round mark that's typed for まる is ignored, even in a number" {
+  for c in "○◯〇●◎◦⚪⚫⭕❍∘°。゜・".chars { expect (c, normalized("二{c}二四")) == (c, "二二四") }
+}
+
+test "no other letter or number is ignored, unless its plain form is" {
+  dropped = characters('0', '\u{10ffff}').filter(c => {
+    unicode.category(c).label[0] is 'L' | 'N'
+      and not unicode.is_default_ignorable(c)
+      and unicode.nfkd("{c}") == "{c}"
+      and standard.letters_of("{c}").is_empty()
+  })
+
+  marks = characters('\u{2b9}', '\u{2c1}') + characters('\u{2c6}', '\u{2d1}')
+  expect text_of(dropped) == "{text_of(marks)}\u{2ec}\u{2ee}〇ー"
+}
+
 // A symbol that only stands for letters can't be used to split a term.
 expect normalized("タ™バ℃コ№") == "たばこ"
 
