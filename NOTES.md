@@ -35,6 +35,8 @@
 - The starting tables ignore case, accents, the size of kana and the long vowel mark. So コーチ is
   found in こちら, until someone wins an exception for that. They don't equate lookalikes, such as
   ø and o, or a Hangul syllable and its parts.
+- They ignore 〇, even in a number, so 二〇二四 is read as 二二四. They also ignore the marks U+02B9 to
+  U+02C1, U+02C6 to U+02D1, U+02EC and U+02EE, such as ˇ.
 - Spaces and punctuation are ignored too, so a term or an excused phrase can span two sentences. It
   can't span the title and the description.
 - Voicing counts in an excused phrase, even after its last letter, and in resemblance. So the phrase

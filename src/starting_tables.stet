@@ -70,9 +70,13 @@ fn voicing() -> SpellingTable {
   result
 }
 
-// The long vowel mark is dropped along with the dashes that sellers would write in its place.
+// Unicode counts a few symbols as letters or numbers, so those are dropped by name: the long vowel
+// mark and 〇, which sellers swap for dashes and ○, and marks such as ˇ.
 fn symbols() -> SpellingTable {
-  SpellingTable { replace: Map.of_pairs([("ー", "")]), ignore: copy Kind.all }
+  var result = SpellingTable { ignore: copy Kind.all }
+  marks = characters('\u{2b9}', '\u{2c1}') + characters('\u{2c6}', '\u{2d1}')
+  for c in "ー〇\u{2ec}\u{2ee}".char_list() + marks { add(edit result, c, "") }
+  result
 }
 
 fn characters(first: Char, last: Char) -> List<Char> {
