@@ -7,27 +7,27 @@ import settings
 import tasks
 import web
 
-data Login is Json { name: Text, password: Text }
+pub data Login is Json { name: Text, password: Text }
 data Joined is Json { token: Text }
 data Member is Json { id: Text }
-data NewTerm is Json { text: Text, kind: Text = "prohibited" }
+pub data NewTerm is Json { text: Text, kind: Text = "prohibited" }
 data Table is Json { replace: Map<Text, Text> }
 data Draft is Json { title: Text, description: Text }
 data Decision is Json { version: Int, verdict: Text }
-data Passage is Json { start: Int, end: Int, text: Text }
-data Flag is Json { kind: Text, passages: List<Passage> }
-data Listing is Json { id: Text, status: Text, version: Int, flags: List<Flag> }
+pub data Passage is Json { start: Int, end: Int, text: Text }
+pub data Flag is Json { kind: Text, passages: List<Passage> }
+pub data Listing is Json { id: Text, status: Text, version: Int, flags: List<Flag> }
 data StockList is Json { phrases: List<Text> }
 data Suggestion is Json { text: Text, sellers: Int }
 data Suggestions is Json { items: List<Suggestion> }
-data Ignored is Json {}
+pub data Ignored is Json {}
 
 const term_count = 10_000
 const rejection_count = 1_000
-const admin_login = Login { name: "admin", password: "the admin's password" }
+pub const admin_login = Login { name: "admin", password: "the admin's password" }
 
 // Starts the server, and waits until it says that it's ready.
-fn start() -> exec.Child {
+pub fn start() -> exec.Child {
   program = settings.program("PROGRAM") else panic("PROGRAM isn't set")
   options = exec.Start {
     output: :pipe,
@@ -43,13 +43,13 @@ fn start() -> exec.Child {
   server
 }
 
-fn signed_in(path: Url, login: Login) -> web.Client {
+pub fn signed_in(path: Url, login: Login) -> web.Client {
   url = settings.url("URL") else panic("URL isn't set")
   token = web.Client { site: web.site(url) }.post_json<Joined>(path, json.encode(login)).token
   web.Client { site: web.site(url), auth: web.bearer_from_secret(token, url) }
 }
 
-fn character(code: Int) -> Char { Char.of(u32(code)) else panic("a surrogate") }
+pub fn character(code: Int) -> Char { Char.of(u32(code)) else panic("a surrogate") }
 
 // Half katakana and half kanji, so that most terms' first letters turn up in a listing.
 fn made_up_text(seed: Int, size: Int) -> Text {
@@ -63,7 +63,7 @@ fn made_up_text(seed: Int, size: Int) -> Text {
   text
 }
 
-fn submit(seller: web.Client, title: Str, description: Str) -> Listing {
+pub fn submit(seller: web.Client, title: Str, description: Str) -> Listing {
   seller.post_json<Listing>("/listings", json.encode(Draft { title, description }))
 }
 

@@ -1,0 +1,60 @@
+// Upholds a long listing's appeal on the built server, once its term has 12,000 exceptions. Winning
+// those takes minutes, so the gate doesn't run this. README.md says how to.
+import exec
+import json { Json }
+import tasks
+import web
+import ../test/run { Ignored, Listing, Login, NewTerm, character, signed_in, submit }
+
+data Appeal is Json { version: Int, flag: Int = 0, phrase: Text? }
+data Ruling is Json { version: Int, outcome: Text = "upheld" }
+
+const exception_count = 12_000
+
+fn appeal(seller: web.Client, listing: Listing, phrase: Text?) -> Listing {
+  body = json.encode(Appeal { version: listing.version, phrase })
+  seller.post_json<Listing>("/listings/{listing.id}/appeals", body)
+}
+
+fn uphold(staff: web.Client, listing: Listing) {
+  body = json.encode(Ruling { version: listing.version })
+  if staff.post_json<Listing>("/listings/{listing.id}/rulings", body).status != "published" {
+    panic("it isn't published")
+  }
+}
+
+fn main() {
+  server = run.start()
+  admin = signed_in("/login", run.admin_login)
+  sellers = ["ann", "bob", "cho"].map(name => signed_in("/join", Login {
+    name,
+    password: "a long password",
+  }))
+
+  _ = admin.post_json<Ignored>("/terms", json.encode(NewTerm { text: "コーチ", kind: "brand" }))
+
+  appealed = tasks.map_index(exception_count, max_tasks: 16, number => {
+    phrase = "こちらの{character(0x4e00 + number)}"
+    appeal(sellers[number % 3], submit(sellers[number % 3], "シャツ", phrase), phrase)
+  })
+
+  for listing in appealed { uphold(admin, listing) }
+
+  // The second has the most letters.
+  for filler in ["綿の青いシャツです。数回着ました。", "㌕"] {
+    typed = "こちらは{filler.repeat(5_000)}".char_list()
+    description = typed[..5_000].map(c => "{c}").join("")
+    submitted_at = Clock.monotonic()
+    held = submit(sellers[0], "シャツ", description)
+    screening = Clock.monotonic() - submitted_at
+
+    open = appeal(sellers[0], held, none)
+    ruled_at = Clock.monotonic()
+    uphold(admin, open)
+    ruling = Clock.monotonic() - ruled_at
+    Console.print("{filler}: screening took {screening}, and upholding {ruling}")
+    if ruling > screening * 3 { panic("upholding takes much longer than screening") }
+  }
+
+  if exec.stop(server, :term, 10s) is not :exited(0) { panic("the server didn't stop cleanly") }
+}
