@@ -1,3 +1,4 @@
+import sim
 import tasks
 import ./exceptions { Scope }
 import ./flags { TermFound }
@@ -55,4 +56,47 @@ test "a long listing is excused in one change's time, though its term has 12,000
   })
 
   expect left.is_empty()
+}
+
+fn fits_in(limit: Duration, work: fn()) -> Bool {
+  tasks.isolated(limits: tasks.Limits { cpu: :total(limit) }, work) catch tasks.StopReport(_) {
+    return false
+  }
+
+  true
+}
+
+type Excused = term_by_phrase | term_by_wording | rejection_by_wording
+
+fn excuse_for(excused: Excused, likeness: Reason, words: Str) -> Exception {
+  whole = Scope.wording(Wording { title: "シャツ", description: words })
+  match excused {
+    :term_by_phrase => exception_to(coach(), :phrase(words))
+    :term_by_wording => exception_to(coach(), whole)
+    :rejection_by_wording => exception_to(likeness, whole)
+  }
+}
+
+test "whatever is excused already, granting the longest exception costs about as much as screening" {
+  sim.allow_panics(20)  // for each try that runs out of time
+  (earlier, asked) = (each(Excused.all), each(Excused.all))
+  words = "こちら" + "㌕".repeat(if asked is :term_by_phrase { 197 } else { 4_997 })
+  appealed = Wording { title: "シャツ", description: words }
+  var book = screening.book_with(["コーチ"])
+  book.add_rejection("rejected", appealed)
+  likeness = screening.screen(book, appealed)[1].reason
+  for number in 0..1_000 {
+    add_unchecked(edit book, excuse_for(earlier, likeness, "こちらの{kanji(number)}"))
+  }
+
+  var to_screen = 1ms
+  while not fits_in(to_screen, () => _ = screening.screen(book, appealed)) {
+    to_screen = to_screen * 2
+  }
+
+  expect fits_in(to_screen * 2, () => {
+    var amended = copy book
+    amended.grant("new", excuse_for(asked, likeness, words))
+    expect amended.exceptions.has("new")
+  })
 }
