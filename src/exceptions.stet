@@ -93,12 +93,20 @@ pub fn Scope.shelters_any(self, normalizer: Normalizer, wording: Wording, term: 
   )
 }
 
-pub fn Scope.is_same_as(self, other: Scope, normalizer: Normalizer) -> Bool {
-  match other {
-    :phrase(typed) =>
-      self is :phrase(own) and normalizer.letters_of(own) == normalizer.letters_of(typed)
-    :wording(Wording { title, description }) => {
-      @is_wording(normalizer, normalizer.letters_of(title), normalizer.letters_of(description))
+// Whether one of these exceptions has a scope that normalizes like this one. There may be
+// thousands, so this one's text is only normalized once.
+pub fn Scope.is_among(self, granted: [Exception], normalizer: Normalizer) -> Bool {
+  match self {
+    :phrase(typed) => {
+      phrase = normalizer.letters_of(typed)
+      granted.any(
+        other => other.scope is :phrase(theirs) and normalizer.letters_of(theirs) == phrase
+      )
+    }
+    :wording(typed) => {
+      title = normalizer.letters_of(typed.title)
+      description = normalizer.letters_of(typed.description)
+      granted.any(other => other.scope.is_wording(normalizer, title, description))
     }
   }
 }

@@ -301,9 +301,8 @@ pub fn Rulebook.grant(edit self, id: Str, take exception: Exception) {
   }
 
   if not @still_has(exception.reason) { return }
-  normalizer = @normalizer()
   granted = @exceptions_to(exception.reason.subject())
-  if granted.any(other => other.scope.is_same_as(exception.scope, normalizer)) { return }
+  if exception.scope.is_among(granted, @normalizer()) { return }
   @exceptions.insert(id, exception)
 }
 
