@@ -1,26 +1,17 @@
 // Upholds a long listing's appeal on the built server, once its term has 12,000 exceptions. Winning
 // those takes minutes, so the gate doesn't run this. README.md says how to.
 import exec
-import json { Json }
+import json
 import tasks
 import web
-import ../test/run { Ignored, Listing, Login, NewTerm, character, signed_in, submit }
-
-data Appeal is Json { version: Int, flag: Int = 0, phrase: Text? }
-data Ruling is Json { version: Int, outcome: Text = "upheld" }
+import ../test/run {
+  Ignored, Listing, Login, NewTerm, appeal, character, signed_in, submit, uphold,
+}
 
 const exception_count = 12_000
 
-fn appeal(seller: web.Client, listing: Listing, phrase: Text?) -> Listing {
-  body = json.encode(Appeal { version: listing.version, phrase })
-  seller.post_json<Listing>("/listings/{listing.id}/appeals", body)
-}
-
-fn uphold(staff: web.Client, listing: Listing) {
-  body = json.encode(Ruling { version: listing.version })
-  if staff.post_json<Listing>("/listings/{listing.id}/rulings", body).status != "published" {
-    panic("it isn't published")
-  }
+fn win(staff: web.Client, appealed: Listing) {
+  if uphold(staff, appealed).status != "published" { panic("it isn't published") }
 }
 
 fn main() {
@@ -38,7 +29,7 @@ fn main() {
     appeal(sellers[number % 3], submit(sellers[number % 3], "シャツ", phrase), phrase)
   })
 
-  for listing in appealed { uphold(admin, listing) }
+  for listing in appealed { win(admin, listing) }
 
   // The second has the most letters.
   for filler in ["綿の青いシャツです。数回着ました。", "㌕"] {
@@ -50,7 +41,7 @@ fn main() {
 
     open = appeal(sellers[0], held, none)
     ruled_at = Clock.monotonic()
-    uphold(admin, open)
+    win(admin, open)
     ruling = Clock.monotonic() - ruled_at
     Console.print("{filler}: screening took {screening}, and upholding {ruling}")
     if ruling > screening * 3 { panic("upholding takes much longer than screening") }

@@ -14,6 +14,8 @@ pub data NewTerm is Json { text: Text, kind: Text = "prohibited" }
 data Table is Json { replace: Map<Text, Text> }
 data Draft is Json { title: Text, description: Text }
 data Decision is Json { version: Int, verdict: Text }
+data Appeal is Json { version: Int, flag: Int = 0, phrase: Text? }
+data Ruling is Json { version: Int, outcome: Text = "upheld", overturn: Bool }
 pub data Passage is Json { start: Int, end: Int, text: Text }
 pub data Flag is Json { kind: Text, passages: List<Passage> }
 pub data Listing is Json { id: Text, status: Text, version: Int, flags: List<Flag> }
@@ -79,6 +81,16 @@ fn patient(client: web.Client, key: Str) -> web.Client {
 fn decide(staff: web.Client, listing: Listing, verdict: Str) -> Listing {
   decision = Decision { version: listing.version, verdict }
   staff.post_json<Listing>("/listings/{listing.id}/decisions", json.encode(decision))
+}
+
+pub fn appeal(seller: web.Client, listing: Listing, phrase: Text?) -> Listing {
+  body = json.encode(Appeal { version: listing.version, phrase })
+  seller.post_json<Listing>("/listings/{listing.id}/appeals", body)
+}
+
+pub fn uphold(staff: web.Client, listing: Listing, overturn: Bool = false) -> Listing {
+  body = json.encode(Ruling { version: listing.version, overturn })
+  staff.post_json<Listing>("/listings/{listing.id}/rulings", body)
 }
 
 fn withdraw(seller: web.Client, listing: Listing) {
@@ -171,13 +183,28 @@ fn main() {
   })
 
   passed = decide(admin, submit(ann, "㌕".repeat(200), "㌕".repeat(5_000)), "pass")
-  timed("referring that listing once it's published, and finding it genuine", () => {
+  timed("saving that listing unchanged once it's published", () => {
+    draft = Draft { title: "㌕".repeat(200), description: "㌕".repeat(5_000) }
+    request = web.Request { method: "PUT", body: :json(json.encode(draft)) }
+    _ = ann.request("/listings/{passed.id}", request)
+    if ann.get_json<Listing>("/listings/{passed.id}") != passed { panic("it has changed") }
+  })
+
+  timed("referring it, and finding it genuine", () => {
     found = decide(authenticator, decide(admin, passed, "refer"), "genuine")
     if found.status != "held" or found.flags != passed.flags { panic("the finding is wrong") }
   })
 
   largest = decide(admin, submit(ann, "㌕".repeat(200), "㌕".repeat(5_000)), "reject")
   timed("withdrawing such a listing once it's rejected", () => withdraw(ann, largest))
+
+  copied = decide(admin, submit(ann, "㌕".repeat(200), "㌕".repeat(5_000)), "reject")
+  timed("excusing a rejected copy's term and its resemblance, and overturning that", () => {
+    one_left = uphold(admin, appeal(ann, copied, none))
+    if one_left.flags.map(flag => flag.kind) != ["resemblance"] { panic("the flags are wrong") }
+    none_left = uphold(admin, appeal(ann, one_left, none), overturn: true)
+    if none_left.status != "published" { panic("it isn't published") }
+  })
 
   // Its rejection has to last through the changes and the restart below.
   withdraw(ann, rejected[rejection_count - 1])
