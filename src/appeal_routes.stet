@@ -12,10 +12,17 @@ import ./selling { NewAppeal }
 import ./state { database }
 import ./views { ExceptionView, Summary, exception_view, summary, view }
 
+// Upholding goes through a flag's exceptions twice, to look for a repeat and then to screen. So
+// whatever was screened in a change's usual second needs up to two, and some to spare.
+const time_to_rule = 3s
+
 pub fn add_routes(edit router: http.Router<Text>) {
   router.write("POST /listings/:id/appeals", file_appeal)
   router.read("GET /appeals", list_appealed)
-  router.write("POST /listings/:id/rulings", rule)
+  router.with(
+    http.Options { cpu: time_to_rule },
+    group => group.write("POST /listings/:id/rulings", rule),
+  )
   router.read("GET /exceptions", list_exceptions)
   router.write("DELETE /exceptions/:id", revoke)
 }
