@@ -1,10 +1,7 @@
 # Notes
 
 ## Open questions about the spec
-- Should staff be able to read or lift the rejection of a withdrawn listing? The listing is gone, but
-  rule 6 needs its rejection, so its words stay stored and go on holding listings that resemble them.
-  No route shows those words, and only an appeal about the listing itself could have lifted it. For
-  now, a screener passes each innocent listing that it holds, or upholds that listing's appeal.
+None.
 
 ## Rules that must always hold
 1. Every flagged passage points to the exact characters that I typed.
@@ -98,14 +95,28 @@
 ### Known limits
 - The starting tables read ㊙, 🈲, ①, 🅰 and 🅐 as letters, so one splits a term, and `象㊙牙` is
   published. They ignore the letters that make up flags, such as 🇯🇵, so a term can be spelled in those.
+- They also read ℹ️ as a letter, don't read `"` as a voicing mark, and don't equate the radical ⻘ with 青.
 - Text is read in the order typed, even if a right-to-left override displays it backwards.
+- A table can't equate two voiced kana: changing ゔ to ぶ stops `ｳﾞｨﾄﾝ` matching ヴィトン, with no warning.
+- A term's kind can't be edited. Adding it anew drops its exceptions, and an open appeal then wins none.
 - An exception ignores punctuation, so the phrase 象牙色 also excuses `本物の象牙。色は白`.
+- It ignores a decimal point too, so one for the wording `ナイフ 刃渡り5.5cm` excuses `ナイフ 刃渡り55cm`.
+- A brand's exception stays, even if the listing that won it is found counterfeit again.
+- A finding of genuine doesn't say which words it was about, and is still shown after an edit.
+- An authenticator gets 404 for the counterfeit that a referred listing resembles, even their own finding.
+- Staff can't read or lift a withdrawn listing's rejection, and its seller can't have its words erased.
+- A copy that was already held gets no flag when its original is rejected, so it can be passed unawares.
+- Staff aren't shown who a listing's seller is, and no route suspends one.
 - Resemblance was tuned on a few made-up listings. It misses a rewrite that shares few words, or a
   very short rejection with a sentence added. Shared boilerplate can hold an innocent listing,
   until it's listed as a stock phrase.
+- A rejected item can be published under the same title, if a long description is dropped.
+- A short rejection, such as `Nintendo Switch 改造済み`, can hold every listing that names that product.
 - A stock phrase with one letter changed or added is no longer left out. One that's found inside a
   single typed character, such as ㌕, can leave two passages that both have that character.
 - A resemblance's passages let someone who knows much of a rejected text test hundreds of guesses at
   the rest in one listing. Four are enough for eight digits of a phone number.
 - Only a seller's listings are counted. 5,000 of the most heavily flagged would take about 600 MB of
   memory, and anyone can join. A withdrawn listing's rejection counts toward no quota.
+- Exceptions have no quota, and screening goes through all those to each term that it finds. About
+  15,000 of the longest wordings, all with one title, would get a listing with that title 422 `over_cpu`.
