@@ -1,5 +1,5 @@
 import server/scenarios { anonymous, as_user }
-import ./helpers { appoint, sign_up, submit, with_server }
+import ./helpers { Market, appoint, sign_up, submit, with_market, with_server }
 
 test "only an admin gives roles, and a role that's taken away stops working" with scenarios {
   with_server(() => {
@@ -16,5 +16,18 @@ test "only an admin gives roles, and a role that's taken away stops working" wit
     expect bo.get(listing_path).status() == 200
     expect admin.put(role_path, `{"role":"seller"}`).status() == 204
     expect bo.get(listing_path).status() == 404
+  })
+}
+
+test "an admin can make another, but can't take that role from either of them" with scenarios {
+  with_market((Market { admin, .. }) => {
+    bob = appoint("bob", "admin")
+    for name in ["admin", "bob"] {
+      id = anonymous().post("/login", "name={name}&password={name}+password", :form).text_at("id")
+      expect admin.put("/members/{id}/role", `{"role":"seller"}`).status() == 403
+    }
+
+    expect admin.post("/terms", `{"text":"鼈甲","kind":"prohibited"}`).status() == 201
+    expect bob.post("/terms", `{"text":"珊瑚","kind":"prohibited"}`).status() == 201
   })
 }

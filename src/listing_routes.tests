@@ -43,6 +43,18 @@ test "a listing outlasts a kill, and only its seller and screeners can read it" 
   })
 }
 
+test "a submission that's repeated under its idempotency key makes one listing, even after a restart" {
+  with_market((Market { ann, .. }) => {
+    keyed = ann.with_header("idempotency-key", "picture-books")
+    id = submit(keyed, "絵本3冊").text_at("id")
+    expect submit(keyed, "絵本3冊").text_at("id") == id
+    kill()
+    start([])
+    expect submit(keyed, "絵本3冊").text_at("id") == id
+    expect ann.get("/listings").int_at("items.size") == 1
+  })
+}
+
 test "a seller's listings come in pages, oldest first" {
   with_server(() => {
     ann = sign_up("ann")

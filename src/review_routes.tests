@@ -29,6 +29,18 @@ test "a screener's verdict moves a held listing, and its seller sees the note bu
   })
 }
 
+test "only a status has a queue, and a page of it has 1 to 200 listings" {
+  with_market((Market { screener, ann, .. }) => {
+    _ = submit(ann, "象牙の箸")
+    expect screener.get("/queues/sold").status() == 404
+    for limit in [0, 201] {
+      expect screener.get("/queues/held?limit={limit}").status() == 400
+    }
+
+    expect screener.get("/queues/held?limit=200").int_at("items.size") == 1
+  })
+}
+
 test "only an authenticator settles a referred listing" {
   with_market((Market { admin, screener, authenticator, ann }) => {
     held = submit(ann, "グッチの財布")

@@ -59,6 +59,17 @@ test "a table that can't be merged is refused, and names the character" {
   })
 }
 
+test "there's room for 46 tables besides the starting four, and one can still be replaced then" {
+  set_time_limit(120s)
+  with_market((Market { admin, .. }) => {
+    for number in 1..=46 { expect admin.put("/tables/t{number}", "\{}").status() == 204 }
+    refused = admin.put("/tables/t47", "\{}")
+    expect refused.status() == 409 and refused.text_at("error") == "too_many_tables"
+    expect admin.get("/tables/t47").status() == 404
+    expect admin.put("/tables/t46", "\{}").status() == 204
+  })
+}
+
 test "screeners can read the tables, and only an admin can edit them" {
   with_server(() => {
     screener = appoint("sato", "screener")
