@@ -20,7 +20,7 @@ test "only an admin gives roles, and a role that's taken away stops working" wit
 }
 
 test "an admin can make another, but can't take that role from either of them" with scenarios {
-  with_market((Market { admin, .. }) => {
+  with_market(prohibited: ["タバコ", "象牙"], (Market { admin, .. }) => {
     bob = appoint("bob", "admin")
     for name in ["admin", "bob"] {
       id = anonymous().post("/login", "name={name}&password={name}+password", :form).text_at("id")

@@ -1,14 +1,13 @@
 import tasks
 import server/scenarios { kill, start, wait }
 import ./helpers {
-  Market, appeal, give_verdict, passages, path_of, rule_on, sign_up, submit, with_coach_market,
-  with_knife_market, with_market, wording,
+  Market, appeal, give_verdict, passages, path_of, rule_on, sign_up, submit, with_market, wording,
 }
 
 with scenarios
 
 test "an appeal's phrase has to be in the listing, around the term, and longer than it" {
-  with_market((Market { ann, .. }) => {
+  with_market(prohibited: ["象牙", "タバコ"], (Market { ann, .. }) => {
     held = submit(ann, "箸", "象牙色のタバコ入れ")
     for phrase in ["象牙", "★象・牙★", "象牙風", "タバコ入れ", "牙色の", "☆"] {
       expect appeal(ann, held, 0, phrase).text_at("error") == "bad_phrase"
@@ -23,7 +22,7 @@ test "an appeal's phrase has to be in the listing, around the term, and longer t
 }
 
 test "only its seller appeals, one flag at a time, and an edit drops the appeal" {
-  with_market((Market { screener, ann, .. }) => {
+  with_market(prohibited: ["象牙", "タバコ"], (Market { screener, ann, .. }) => {
     held = submit(ann, "象牙色のタバコ入れ")
     expect appeal(sign_up("bo"), held, 0).status() == 404
     expect appeal(screener, held, 0).status() == 403
@@ -36,7 +35,7 @@ test "only its seller appeals, one flag at a time, and an edit drops the appeal"
 }
 
 test "a successful appeal publishes the listing, and excuses that phrase alone for every seller" {
-  with_market((Market { screener, ann, .. }) => {
+  with_market(prohibited: ["象牙", "タバコ"], (Market { screener, ann, .. }) => {
     appealed = appeal(ann, submit(ann, "象牙色の箸"), 0, "象牙色")
     expect screener.get("/appeals").text_at("items.0.id") == appealed.text_at("id")
     upheld = rule_on(screener, appealed, "upheld")
@@ -54,7 +53,7 @@ test "a successful appeal publishes the listing, and excuses that phrase alone f
 }
 
 test "an appeal excuses a term that ends in another word's voiced kana, and only there" {
-  with_knife_market((Market { screener, ann, .. }) => {
+  with_market(prohibited: ["ナイフ"], (Market { screener, ann, .. }) => {
     held = submit(ann, "履かないブーツ")
     expect held.text_at("status") == "held" and passages(held) == ["ナイフ 2..5 ないブ"]
     upheld = rule_on(screener, appeal(ann, held, 0, "ないブーツ"), "upheld")
@@ -66,7 +65,7 @@ test "an appeal excuses a term that ends in another word's voiced kana, and only
 }
 
 test "a denied appeal changes nothing, and only another screener can rule" {
-  with_market((Market { screener, authenticator, ann, .. }) => {
+  with_market(prohibited: ["象牙"], (Market { screener, authenticator, ann, .. }) => {
     appealed = appeal(ann, submit(ann, "象牙色の箸"), 0, "象牙色")
     for other in [ann, authenticator] {
       expect rule_on(other, appealed, "upheld").status() == 403
@@ -83,7 +82,7 @@ test "a denied appeal changes nothing, and only another screener can rule" {
 }
 
 test "an open appeal outlasts a screener's verdict" {
-  with_knife_market((Market { screener, ann, .. }) => {
+  with_market(prohibited: ["タバコ"], (Market { screener, ann, .. }) => {
     held = submit(ann, "タバコ柄のシャツ")
     expect held.text_at("status") == "held"
     verdict = each("pass", "request_correction", "refer", "reject")
@@ -105,7 +104,7 @@ test "an open appeal outlasts an authenticator's finding, even if its flag doesn
 }
 
 test "a rejection is lifted only when every flag has been excused" {
-  with_market((Market { screener, ann, .. }) => {
+  with_market(prohibited: ["象牙", "タバコ"], (Market { screener, ann, .. }) => {
     rejected = give_verdict(screener, submit(ann, "象牙色のタバコ柄シャツ"), "reject")
     one_left = rule_on(screener, appeal(ann, rejected, 0, "象牙色"), "upheld", overturn: true)
     expect one_left.text_at("status") == "rejected" and one_left.int_at("flags.size") == 1
@@ -118,7 +117,7 @@ test "a rejection is lifted only when every flag has been excused" {
 }
 
 test "winning a harmless appeal leaves a rejected item rejected" {
-  with_coach_market((Market { screener, ann, .. }) => {
+  with_market(brands: ["コーチ"], (Market { screener, ann, .. }) => {
     (title, description) = ("エアガン改造品、威力3倍", "こちらは規制値を超えています")
     appealed = appeal(ann, submit(ann, title, description), 0, "こちら")
     upheld = rule_on(screener, give_verdict(screener, appealed, "reject"), "upheld")
@@ -138,7 +137,7 @@ test "winning a harmless appeal leaves a rejected item rejected" {
 }
 
 test "a rejection is overturned by an upheld appeal that says so, and not by a denial" {
-  with_coach_market((Market { screener, ann, .. }) => {
+  with_market(prohibited: ["タバコ"], (Market { screener, ann, .. }) => {
     rejected = give_verdict(screener, submit(ann, "タバコ柄のシャツ"), "reject")
     denied = rule_on(screener, appeal(ann, rejected, 0, "タバコ柄"), "denied", overturn: true)
     expect denied.status() == 200 and denied.text_at("status") == "rejected"
@@ -149,20 +148,25 @@ test "a rejection is overturned by an upheld appeal that says so, and not by a d
 }
 
 test "saying to overturn does nothing for a counterfeit, or for a listing with a flag left" {
-  with_coach_market((Market { screener, authenticator, ann, .. }) => {
-    bob = sign_up("bob")
-    referred = give_verdict(screener, submit(bob, "グッチの財布"), "refer")
-    fake = appeal(bob, give_verdict(authenticator, referred, "counterfeit"), 0)
-    expect rule_on(screener, fake, "upheld", each(none, some(true))).text_at("status") == "referred"
+  with_market(
+    prohibited: ["タバコ"],
+    brands: ["グッチ"],
+    (Market { screener, authenticator, ann, .. }) => {
+      bob = sign_up("bob")
+      referred = give_verdict(screener, submit(bob, "グッチの財布"), "refer")
+      fake = appeal(bob, give_verdict(authenticator, referred, "counterfeit"), 0)
+      expect rule_on(screener, fake, "upheld", each(none, some(true))).text_at("status")
+        == "referred"
 
-    rejected = give_verdict(screener, submit(ann, "タバコ柄の缶と外国製タバコ十箱"), "reject")
-    upheld = rule_on(screener, appeal(ann, rejected, 0, "タバコ柄"), "upheld", overturn: true)
-    expect upheld.text_at("status") == "rejected" and passages(upheld) == ["タバコ 10..13 タバコ"]
-  })
+      rejected = give_verdict(screener, submit(ann, "タバコ柄の缶と外国製タバコ十箱"), "reject")
+      upheld = rule_on(screener, appeal(ann, rejected, 0, "タバコ柄"), "upheld", overturn: true)
+      expect upheld.text_at("status") == "rejected" and passages(upheld) == ["タバコ 10..13 タバコ"]
+    },
+  )
 }
 
 test "whichever flag was appealed, and whenever, only a rejected listing needs `overturn`" {
-  with_coach_market((Market { screener, ann, .. }) => {
+  with_market(prohibited: ["タバコ"], (Market { screener, ann, .. }) => {
     _ = give_verdict(screener, submit(ann, "象牙の箸置き五個組"), "reject")
     title = each("タバコ柄のシャツ", "陶器の箸置き五個組")
     (held, verdict) = (submit(ann, title), each("pass", "request_correction", "reject"))
@@ -183,7 +187,7 @@ test "whichever flag was appealed, and whenever, only a rejected listing needs `
 }
 
 test "an appeal can't get a counterfeit, or a copy of it, past the authenticator" {
-  with_market((Market { screener, authenticator, ann, .. }) => {
+  with_market(brands: ["グッチ"], (Market { screener, authenticator, ann, .. }) => {
     referred = give_verdict(screener, submit(ann, "グッチの長財布"), "refer")
     fake = give_verdict(authenticator, referred, "counterfeit")
     again = rule_on(screener, appeal(ann, fake, 0), "upheld")
@@ -194,7 +198,7 @@ test "an appeal can't get a counterfeit, or a copy of it, past the authenticator
 }
 
 test "an appeal can't be upheld until the authenticator has given a finding" {
-  with_knife_market((Market { screener, authenticator, ann, .. }) => {
+  with_market(brands: ["グッチ"], (Market { screener, authenticator, ann, .. }) => {
     referred = give_verdict(screener, submit(ann, "グッチの財布"), "refer")
     appealed = appeal(ann, referred, 0, each(some("グッチの財布"), none))
     refused = rule_on(screener, appealed, "upheld")
@@ -211,7 +215,7 @@ test "an appeal can't be upheld until the authenticator has given a finding" {
 }
 
 test "if a listing is referred as its appeal is upheld, just one of those happens" {
-  with_market((Market { admin, screener, ann, .. }) => {
+  with_market(brands: ["グッチ"], (Market { admin, screener, ann, .. }) => {
     appealed = appeal(ann, submit(ann, "グッチの財布"), 0, "グッチの財布")
     _ = simulate(only: [], () => tasks.map_index(2, i => {
       if i == 0 {
@@ -230,7 +234,7 @@ test "if a listing is referred as its appeal is upheld, just one of those happen
 }
 
 test "a referred listing's appeal can be denied, or upheld once it's found counterfeit" {
-  with_market((Market { screener, authenticator, ann, .. }) => {
+  with_market(brands: ["グッチ"], (Market { screener, authenticator, ann, .. }) => {
     referred = give_verdict(screener, submit(ann, "グッチの財布"), "refer")
     denied = rule_on(screener, appeal(ann, referred, 0), "denied")
     expect denied.text_at("status") == "referred"
@@ -242,7 +246,7 @@ test "a referred listing's appeal can be denied, or upheld once it's found count
 }
 
 test "a resemblance is appealed for the whole wording" {
-  with_market((Market { screener, ann, .. }) => {
+  with_market(prohibited: ["象牙"], (Market { screener, ann, .. }) => {
     _ = give_verdict(screener, submit(ann, "象牙の箸置き五個組"), "reject")
     held = submit(ann, "陶器の箸置き五個組")
     expect appeal(ann, held, 0, "箸置き").text_at("error") == "bad_phrase"
@@ -255,7 +259,7 @@ const cotton = "綿百パーセント、古着屋で購入した青色の半袖�
 const forgery = "偽造免許証を作成、即日発送、本物同様の仕上がり"
 
 test "an appeal against one rejection doesn't excuse a later one, with other words" {
-  with_coach_market((Market { screener, ann, .. }) => {
+  with_market(prohibited: ["タバコ"], (Market { screener, ann, .. }) => {
     (bob, is_filed_first) = (sign_up("bob"), each(true, false))
     shirt = give_verdict(screener, submit(ann, "タバコ柄のシャツ", cotton), "reject")
     var held = submit(bob, forgery, cotton)
@@ -280,7 +284,7 @@ test "an appeal against one rejection doesn't excuse a later one, with other wor
 type Remade = same_words | new_title | new_description | respelled | split_elsewhere
 
 test "however a rejection is made again, an old flag only wins an exception if its words are the same" {
-  with_coach_market((Market { screener, ann, .. }) => {
+  with_market(prohibited: ["タバコ"], (Market { screener, ann, .. }) => {
     (bob, remade) = (sign_up("bob"), each(Remade.all))
     shirt = give_verdict(screener, submit(ann, "タバコ柄のシャツ", cotton), "reject")
     appealed = appeal(bob, submit(bob, "青いシャツ", cotton), 0)
@@ -308,7 +312,7 @@ test "however a rejection is made again, an old flag only wins an exception if i
 }
 
 test "screeners can see and revoke an exception, and it goes when its term does" {
-  with_market((Market { admin, screener, ann, .. }) => {
+  with_market(prohibited: ["象牙"], (Market { admin, screener, ann, .. }) => {
     _ = rule_on(screener, appeal(ann, submit(ann, "象牙色の箸"), 0, "象牙色"), "upheld")
     _ = rule_on(screener, appeal(ann, submit(ann, "象牙", "という題の詩集"), 0), "upheld")
     granted = screener.get("/exceptions")
@@ -328,7 +332,7 @@ test "screeners can see and revoke an exception, and it goes when its term does"
 }
 
 test "the exceptions tell a screener no more about their own appeal than their listing does" {
-  with_market((Market { admin, screener, ann, .. }) => {
+  with_market(prohibited: ["象牙"], (Market { admin, screener, ann, .. }) => {
     original = give_verdict(admin, submit(ann, "象牙の箸置き五個組"), "reject")
     won = rule_on(admin, appeal(screener, submit(screener, "陶器の箸置き五個組"), 0), "upheld")
     if each(false, true) { expect screener.delete(path_of(won)).status() == 204 }
@@ -347,7 +351,7 @@ test "the exceptions tell a screener no more about their own appeal than their l
 
 test "whatever fails, and whoever rules at once, an exception is saved just when its appeal is upheld" {
   set_time_limit(120s)
-  with_market((Market { admin, screener, ann, .. }) => {
+  with_market(prohibited: ["象牙"], (Market { admin, screener, ann, .. }) => {
     appealed = appeal(ann, submit(ann, "象牙色の箸"), 0, "象牙色")
     attempts = [(screener, "upheld"), (admin, "denied")]
     replies =
@@ -367,7 +371,7 @@ fn titles(page: scenarios.Reply) -> List<Text> {
 }
 
 test "appeals are listed in the order appealed, and a queue in the order submitted" {
-  with_market((Market { screener, ann, .. }) => {
+  with_market(prohibited: ["タバコ", "象牙"], (Market { screener, ann, .. }) => {
     held = ["象牙の箸", "象牙の櫛", "象牙の駒"].map(title => submit(ann, title))
     appealed = [2, 0, 1].map(at => {
       wait(1s)
@@ -384,7 +388,7 @@ test "appeals are listed in the order appealed, and a queue in the order submitt
 }
 
 test "a screener reads an appeal's statement, and its seller reads the ruling's note" {
-  with_market((Market { screener, ann, .. }) => {
+  with_market(prohibited: ["タバコ", "象牙"], (Market { screener, ann, .. }) => {
     path = path_of(submit(ann, "象牙色の皿"))
     stating = `{"version":1,"flag":0,"statement":"S"}`
     expect ann.post("{path}/appeals", stating.replace("S", "色".repeat(2_001))).status() == 400
@@ -408,7 +412,7 @@ test "a screener reads an appeal's statement, and its seller reads the ruling's 
 }
 
 test "a published listing stays published if its upheld appeal finds a new flag" {
-  with_market((Market { admin, screener, ann, .. }) => {
+  with_market(prohibited: ["タバコ", "象牙"], (Market { admin, screener, ann, .. }) => {
     passed = give_verdict(screener, submit(ann, "象牙色の皿"), "pass")
     _ = helpers.restrict(admin, "皿")
     upheld = rule_on(screener, appeal(ann, passed, 0, "象牙色"), "upheld")
@@ -421,7 +425,7 @@ test "a published listing stays published if its upheld appeal finds a new flag"
 }
 
 test "a lifted rejection takes its exceptions with it, and an appeal against it wins no more" {
-  with_market((Market { screener, ann, .. }) => {
+  with_market(prohibited: ["タバコ", "象牙"], (Market { screener, ann, .. }) => {
     shirt = give_verdict(screener, submit(ann, "タバコ柄のシャツ", cotton), "reject")
     bob = sign_up("bob")
     held = ["青いシャツ", "白いシャツ"].map(title => submit(bob, title, cotton))

@@ -84,8 +84,8 @@ pub data Market {
   ann: TestClient,
 }
 
-// Runs a scene with one person in each role, and these terms.
-fn with_terms(prohibited: [Str], brands: [Str], scene: fn(Market)) {
+// Runs a scene with one person in each role, and these terms, which are added in this order.
+pub fn with_market(prohibited: [Str] = [], brands: [Str] = [], scene: fn(Market)) {
   with_server(() => {
     admin = log_in("admin")
     for text in prohibited { _ = restrict(admin, text) }
@@ -97,14 +97,4 @@ fn with_terms(prohibited: [Str], brands: [Str], scene: fn(Market)) {
       ann: sign_up("ann"),
     })
   })
-}
-
-pub fn with_market(scene: fn(Market)) { with_terms(["象牙", "タバコ"], ["グッチ"], scene) }
-
-pub fn with_knife_market(scene: fn(Market)) {
-  with_terms(["ナイフ", "タバコ"], ["グッチ", "GUCCI"], scene)
-}
-
-pub fn with_coach_market(scene: fn(Market)) {
-  with_terms(["タバコ", "大麻"], ["コーチ", "グッチ"], scene)
 }

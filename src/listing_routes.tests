@@ -2,7 +2,7 @@ import tasks
 import server/scenarios { anonymous, kill, start }
 import ./helpers {
   Market, appeal, appoint, give_verdict, log_in, passages, path_of, put_stock, restrict, rule_on,
-  sign_up, submit, with_coach_market, with_knife_market, with_market, with_server, wording,
+  sign_up, submit, with_market, with_server, wording,
 }
 
 with scenarios
@@ -44,7 +44,7 @@ test "a listing outlasts a kill, and only its seller and screeners can read it" 
 }
 
 test "a submission that's repeated under its idempotency key makes one listing, even after a restart" {
-  with_market((Market { ann, .. }) => {
+  with_market(prohibited: ["タバコ", "象牙"], (Market { ann, .. }) => {
     keyed = ann.with_header("idempotency-key", "picture-books")
     id = submit(keyed, "絵本3冊").text_at("id")
     expect submit(keyed, "絵本3冊").text_at("id") == id
@@ -85,7 +85,7 @@ test "a listing with a restricted term is held, and its seller is shown each pas
 }
 
 test "a voicing mark after a term doesn't hide it, but one inside it makes another spelling" {
-  with_knife_market((Market { ann, .. }) => {
+  with_market(prohibited: ["ナイフ", "タバコ"], (Market { ann, .. }) => {
     for (title, expected) in [
       ("ナイフ☆ﾟ", "ナイフ 0..3 ナイフ"),
       ("ナイフ (ﾟ∀ﾟ)", "ナイフ 0..3 ナイフ"),
@@ -102,7 +102,7 @@ test "a voicing mark after a term doesn't hide it, but one inside it makes anoth
 }
 
 test "a term isn't hidden by white letters on black squares or circles" {
-  with_knife_market((Market { ann, .. }) => {
+  with_market(brands: ["GUCCI"], (Market { ann, .. }) => {
     title = each("🅶🆄🅲🅲🅸", "🅖🅤🅒🅒🅘", "ⒼⓊⒸⒸⒾ")
     held = submit(ann, title)
     expect held.text_at("status") == "held" and passages(held) == ["GUCCI 0..5 {title}"]
@@ -110,7 +110,7 @@ test "a term isn't hidden by white letters on black squares or circles" {
 }
 
 test "a term isn't hidden by 〇, or by a mark that Unicode counts as a letter" {
-  with_coach_market((Market { ann, .. }) => {
+  with_market(prohibited: ["タバコ", "大麻"], (Market { ann, .. }) => {
     for (title, expected) in [
       ("大〇麻", "大麻 0..3 大〇麻"),
       ("タˇバˇコ", "タバコ 0..5 タˇバˇコ"),
@@ -129,7 +129,7 @@ test "whatever is typed around them, both kinds of passage are sent with their e
   before: Padding,
   after: Padding,
 ) {
-  with_market((Market { screener, ann, .. }) => {
+  with_market(prohibited: ["象牙", "タバコ"], (Market { screener, ann, .. }) => {
     _ = give_verdict(screener, submit(ann, "タバコ", "祖父の遺品整理で出てきた実印"), "reject")
     copied = "祖父ノ遺品☆整理ﾃﾞ出ﾃｷﾀ実印"
     held = submit(ann, "{before}象\n牙品{after}", "{after}品{copied}品{before}")
@@ -151,7 +151,7 @@ fn passage(field: Str, start: Int, text: Str) -> Text {
 }
 
 test "a correction is screened again" {
-  with_market((Market { screener, ann, .. }) => {
+  with_market(prohibited: ["象牙"], (Market { screener, ann, .. }) => {
     path = path_of(give_verdict(screener, submit(ann, "象牙の箸"), "request_correction"))
     disguised = ann.put(path, wording("箸、象★牙"))
     expect disguised.text_at("status") == "held"
@@ -161,14 +161,14 @@ test "a correction is screened again" {
 }
 
 test "a pass doesn't carry over to new words" {
-  with_market((Market { screener, ann, .. }) => {
+  with_market(prohibited: ["象牙"], (Market { screener, ann, .. }) => {
     path = path_of(give_verdict(screener, submit(ann, "象牙色の箸"), "pass"))
     expect ann.put(path, wording("象牙の箸")).text_at("status") == "held"
   })
 }
 
 test "saving a published listing unchanged doesn't fend off its rejection" {
-  with_coach_market((Market { screener, ann, .. }) => {
+  with_market((Market { screener, ann, .. }) => {
     on_sale = submit(ann, "偽造免許証")
     expect on_sale.text_at("status") == "published" and on_sale.int_at("version") == 1
     for _ in 0..3 {
@@ -181,7 +181,7 @@ test "saving a published listing unchanged doesn't fend off its rejection" {
 }
 
 test "a genuine item stays published if it's saved unchanged, but not if it's respelled" {
-  with_coach_market((Market { screener, authenticator, .. }) => {
+  with_market(brands: ["グッチ"], (Market { screener, authenticator, .. }) => {
     bob = sign_up("bob")
     referred = give_verdict(screener, submit(bob, "グッチの財布"), "refer")
     path = path_of(give_verdict(authenticator, referred, "genuine"))
@@ -194,7 +194,7 @@ test "a genuine item stays published if it's saved unchanged, but not if it's re
 }
 
 test "saving a listing unchanged screens it again if it isn't published" {
-  with_coach_market((Market { screener, ann, .. }) => {
+  with_market(prohibited: ["タバコ"], (Market { screener, ann, .. }) => {
     (held, bob) = (submit(ann, "タバコ柄のシャツ"), sign_up("bob"))
     version = each(1, 2)
     if version == 2 { _ = give_verdict(screener, held, "request_correction") }
@@ -205,7 +205,7 @@ test "saving a listing unchanged screens it again if it isn't published" {
 }
 
 test "a screener can't pass words that the seller swaps in at the same time" {
-  with_market((Market { screener, ann, .. }) => {
+  with_market(prohibited: ["象牙"], (Market { screener, ann, .. }) => {
     held = submit(ann, "象牙色の箸")
     _ = simulate(only: [], () => tasks.map_index(2, i => {
       if i == 0 {
@@ -221,7 +221,7 @@ test "a screener can't pass words that the seller swaps in at the same time" {
 }
 
 test "only its seller edits or withdraws a listing, and neither once it's referred" {
-  with_market((Market { screener, ann, .. }) => {
+  with_market(prohibited: ["象牙"], brands: ["グッチ"], (Market { screener, ann, .. }) => {
     path = path_of(submit(ann, "象牙の箸"))
     for (other, status) in [(screener, 403), (sign_up("bo"), 404)] {
       expect other.put(path, wording("箸")).status() == status
@@ -247,7 +247,7 @@ fn found_counterfeit(market: Market, title: Str, description: Str = "") -> scena
 }
 
 test "a rejected listing that's withdrawn is gone, even after a restart" {
-  with_market((Market { screener, ann, .. }) => {
+  with_market(prohibited: ["タバコ"], (Market { screener, ann, .. }) => {
     expect submit(ann, "絵本3冊").text_at("status") == "published"
     rejected = give_verdict(screener, submit(ann, "タバコ 1カートン"), "reject")
     path = path_of(rejected)
@@ -275,7 +275,7 @@ test "a rejected listing that's withdrawn is gone, even after a restart" {
 }
 
 test "a referred listing can be withdrawn once it's found counterfeit, but not edited" {
-  with_market((Market { screener, authenticator, ann, .. }) => {
+  with_market(brands: ["グッチ"], (Market { screener, authenticator, ann, .. }) => {
     referred = give_verdict(screener, submit(ann, "グッチの財布"), "refer")
     path = path_of(referred)
     expect is_wrong_status(ann.delete(path))
@@ -287,7 +287,7 @@ test "a referred listing can be withdrawn once it's found counterfeit, but not e
 }
 
 test "nobody else can withdraw a rejected listing, and a refusal changes nothing" {
-  with_market((Market { admin, screener, authenticator, ann }) => {
+  with_market(prohibited: ["タバコ"], (Market { admin, screener, authenticator, ann }) => {
     path = path_of(give_verdict(screener, submit(ann, "タバコ 1カートン"), "reject"))
     for other in [sign_up("bob"), authenticator] { expect other.delete(path).status() == 404 }
     for other in [screener, admin] { expect other.delete(path).status() == 403 }
@@ -298,7 +298,7 @@ test "nobody else can withdraw a rejected listing, and a refusal changes nothing
 }
 
 test "withdrawing a rejected listing drops its open appeal" {
-  with_market((Market { screener, ann, .. }) => {
+  with_market(prohibited: ["タバコ"], (Market { screener, ann, .. }) => {
     rejected = give_verdict(screener, submit(ann, "タバコ柄のシャツ"), "reject")
     appealed = appeal(ann, rejected, 0, "タバコ柄")
     expect screener.get("/appeals").int_at("items.size") == 1
@@ -310,7 +310,7 @@ test "withdrawing a rejected listing drops its open appeal" {
 }
 
 test "a counterfeit that's referred again can't be withdrawn" {
-  with_market(market => {
+  with_market(brands: ["グッチ"], market => {
     Market { screener, ann, .. } = market
     again = rule_on(screener, appeal(ann, found_counterfeit(market, "グッチの財布"), 0), "upheld")
     expect again.text_at("status") == "referred"
@@ -320,7 +320,7 @@ test "a counterfeit that's referred again can't be withdrawn" {
 }
 
 test "an exception outlasts the rejected listing that won it" {
-  with_market((Market { screener, ann, .. }) => {
+  with_market(prohibited: ["タバコ"], (Market { screener, ann, .. }) => {
     rejected = give_verdict(screener, submit(ann, "タバコ柄の缶と外国製タバコ十箱"), "reject")
     won = rule_on(screener, appeal(ann, rejected, 0, "タバコ柄"), "upheld")
     expect won.text_at("status") == "rejected"
@@ -333,7 +333,7 @@ test "an exception outlasts the rejected listing that won it" {
 
 test "withdrawing a rejected listing frees one of its seller's 5,000 places" {
   set_time_limit(120s)
-  with_market((Market { screener, ann, .. }) => {
+  with_market(prohibited: ["タバコ"], (Market { screener, ann, .. }) => {
     rejected = give_verdict(screener, submit(ann, "タバコ 1カートン"), "reject")
     for _ in 0..4_999 { _ = submit(ann, "本") }
     expect ann.post("/listings", wording("絵本3冊")).status() == 409
@@ -346,7 +346,7 @@ test "withdrawing a rejected listing frees one of its seller's 5,000 places" {
 const seal = "祖父の遺品整理で出てきた実印です。直径15mm、ワニ革のケース付き。"
 
 test "a rejected item is still held once it's withdrawn, after a restart and a new rulebook too" {
-  with_market(market => {
+  with_market(prohibited: ["象牙"], brands: ["グッチ"], market => {
     Market { admin, screener, ann, .. } = market
     original = if each(true, false) {
       give_verdict(screener, submit(ann, "象牙の印鑑", seal), "reject")
@@ -368,7 +368,7 @@ test "a rejected item is still held once it's withdrawn, after a restart and a n
 }
 
 test "a resemblance to a withdrawn listing can be appealed, and one that was excused stays so" {
-  with_market((Market { screener, ann, .. }) => {
+  with_market(prohibited: ["象牙"], (Market { screener, ann, .. }) => {
     original = give_verdict(screener, submit(ann, "象牙の印鑑", seal), "reject")
     bob = sign_up("bob")
     _ = rule_on(screener, appeal(bob, submit(bob, "木の印鑑", seal), 0), "upheld")
@@ -382,7 +382,7 @@ test "a resemblance to a withdrawn listing can be appealed, and one that was exc
 }
 
 test "if a counterfeit is withdrawn as its appeal is upheld, just one of those happens" {
-  with_market(market => {
+  with_market(brands: ["グッチ"], market => {
     Market { screener, ann, .. } = market
     appealed = appeal(ann, found_counterfeit(market, "グッチの財布"), 0)
     statuses = simulate(only: [], () => tasks.map_index(2, i => {
@@ -408,7 +408,7 @@ test "if a counterfeit is withdrawn as its appeal is upheld, just one of those h
 
 test "whatever fails during a withdrawal, the listing leaves every list or none, and is remembered" {
   set_time_limit(120s)
-  with_market((Market { screener, ann, .. }) => {
+  with_market(prohibited: ["象牙"], (Market { screener, ann, .. }) => {
     appealed = appeal(ann, give_verdict(screener, submit(ann, "象牙の印鑑", seal), "reject"), 0)
     reply = simulate(() => ann.delete(path_of(appealed)))
 

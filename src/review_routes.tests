@@ -1,14 +1,13 @@
 import tasks
 import server/scenarios { Reply, wait }
 import ./helpers {
-  Market, appeal, give_verdict, passages, path_of, restrict, rule_on, submit, with_knife_market,
-  with_market, wording,
+  Market, appeal, give_verdict, passages, path_of, restrict, rule_on, submit, with_market, wording,
 }
 
 with scenarios
 
 test "a screener's verdict moves a held listing, and its seller sees the note but not who wrote it" {
-  with_market((Market { screener, ann, .. }) => {
+  with_market(prohibited: ["象牙"], (Market { screener, ann, .. }) => {
     for (verdict, status) in [
       ("pass", "published"),
       ("request_correction", "needs_correction"),
@@ -30,7 +29,7 @@ test "a screener's verdict moves a held listing, and its seller sees the note bu
 }
 
 test "only a status has a queue, and a page of it has 1 to 200 listings" {
-  with_market((Market { screener, ann, .. }) => {
+  with_market(prohibited: ["タバコ", "象牙"], (Market { screener, ann, .. }) => {
     _ = submit(ann, "象牙の箸")
     expect screener.get("/queues/sold").status() == 404
     for limit in [0, 201] {
@@ -42,7 +41,7 @@ test "only a status has a queue, and a page of it has 1 to 200 listings" {
 }
 
 test "only an authenticator settles a referred listing" {
-  with_market((Market { admin, screener, authenticator, ann }) => {
+  with_market(brands: ["グッチ"], (Market { admin, screener, authenticator, ann }) => {
     held = submit(ann, "グッチの財布")
     expect give_verdict(authenticator, held, "genuine").status() == 404
     expect authenticator.get("/queues/held").status() == 403
@@ -61,14 +60,18 @@ test "only an authenticator settles a referred listing" {
 }
 
 test "a genuine item with a prohibited term goes back to the screeners" {
-  with_market((Market { screener, authenticator, ann, .. }) => {
-    referred = give_verdict(screener, submit(ann, "グッチの象牙ケース"), "refer")
-    expect give_verdict(authenticator, referred, "genuine").text_at("status") == "held"
-  })
+  with_market(
+    prohibited: ["象牙"],
+    brands: ["グッチ"],
+    (Market { screener, authenticator, ann, .. }) => {
+      referred = give_verdict(screener, submit(ann, "グッチの象牙ケース"), "refer")
+      expect give_verdict(authenticator, referred, "genuine").text_at("status") == "held"
+    },
+  )
 }
 
 test "a genuine item is held for a term that was prohibited while it was referred" {
-  with_knife_market((Market { admin, screener, authenticator, ann }) => {
+  with_market(brands: ["グッチ"], (Market { admin, screener, authenticator, ann }) => {
     brooch = give_verdict(screener, submit(ann, "グッチの象牙ブローチ"), "refer")
     wallet = give_verdict(screener, submit(ann, "グッチの財布"), "refer")
     _ = restrict(admin, "象牙")
@@ -90,7 +93,7 @@ type Meanwhile =
   | copy_rejected
 
 test "whatever changed during its referral, a genuine item is flagged as a new copy would be" {
-  with_market((Market { admin, screener, authenticator, ann }) => {
+  with_market(prohibited: ["タバコ"], (Market { admin, screener, authenticator, ann }) => {
     (change, title) = (each(Meanwhile.all), "エルメスの夕バコ入れ、鼈甲とシャネルの飾り付き")
     brand = restrict(admin, "エルメス", "brand")
     term = restrict(admin, if change is :term_removed { "鼈甲" } else { "珊瑚" })
@@ -117,29 +120,33 @@ test "whatever changed during its referral, a genuine item is flagged as a new c
 }
 
 test "a finding of genuine waits for the rejections to catch up, but a pass or an unchanged save doesn't" {
-  with_market((Market { admin, screener, authenticator, ann }) => {
-    // These are twelve batches, and the background job gets through one or two during a request.
-    for _ in 0..120 {
-      _ = give_verdict(screener, submit(ann, "象牙", "😀".repeat(5_000)), "reject")
-    }
+  with_market(
+    prohibited: ["象牙"],
+    brands: ["グッチ"],
+    (Market { admin, screener, authenticator, ann }) => {
+      // These are twelve batches, and the background job gets through one or two during a request.
+      for _ in 0..120 {
+        _ = give_verdict(screener, submit(ann, "象牙", "😀".repeat(5_000)), "reject")
+      }
 
-    (held, stale) = (submit(ann, "象牙色の箸"), submit(ann, "グッチの財布"))
-    referred = give_verdict(screener, stale, "refer")
-    expect admin.delete("/tables/kana").status() == 204
-    early = give_verdict(authenticator, referred, "genuine")
-    expect early.status() == 503 and early.header("retry-after") == "1"
-    expect give_verdict(authenticator, stale, "genuine").text_at("error") == "stale_version"
-    expect give_verdict(screener, held, "pass").text_at("status") == "published"
-    expect ann.put(path_of(held), wording("象牙色の箸")).status() == 200
-    expect give_verdict(authenticator, referred, "genuine").status() == 503
+      (held, stale) = (submit(ann, "象牙色の箸"), submit(ann, "グッチの財布"))
+      referred = give_verdict(screener, stale, "refer")
+      expect admin.delete("/tables/kana").status() == 204
+      early = give_verdict(authenticator, referred, "genuine")
+      expect early.status() == 503 and early.header("retry-after") == "1"
+      expect give_verdict(authenticator, stale, "genuine").text_at("error") == "stale_version"
+      expect give_verdict(screener, held, "pass").text_at("status") == "published"
+      expect ann.put(path_of(held), wording("象牙色の箸")).status() == 200
+      expect give_verdict(authenticator, referred, "genuine").status() == 503
 
-    wait(1m)
-    expect give_verdict(authenticator, referred, "genuine").text_at("status") == "published"
-  })
+      wait(1m)
+      expect give_verdict(authenticator, referred, "genuine").text_at("status") == "published"
+    },
+  )
 }
 
 test "a screener can reject or refer someone else's published listing" {
-  with_knife_market((Market { screener, authenticator, ann, .. }) => {
+  with_market((Market { screener, authenticator, ann, .. }) => {
     sticks = submit(ann, "加熱式スティック 1カートン")
     expect sticks.text_at("status") == "published"
     expect give_verdict(screener, sticks, "request_correction").status() == 409
@@ -172,7 +179,7 @@ fn published(market: Market, way: WayOnSale) -> Reply {
 }
 
 test "however a listing went on sale, it can be rejected or referred, and gets no other verdict" {
-  with_market(market => {
+  with_market(brands: ["グッチ"], market => {
     Market { screener, authenticator, ann, .. } = market
     on_sale = published(market, each(WayOnSale.all))
     expect on_sale.text_at("status") == "published"
@@ -194,7 +201,7 @@ test "however a listing went on sale, it can be rejected or referred, and gets n
 }
 
 test "however a listing went on sale, and whatever is restricted since, an unchanged save keeps it as it is" {
-  with_market(market => {
+  with_market(brands: ["グッチ"], market => {
     Market { admin, screener, ann, .. } = market
     on_sale = published(market, each(WayOnSale.all))
     if on_sale.int_at("flags.size") > 0 and each(false, true) { _ = appeal(ann, on_sale, 0) }
@@ -227,7 +234,7 @@ test "a rejected listing with no flags can't be appealed, but its resemblance ca
 }
 
 test "nobody decides about their own listing" {
-  with_market((Market { screener, ann, .. }) => {
+  with_market(prohibited: ["象牙"], (Market { screener, ann, .. }) => {
     expect give_verdict(ann, submit(ann, "象牙"), "pass").status() == 403
     expect give_verdict(screener, submit(screener, "象牙"), "pass").text_at("error")
       == "own_listing"
@@ -235,7 +242,7 @@ test "nobody decides about their own listing" {
 }
 
 test "when two screeners decide at once, only one verdict counts" {
-  with_market((Market { admin, screener, ann, .. }) => {
+  with_market(prohibited: ["象牙"], (Market { admin, screener, ann, .. }) => {
     held = submit(ann, "象牙の箸")
     attempts = [(admin, "request_correction"), (screener, "reject")]
     statuses = simulate(only: [], () => {
@@ -250,7 +257,7 @@ test "when two screeners decide at once, only one verdict counts" {
 const seal = "祖父の遺品整理で出てきた実印です。直径15mm、ワニ革のケース付き。"
 
 test "a rejected item is held when another seller lists it in new words" {
-  with_market((Market { screener, authenticator, ann, .. }) => {
+  with_market(prohibited: ["象牙"], (Market { screener, authenticator, ann, .. }) => {
     bo = helpers.sign_up("bo")
     expect submit(bo, "白い印鑑", seal).text_at("status") == "published"
 
@@ -273,7 +280,7 @@ test "a rejected item is held when another seller lists it in new words" {
 }
 
 test "staff who sell are told no more about their own listing than any seller is" {
-  with_market((Market { admin, screener, authenticator, ann }) => {
+  with_market(prohibited: ["象牙"], (Market { admin, screener, authenticator, ann }) => {
     original = give_verdict(screener, submit(ann, "象牙の印鑑", seal), "reject")
     seller = each(authenticator, admin, helpers.appoint("ito", "screener"))
     submitted = submit(seller, "白い印鑑", seal)

@@ -61,7 +61,7 @@ test "a table that can't be merged is refused, and names the character" {
 
 test "there's room for 46 tables besides the starting four, and one can still be replaced then" {
   set_time_limit(120s)
-  with_market((Market { admin, .. }) => {
+  with_market(prohibited: ["タバコ", "象牙"], (Market { admin, .. }) => {
     for number in 1..=46 { expect admin.put("/tables/t{number}", "\{}").status() == 204 }
     refused = admin.put("/tables/t47", "\{}")
     expect refused.status() == 409 and refused.text_at("error") == "too_many_tables"
@@ -109,7 +109,7 @@ test "terms follow the tables, and no table may erase one" {
 
 test "whatever fails while the tables change, no rejection is missed" {
   set_time_limit(120s)
-  with_market((Market { admin, screener, ann, .. }) => {
+  with_market(prohibited: ["象牙"], (Market { admin, screener, ann, .. }) => {
     // These are more than one batch, so the last rejection is left to the background job.
     for _ in 0..11 {
       _ = give_verdict(screener, submit(ann, "象牙", "😀".repeat(5_000)), "reject")

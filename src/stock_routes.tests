@@ -150,7 +150,7 @@ test "a passage breaks at a stock phrase, and an exception names the wording wit
 }
 
 test "a stock phrase neither hides a term nor makes one, and staff still see it normalized" {
-  with_market((Market { admin, ann, .. }) => {
+  with_market(prohibited: ["タバコ"], (Market { admin, ann, .. }) => {
     _ = put_stock(admin, ["タバコは吸いません", warning])
     expect passages(submit(ann, "上着", "タバコは吸いません。")) == ["タバコ 0..3 タバコ"]
     expect submit(ann, "上着", "タバ{warning}コ").text_at("status") == "published"
@@ -196,7 +196,7 @@ test "stock phrases follow the tables, and are still listed as typed" {
 
 test "whatever fails while the list changes, no rejection is missed" {
   set_time_limit(120s)
-  with_market(market => {
+  with_market(prohibited: ["象牙"], market => {
     // These are more than one batch, so the last rejection is left to the background job.
     for _ in 0..11 { reject(market, "象牙", "😀".repeat(5_000)) }
     reject(market, "印鑑", thanks + warning)
@@ -221,7 +221,7 @@ test "whatever fails while the list changes, no rejection is missed" {
 fn suggested(staff: TestClient) -> Text { staff.get("/stock-phrases/suggestions").json_at("items") }
 
 test "the sentences that three sellers have published are suggested, until they're listed" {
-  with_market((Market { admin, screener, ann, .. }) => {
+  with_market(prohibited: ["タバコ"], (Market { admin, screener, ann, .. }) => {
     (bob, cat, dan) = (sign_up("bob"), sign_up("cat"), sign_up("dan"))
     _ = submit(ann, "本", "即購入OKです。送料込み！美品")
     _ = submit(bob, "本", "即購入ＯＫです！送料込み。美品")
@@ -240,7 +240,7 @@ test "the sentences that three sellers have published are suggested, until they'
 }
 
 test "neither an edit nor a pass makes a listing newer, and its title isn't read" {
-  with_market((Market { screener, ann, .. }) => {
+  with_market(prohibited: ["タバコ"], (Market { screener, ann, .. }) => {
     edited = submit(ann, "本")
     passed = submit(sign_up("bob"), "タバコ", "送料込ﾐ")
     _ = submit(sign_up("cat"), "本", "送料込み")
