@@ -1,7 +1,8 @@
 import tasks
 import server/scenarios { kill, start, wait }
 import ./helpers {
-  Market, appeal, give_verdict, passages, path_of, rule_on, sign_up, submit, with_market, wording,
+  Market, appeal, find_counterfeit, give_verdict, passages, path_of, reject, restrict, rule_on,
+  sign_up, submit, with_market, wording,
 }
 
 with scenarios
@@ -94,7 +95,7 @@ test "an open appeal outlasts a screener's verdict" {
 
 test "an open appeal outlasts an authenticator's finding, even if its flag doesn't" {
   with_market((Market { admin, screener, authenticator, ann }) => {
-    term = helpers.restrict(admin, "エルメス", "brand")
+    term = restrict(admin, "エルメス", "brand")
     referred = give_verdict(screener, appeal(ann, submit(ann, "エルメス風の財布"), 0), "refer")
     expect admin.delete("/terms/{term}").status() == 204
     found = give_verdict(authenticator, referred, each("genuine", "counterfeit"))
@@ -105,7 +106,7 @@ test "an open appeal outlasts an authenticator's finding, even if its flag doesn
 
 test "a rejection is lifted only when every flag has been excused" {
   with_market(prohibited: ["象牙", "タバコ"], (Market { screener, ann, .. }) => {
-    rejected = give_verdict(screener, submit(ann, "象牙色のタバコ柄シャツ"), "reject")
+    rejected = reject(screener, submit(ann, "象牙色のタバコ柄シャツ"))
     one_left = rule_on(screener, appeal(ann, rejected, 0, "象牙色"), "upheld", overturn: true)
     expect one_left.text_at("status") == "rejected" and one_left.int_at("flags.size") == 1
     expect submit(ann, "象牙色の葉柄シャツ").text_at("flags.0.kind") == "resemblance"
@@ -120,7 +121,7 @@ test "winning a harmless appeal leaves a rejected item rejected" {
   with_market(brands: ["コーチ"], (Market { screener, ann, .. }) => {
     (title, description) = ("エアガン改造品、威力3倍", "こちらは規制値を超えています")
     appealed = appeal(ann, submit(ann, title, description), 0, "こちら")
-    upheld = rule_on(screener, give_verdict(screener, appealed, "reject"), "upheld")
+    upheld = rule_on(screener, reject(screener, appealed), "upheld")
     expect upheld.status() == 200 and upheld.text_at("status") == "rejected"
     expect upheld.int_at("flags.size") == 0 and not upheld.contains("open_appeal")
     expect screener.get("/exceptions").text_at("items.0.phrase") == "こちら"
@@ -138,7 +139,7 @@ test "winning a harmless appeal leaves a rejected item rejected" {
 
 test "a rejection is overturned by an upheld appeal that says so, and not by a denial" {
   with_market(prohibited: ["タバコ"], (Market { screener, ann, .. }) => {
-    rejected = give_verdict(screener, submit(ann, "タバコ柄のシャツ"), "reject")
+    rejected = reject(screener, submit(ann, "タバコ柄のシャツ"))
     denied = rule_on(screener, appeal(ann, rejected, 0, "タバコ柄"), "denied", overturn: true)
     expect denied.status() == 200 and denied.text_at("status") == "rejected"
     upheld = rule_on(screener, appeal(ann, denied, 0, "タバコ柄"), "upheld", overturn: true)
@@ -153,12 +154,11 @@ test "saying to overturn does nothing for a counterfeit, or for a listing with a
     brands: ["グッチ"],
     (Market { screener, authenticator, ann, .. }) => {
       bob = sign_up("bob")
-      referred = give_verdict(screener, submit(bob, "グッチの財布"), "refer")
-      fake = appeal(bob, give_verdict(authenticator, referred, "counterfeit"), 0)
+      fake = appeal(bob, find_counterfeit(screener, authenticator, submit(bob, "グッチの財布")), 0)
       expect rule_on(screener, fake, "upheld", each(none, some(true))).text_at("status")
         == "referred"
 
-      rejected = give_verdict(screener, submit(ann, "タバコ柄の缶と外国製タバコ十箱"), "reject")
+      rejected = reject(screener, submit(ann, "タバコ柄の缶と外国製タバコ十箱"))
       upheld = rule_on(screener, appeal(ann, rejected, 0, "タバコ柄"), "upheld", overturn: true)
       expect upheld.text_at("status") == "rejected" and passages(upheld) == ["タバコ 10..13 タバコ"]
     },
@@ -167,7 +167,7 @@ test "saying to overturn does nothing for a counterfeit, or for a listing with a
 
 test "whichever flag was appealed, and whenever, only a rejected listing needs `overturn`" {
   with_market(prohibited: ["タバコ"], (Market { screener, ann, .. }) => {
-    _ = give_verdict(screener, submit(ann, "象牙の箸置き五個組"), "reject")
+    _ = reject(screener, submit(ann, "象牙の箸置き五個組"))
     title = each("タバコ柄のシャツ", "陶器の箸置き五個組")
     (held, verdict) = (submit(ann, title), each("pass", "request_correction", "reject"))
     appealed = if each(true, false) {
@@ -188,8 +188,7 @@ test "whichever flag was appealed, and whenever, only a rejected listing needs `
 
 test "an appeal can't get a counterfeit, or a copy of it, past the authenticator" {
   with_market(brands: ["グッチ"], (Market { screener, authenticator, ann, .. }) => {
-    referred = give_verdict(screener, submit(ann, "グッチの長財布"), "refer")
-    fake = give_verdict(authenticator, referred, "counterfeit")
+    fake = find_counterfeit(screener, authenticator, submit(ann, "グッチの長財布"))
     again = rule_on(screener, appeal(ann, fake, 0), "upheld")
     expect again.text_at("status") == "referred"
     expect submit(ann, "グッチの長財布").text_at("flags.0.kind") == "resemblance"
@@ -247,7 +246,7 @@ test "a referred listing's appeal can be denied, or upheld once it's found count
 
 test "a resemblance is appealed for the whole wording" {
   with_market(prohibited: ["象牙"], (Market { screener, ann, .. }) => {
-    _ = give_verdict(screener, submit(ann, "象牙の箸置き五個組"), "reject")
+    _ = reject(screener, submit(ann, "象牙の箸置き五個組"))
     held = submit(ann, "陶器の箸置き五個組")
     expect appeal(ann, held, 0, "箸置き").text_at("error") == "bad_phrase"
     expect rule_on(screener, appeal(ann, held, 0), "upheld").text_at("status") == "published"
@@ -261,12 +260,12 @@ const forgery = "偽造免許証を作成、即日発送、本物同様の仕上
 test "an appeal against one rejection doesn't excuse a later one, with other words" {
   with_market(prohibited: ["タバコ"], (Market { screener, ann, .. }) => {
     (bob, is_filed_first) = (sign_up("bob"), each(true, false))
-    shirt = give_verdict(screener, submit(ann, "タバコ柄のシャツ", cotton), "reject")
+    shirt = reject(screener, submit(ann, "タバコ柄のシャツ", cotton))
     var held = submit(bob, forgery, cotton)
     expect screener.get(path_of(held)).int_at("flags.0.percent") == 76
     if is_filed_first { held = appeal(bob, held, 0) }
     _ = rule_on(screener, appeal(ann, shirt, 0, "タバコ柄"), "upheld", overturn: true)
-    _ = give_verdict(screener, ann.put(path_of(shirt), wording(forgery)), "reject")
+    _ = reject(screener, ann.put(path_of(shirt), wording(forgery)))
     if not is_filed_first { held = appeal(bob, held, 0) }
 
     upheld = rule_on(screener, held, "upheld")
@@ -286,7 +285,7 @@ type Remade = same_words | new_title | new_description | respelled | split_elsew
 test "however a rejection is made again, an old flag only wins an exception if its words are the same" {
   with_market(prohibited: ["タバコ"], (Market { screener, ann, .. }) => {
     (bob, remade) = (sign_up("bob"), each(Remade.all))
-    shirt = give_verdict(screener, submit(ann, "タバコ柄のシャツ", cotton), "reject")
+    shirt = reject(screener, submit(ann, "タバコ柄のシャツ", cotton))
     appealed = appeal(bob, submit(bob, "青いシャツ", cotton), 0)
     _ = rule_on(screener, appeal(ann, shirt, 0, "タバコ柄"), "upheld", overturn: true)
     edited = ann.put(path_of(shirt), match remade {
@@ -297,7 +296,7 @@ test "however a rejection is made again, an old flag only wins an exception if i
       :split_elsewhere => wording("タバコ柄の", "シャツ{cotton}")
     })
 
-    expect give_verdict(screener, edited, "reject").text_at("status") == "rejected"
+    _ = reject(screener, edited)
     if each(false, true) {
       expect ann.delete(path_of(shirt)).status() == 204
       kill()
@@ -333,7 +332,7 @@ test "screeners can see and revoke an exception, and it goes when its term does"
 
 test "the exceptions tell a screener no more about their own appeal than their listing does" {
   with_market(prohibited: ["象牙"], (Market { admin, screener, ann, .. }) => {
-    original = give_verdict(admin, submit(ann, "象牙の箸置き五個組"), "reject")
+    original = reject(admin, submit(ann, "象牙の箸置き五個組"))
     won = rule_on(admin, appeal(screener, submit(screener, "陶器の箸置き五個組"), 0), "upheld")
     if each(false, true) { expect screener.delete(path_of(won)).status() == 204 }
 
@@ -414,7 +413,7 @@ test "a screener reads an appeal's statement, and its seller reads the ruling's 
 test "a published listing stays published if its upheld appeal finds a new flag" {
   with_market(prohibited: ["タバコ", "象牙"], (Market { admin, screener, ann, .. }) => {
     passed = give_verdict(screener, submit(ann, "象牙色の皿"), "pass")
-    _ = helpers.restrict(admin, "皿")
+    _ = restrict(admin, "皿")
     upheld = rule_on(screener, appeal(ann, passed, 0, "象牙色"), "upheld")
     expect upheld.text_at("status") == "published" and upheld.int_at("version") == 4
     expect passages(upheld) == ["皿 4..5 皿"]
@@ -426,7 +425,7 @@ test "a published listing stays published if its upheld appeal finds a new flag"
 
 test "a lifted rejection takes its exceptions with it, and an appeal against it wins no more" {
   with_market(prohibited: ["タバコ", "象牙"], (Market { screener, ann, .. }) => {
-    shirt = give_verdict(screener, submit(ann, "タバコ柄のシャツ", cotton), "reject")
+    shirt = reject(screener, submit(ann, "タバコ柄のシャツ", cotton))
     bob = sign_up("bob")
     held = ["青いシャツ", "白いシャツ"].map(title => submit(bob, title, cotton))
     expect held.all(listing => listing.text_at("status") == "held")

@@ -3,6 +3,9 @@ import json
 import server/scenarios { Reply, TestClient, anonymous, as_user }
 import ./main
 
+// A description that's long enough for a resemblance to be found, whatever the title.
+pub const seal = "祖父の遺品整理で出てきた実印です。直径15mm、ワニ革のケース付き。"
+
 pub fn with_server(scene: fn()) {
   scenarios.run(main.main, settings: ["ADMIN_NAME=admin", "ADMIN_PASSWORD=admin password"], scene)
 }
@@ -64,6 +67,19 @@ pub fn passages(listing: Reply) -> List<Text> {
 pub fn give_verdict(staff: TestClient, listing: Reply, verdict: Str, note: Str = "") -> Reply {
   body = json.object().put("version", listing.int_at("version")).put("verdict", verdict)
   staff.post("{path_of(listing)}/decisions", body.put("note", note).finish())
+}
+
+pub fn reject(screener: TestClient, listing: Reply, note: Str = "") -> Reply {
+  rejected = give_verdict(screener, listing, "reject", note)
+  expect rejected.status() == 200 and rejected.text_at("status") == "rejected"
+  rejected
+}
+
+// Refers the listing first.
+pub fn find_counterfeit(screener: TestClient, authenticator: TestClient, listing: Reply) -> Reply {
+  found = give_verdict(authenticator, give_verdict(screener, listing, "refer"), "counterfeit")
+  expect found.status() == 200 and found.text_at("status") == "counterfeit"
+  found
 }
 
 pub fn appeal(seller: TestClient, listing: Reply, flag: Int, phrase: Text? = none) -> Reply {

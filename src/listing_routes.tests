@@ -1,8 +1,8 @@
 import tasks
 import server/scenarios { anonymous, kill, start }
 import ./helpers {
-  Market, appeal, appoint, give_verdict, log_in, passages, path_of, put_stock, restrict, rule_on,
-  sign_up, submit, with_market, with_server, wording,
+  Market, appeal, appoint, find_counterfeit, give_verdict, log_in, passages, path_of, put_stock,
+  reject, restrict, rule_on, seal, sign_up, submit, with_market, with_server, wording,
 }
 
 with scenarios
@@ -130,7 +130,7 @@ test "whatever is typed around them, both kinds of passage are sent with their e
   after: Padding,
 ) {
   with_market(prohibited: ["象牙", "タバコ"], (Market { screener, ann, .. }) => {
-    _ = give_verdict(screener, submit(ann, "タバコ", "祖父の遺品整理で出てきた実印"), "reject")
+    _ = reject(screener, submit(ann, "タバコ", "祖父の遺品整理で出てきた実印"))
     copied = "祖父ノ遺品☆整理ﾃﾞ出ﾃｷﾀ実印"
     held = submit(ann, "{before}象\n牙品{after}", "{after}品{copied}品{before}")
 
@@ -241,15 +241,10 @@ fn is_wrong_status(reply: scenarios.Reply) -> Bool {
   reply.status() == 409 and reply.text_at("error") == "wrong_status"
 }
 
-fn found_counterfeit(market: Market, title: Str, description: Str = "") -> scenarios.Reply {
-  referred = give_verdict(market.screener, submit(market.ann, title, description), "refer")
-  give_verdict(market.authenticator, referred, "counterfeit")
-}
-
 test "a rejected listing that's withdrawn is gone, even after a restart" {
   with_market(prohibited: ["タバコ"], (Market { screener, ann, .. }) => {
     expect submit(ann, "絵本3冊").text_at("status") == "published"
-    rejected = give_verdict(screener, submit(ann, "タバコ 1カートン"), "reject")
+    rejected = reject(screener, submit(ann, "タバコ 1カートン"))
     path = path_of(rejected)
     expect ann.delete(path).status() == 204
     if each(false, true) {
@@ -288,7 +283,7 @@ test "a referred listing can be withdrawn once it's found counterfeit, but not e
 
 test "nobody else can withdraw a rejected listing, and a refusal changes nothing" {
   with_market(prohibited: ["タバコ"], (Market { admin, screener, authenticator, ann }) => {
-    path = path_of(give_verdict(screener, submit(ann, "タバコ 1カートン"), "reject"))
+    path = path_of(reject(screener, submit(ann, "タバコ 1カートン")))
     for other in [sign_up("bob"), authenticator] { expect other.delete(path).status() == 404 }
     for other in [screener, admin] { expect other.delete(path).status() == 403 }
     expect is_wrong_status(ann.put(path, wording("本")))
@@ -299,7 +294,7 @@ test "nobody else can withdraw a rejected listing, and a refusal changes nothing
 
 test "withdrawing a rejected listing drops its open appeal" {
   with_market(prohibited: ["タバコ"], (Market { screener, ann, .. }) => {
-    rejected = give_verdict(screener, submit(ann, "タバコ柄のシャツ"), "reject")
+    rejected = reject(screener, submit(ann, "タバコ柄のシャツ"))
     appealed = appeal(ann, rejected, 0, "タバコ柄")
     expect screener.get("/appeals").int_at("items.size") == 1
     expect ann.delete(path_of(appealed)).status() == 204
@@ -310,9 +305,9 @@ test "withdrawing a rejected listing drops its open appeal" {
 }
 
 test "a counterfeit that's referred again can't be withdrawn" {
-  with_market(brands: ["グッチ"], market => {
-    Market { screener, ann, .. } = market
-    again = rule_on(screener, appeal(ann, found_counterfeit(market, "グッチの財布"), 0), "upheld")
+  with_market(brands: ["グッチ"], (Market { screener, authenticator, ann, .. }) => {
+    fake = find_counterfeit(screener, authenticator, submit(ann, "グッチの財布"))
+    again = rule_on(screener, appeal(ann, fake, 0), "upheld")
     expect again.text_at("status") == "referred"
     expect is_wrong_status(ann.delete(path_of(again)))
     expect screener.get("/queues/referred").text_at("items.0.id") == again.text_at("id")
@@ -321,7 +316,7 @@ test "a counterfeit that's referred again can't be withdrawn" {
 
 test "an exception outlasts the rejected listing that won it" {
   with_market(prohibited: ["タバコ"], (Market { screener, ann, .. }) => {
-    rejected = give_verdict(screener, submit(ann, "タバコ柄の缶と外国製タバコ十箱"), "reject")
+    rejected = reject(screener, submit(ann, "タバコ柄の缶と外国製タバコ十箱"))
     won = rule_on(screener, appeal(ann, rejected, 0, "タバコ柄"), "upheld")
     expect won.text_at("status") == "rejected"
     expect ann.delete(path_of(won)).status() == 204
@@ -334,7 +329,7 @@ test "an exception outlasts the rejected listing that won it" {
 test "withdrawing a rejected listing frees one of its seller's 5,000 places" {
   set_time_limit(120s)
   with_market(prohibited: ["タバコ"], (Market { screener, ann, .. }) => {
-    rejected = give_verdict(screener, submit(ann, "タバコ 1カートン"), "reject")
+    rejected = reject(screener, submit(ann, "タバコ 1カートン"))
     for _ in 0..4_999 { _ = submit(ann, "本") }
     expect ann.post("/listings", wording("絵本3冊")).status() == 409
     expect ann.delete(path_of(rejected)).status() == 204
@@ -343,15 +338,13 @@ test "withdrawing a rejected listing frees one of its seller's 5,000 places" {
   })
 }
 
-const seal = "祖父の遺品整理で出てきた実印です。直径15mm、ワニ革のケース付き。"
-
 test "a rejected item is still held once it's withdrawn, after a restart and a new rulebook too" {
   with_market(prohibited: ["象牙"], brands: ["グッチ"], market => {
-    Market { admin, screener, ann, .. } = market
+    Market { admin, screener, authenticator, ann } = market
     original = if each(true, false) {
-      give_verdict(screener, submit(ann, "象牙の印鑑", seal), "reject")
+      reject(screener, submit(ann, "象牙の印鑑", seal))
     } else {
-      found_counterfeit(market, "グッチの印鑑", seal)
+      find_counterfeit(screener, authenticator, submit(ann, "グッチの印鑑", seal))
     }
 
     expect ann.delete(path_of(original)).status() == 204
@@ -369,7 +362,7 @@ test "a rejected item is still held once it's withdrawn, after a restart and a n
 
 test "a resemblance to a withdrawn listing can be appealed, and one that was excused stays so" {
   with_market(prohibited: ["象牙"], (Market { screener, ann, .. }) => {
-    original = give_verdict(screener, submit(ann, "象牙の印鑑", seal), "reject")
+    original = reject(screener, submit(ann, "象牙の印鑑", seal))
     bob = sign_up("bob")
     _ = rule_on(screener, appeal(bob, submit(bob, "木の印鑑", seal), 0), "upheld")
     held = submit(bob, "石の印鑑", seal)
@@ -382,9 +375,9 @@ test "a resemblance to a withdrawn listing can be appealed, and one that was exc
 }
 
 test "if a counterfeit is withdrawn as its appeal is upheld, just one of those happens" {
-  with_market(brands: ["グッチ"], market => {
-    Market { screener, ann, .. } = market
-    appealed = appeal(ann, found_counterfeit(market, "グッチの財布"), 0)
+  with_market(brands: ["グッチ"], (Market { screener, authenticator, ann, .. }) => {
+    appealed =
+      appeal(ann, find_counterfeit(screener, authenticator, submit(ann, "グッチの財布")), 0)
     statuses = simulate(only: [], () => tasks.map_index(2, i => {
       if i == 0 {
         ann.delete(path_of(appealed)).status()
@@ -409,7 +402,7 @@ test "if a counterfeit is withdrawn as its appeal is upheld, just one of those h
 test "whatever fails during a withdrawal, the listing leaves every list or none, and is remembered" {
   set_time_limit(120s)
   with_market(prohibited: ["象牙"], (Market { screener, ann, .. }) => {
-    appealed = appeal(ann, give_verdict(screener, submit(ann, "象牙の印鑑", seal), "reject"), 0)
+    appealed = appeal(ann, reject(screener, submit(ann, "象牙の印鑑", seal)), 0)
     reply = simulate(() => ann.delete(path_of(appealed)))
 
     is_gone = ann.get(path_of(appealed)).status() == 404

@@ -3,7 +3,8 @@ import server/access_test { Customer }
 import server/request_search
 import server/scenarios
 import ./helpers {
-  appeal, appoint, give_verdict, log_in, restrict, rule_on, sign_up, submit, with_server,
+  appeal, appoint, find_counterfeit, log_in, put_stock, restrict, rule_on, sign_up, submit,
+  with_server,
 }
 
 fn with_brand(scene: fn()) {
@@ -19,15 +20,14 @@ fn set_up_customer(name: Str) -> Customer {
   screener = appoint("{name}-screener", "screener")
   authenticator = appoint("{name}-authenticator", "authenticator")
   expect admin.put("/tables/lookalikes", `{"replace":{"夕":"タ","力":"カ"}}`).status() == 204
-  expect admin.put("/stock-phrases", `{"phrases":["sold by"]}`).status() == 204
+  expect put_stock(admin, ["sold by"]).status() == 204
 
   _ = submit(seller, "{name} book")
   _ = submit(seller, "{name} グッチ")
   denied = rule_on(screener, appeal(seller, submit(seller, "グッチ製 {name}"), 0), "denied")
   expect rule_on(screener, appeal(seller, denied, 0), "upheld").status() == 200
   expect appeal(seller, submit(seller, "グッチ風 {name}"), 0, "グッチ風").status() == 201
-  referred = give_verdict(screener, submit(seller, "グッチの財布", "sold by {name}"), "refer")
-  expect give_verdict(authenticator, referred, "counterfeit").status() == 200
+  _ = find_counterfeit(screener, authenticator, submit(seller, "グッチの財布", "sold by {name}"))
   Customer {
     people: [seller],
     staff: [admin, screener, authenticator],

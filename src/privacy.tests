@@ -2,16 +2,14 @@
 import server/scenarios { Reply, TestClient, anonymous }
 import server/two_worlds
 import ./helpers {
-  appeal, appoint, give_verdict, log_in, path_of, restrict, rule_on, sign_up, submit, with_server,
-  wording,
+  appeal, appoint, give_verdict, log_in, path_of, reject, restrict, rule_on, seal, sign_up, submit,
+  with_server, wording,
 }
 
 with scenarios
 
-const seal = "祖父の遺品整理で出てきた実印です。直径15mm、ワニ革のケース付き。"
-
 fn rejected_and_appealed(seller: TestClient, staff: TestClient, secret: Str) -> Reply {
-  appeal(seller, give_verdict(staff, submit(seller, "象牙{secret}", seal), "reject", secret), 0)
+  appeal(seller, reject(staff, submit(seller, "象牙{secret}", seal), secret), 0)
 }
 
 test "copying part of a rejected listing reveals nothing about the rest of it" {

@@ -1,7 +1,8 @@
 import tasks
 import server/scenarios { Reply, wait }
 import ./helpers {
-  Market, appeal, give_verdict, passages, path_of, restrict, rule_on, submit, with_market, wording,
+  Market, appeal, appoint, find_counterfeit, give_verdict, passages, path_of, reject, restrict,
+  rule_on, seal, sign_up, submit, with_market, wording,
 }
 
 with scenarios
@@ -108,7 +109,7 @@ test "whatever changed during its referral, a genuine item is flagged as a new c
         _ = restrict(admin, "エルメス")
       }
       :new_table => _ = admin.put("/tables/lookalikes", `{"replace":{"夕":"タ"}}`)
-      :copy_rejected => _ = give_verdict(screener, submit(ann, title), "reject")
+      :copy_rejected => _ = reject(screener, submit(ann, title))
     }
 
     expect give_verdict(authenticator, referred, "genuine").status() == 200
@@ -126,7 +127,7 @@ test "a finding of genuine waits for the rejections to catch up, but a pass or a
     (Market { admin, screener, authenticator, ann }) => {
       // These are twelve batches, and the background job gets through one or two during a request.
       for _ in 0..120 {
-        _ = give_verdict(screener, submit(ann, "象牙", "😀".repeat(5_000)), "reject")
+        _ = reject(screener, submit(ann, "象牙", "😀".repeat(5_000)))
       }
 
       (held, stale) = (submit(ann, "象牙色の箸"), submit(ann, "グッチの財布"))
@@ -150,8 +151,8 @@ test "a screener can reject or refer someone else's published listing" {
     sticks = submit(ann, "加熱式スティック 1カートン")
     expect sticks.text_at("status") == "published"
     expect give_verdict(screener, sticks, "request_correction").status() == 409
-    expect give_verdict(screener, sticks, "reject").text_at("status") == "rejected"
-    again = submit(helpers.sign_up("bo"), "加熱式スティック 1カートン")
+    _ = reject(screener, sticks)
+    again = submit(sign_up("bo"), "加熱式スティック 1カートン")
     expect again.text_at("status") == "held" and again.text_at("flags.0.kind") == "resemblance"
 
     wallet = submit(ann, "革の長財布")
@@ -225,7 +226,7 @@ test "however a listing went on sale, and whatever is restricted since, an uncha
 
 test "a rejected listing with no flags can't be appealed, but its resemblance can if it's listed again" {
   with_market((Market { screener, ann, .. }) => {
-    rejected = give_verdict(screener, submit(ann, "加熱式スティック 1カートン"), "reject")
+    rejected = reject(screener, submit(ann, "加熱式スティック 1カートン"))
     expect rejected.status() == 200 and appeal(ann, rejected, 0).status() == 400
     again = appeal(ann, submit(ann, "加熱式スティック 1カートン"), 0)
     expect rule_on(screener, again, "upheld").text_at("status") == "published"
@@ -254,18 +255,16 @@ test "when two screeners decide at once, only one verdict counts" {
   })
 }
 
-const seal = "祖父の遺品整理で出てきた実印です。直径15mm、ワニ革のケース付き。"
-
 test "a rejected item is held when another seller lists it in new words" {
   with_market(prohibited: ["象牙"], (Market { screener, authenticator, ann, .. }) => {
-    bo = helpers.sign_up("bo")
+    bo = sign_up("bo")
     expect submit(bo, "白い印鑑", seal).text_at("status") == "published"
 
     original = submit(ann, "象牙の印鑑", seal)
     if each(true, false) {
-      _ = give_verdict(screener, original, "reject")
+      _ = reject(screener, original)
     } else {
-      _ = give_verdict(authenticator, give_verdict(screener, original, "refer"), "counterfeit")
+      _ = find_counterfeit(screener, authenticator, original)
     }
 
     again = submit(bo, "白いハンコ", "希少！ﾜﾆ革ノｹｰｽ付ｷ。他、祖父の遺品整理で出てきた物")
@@ -281,8 +280,8 @@ test "a rejected item is held when another seller lists it in new words" {
 
 test "staff who sell are told no more about their own listing than any seller is" {
   with_market(prohibited: ["象牙"], (Market { admin, screener, authenticator, ann }) => {
-    original = give_verdict(screener, submit(ann, "象牙の印鑑", seal), "reject")
-    seller = each(authenticator, admin, helpers.appoint("ito", "screener"))
+    original = reject(screener, submit(ann, "象牙の印鑑", seal))
+    seller = each(authenticator, admin, appoint("ito", "screener"))
     submitted = submit(seller, "白い印鑑", seal)
     edited = seller.put(path_of(submitted), wording("白いハンコ", seal))
     appealed = appeal(seller, edited, 0)

@@ -1,7 +1,6 @@
 import server/scenarios { TestClient, kill, start, wait }
 import ./helpers {
-  Market, appoint, give_verdict, log_in, restrict, sign_up, submit, with_market, with_server,
-  wording,
+  Market, appoint, log_in, reject, restrict, sign_up, submit, with_market, with_server, wording,
 }
 
 with scenarios
@@ -112,10 +111,10 @@ test "whatever fails while the tables change, no rejection is missed" {
   with_market(prohibited: ["象牙"], (Market { admin, screener, ann, .. }) => {
     // These are more than one batch, so the last rejection is left to the background job.
     for _ in 0..11 {
-      _ = give_verdict(screener, submit(ann, "象牙", "😀".repeat(5_000)), "reject")
+      _ = reject(screener, submit(ann, "象牙", "😀".repeat(5_000)))
     }
 
-    _ = give_verdict(screener, submit(ann, "象牙", "ハンコケースセット"), "reject")
+    _ = reject(screener, submit(ann, "象牙", "ハンコケースセット"))
 
     again = wording("ハンコケースセット")
     during = simulate(() => {

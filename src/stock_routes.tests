@@ -5,8 +5,8 @@ import server/scenarios { Reply, TestClient, kill, start, wait }
 import ./listing { Listing, Wording }
 import ./roles { Role }
 import ./helpers {
-  sign_up, Market, appeal, give_verdict, passages, path_of, put_stock, rule_on, submit, with_market,
-  wording,
+  Market, appeal, give_verdict, passages, path_of, put_stock, reject, rule_on, sign_up, submit,
+  with_market, wording,
 }
 
 with scenarios
@@ -18,13 +18,9 @@ fn listed(staff: TestClient) -> List<Text> {
   json.decode<StockList>(staff.get("/stock-phrases").body).phrases
 }
 
-fn reject(market: Market, title: Str, description: Str = "") {
-  rejected = give_verdict(market.screener, submit(market.ann, title, description), "reject")
-  expect rejected.status() == 200
-}
-
 fn reject_seal(market: Market) {
-  reject(market, "天然素材の印鑑", "{thanks}。祖父の遺品の実印です。{warning}。")
+  description = "{thanks}。祖父の遺品の実印です。{warning}。"
+  _ = reject(market.screener, submit(market.ann, "天然素材の印鑑", description))
 }
 
 // Submits a listing, and returns it as a screener sees it.
@@ -105,7 +101,7 @@ test "a table may leave a stock phrase with no letters, and it stays listed and 
     expect admin.put("/tables/more", `{"replace":{"美":"","品":""}}`).status() == 204
     expect listed(admin) == ["美品"]
 
-    reject(market, "革の財布")
+    _ = reject(market.screener, submit(market.ann, "革の財布"))
     expect result(market, "革の財布美品") == "100%" and result(market, "本") == "published"
   })
 }
@@ -161,7 +157,7 @@ test "a stock phrase neither hides a term nor makes one, and staff still see it 
 
 test "overlapping phrases are taken out once, and listings with nothing left are alike" {
   with_market(market => {
-    reject(market, "革の財布")
+    _ = reject(market.screener, submit(market.ann, "革の財布"))
     _ = put_stock(market.admin, ["送料込み", "込みです", "バック"])
     for title in ["革の財布 送料込みです", "革の財布バック"] {
       expect result(market, title) == "100%"
@@ -173,7 +169,7 @@ test "overlapping phrases are taken out once, and listings with nothing left are
 
     bare = screened(market, "送料込み")
     expect score(bare) == "published"
-    _ = give_verdict(market.screener, bare, "reject")
+    _ = reject(market.screener, bare)
     other = screened(market, "バック")
     expect score(other) == "100%" and places(other).is_empty()
   })
@@ -198,8 +194,11 @@ test "whatever fails while the list changes, no rejection is missed" {
   set_time_limit(120s)
   with_market(prohibited: ["象牙"], market => {
     // These are more than one batch, so the last rejection is left to the background job.
-    for _ in 0..11 { reject(market, "象牙", "😀".repeat(5_000)) }
-    reject(market, "印鑑", thanks + warning)
+    for _ in 0..11 {
+      _ = reject(market.screener, submit(market.ann, "象牙", "😀".repeat(5_000)))
+    }
+
+    _ = reject(market.screener, submit(market.ann, "印鑑", thanks + warning))
 
     // Either list finds this, unless the rejection's fingerprint goes by the other.
     again = wording("印鑑", thanks + warning)
