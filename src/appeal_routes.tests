@@ -56,12 +56,12 @@ test "a successful appeal publishes the listing, and excuses that phrase alone f
 test "an appeal excuses a term that ends in another word's voiced kana, and only there" {
   with_market(prohibited: ["ナイフ"], (Market { screener, ann, .. }) => {
     held = submit(ann, "履かないブーツ")
-    expect held.text_at("status") == "held" and passages(held) == ["ナイフ 2..5 ないブ"]
+    expect held.text_at("status") == "held" and passages(held) == ["ナイフ: title 2..5 ないブ"]
     upheld = rule_on(screener, appeal(ann, held, 0, "ないブーツ"), "upheld")
     expect upheld.text_at("status") == "published"
 
     other = submit(sign_up("bo"), "履かないブーツとナイフ☆ﾟ")
-    expect other.text_at("status") == "held" and passages(other) == ["ナイフ 8..11 ナイフ"]
+    expect other.text_at("status") == "held" and passages(other) == ["ナイフ: title 8..11 ナイフ"]
   })
 }
 
@@ -160,7 +160,8 @@ test "saying to overturn does nothing for a counterfeit, or for a listing with a
 
       rejected = reject(screener, submit(ann, "タバコ柄の缶と外国製タバコ十箱"))
       upheld = rule_on(screener, appeal(ann, rejected, 0, "タバコ柄"), "upheld", overturn: true)
-      expect upheld.text_at("status") == "rejected" and passages(upheld) == ["タバコ 10..13 タバコ"]
+      expect upheld.text_at("status") == "rejected"
+        and passages(upheld) == ["タバコ: title 10..13 タバコ"]
     },
   )
 }
@@ -416,10 +417,10 @@ test "a published listing stays published if its upheld appeal finds a new flag"
     _ = restrict(admin, "皿")
     upheld = rule_on(screener, appeal(ann, passed, 0, "象牙色"), "upheld")
     expect upheld.text_at("status") == "published" and upheld.int_at("version") == 4
-    expect passages(upheld) == ["皿 4..5 皿"]
+    expect passages(upheld) == ["皿: title 4..5 皿"]
 
     other = submit(sign_up("bob"), "象牙色の皿")
-    expect other.text_at("status") == "held" and passages(other) == ["皿 4..5 皿"]
+    expect other.text_at("status") == "held" and passages(other) == ["皿: title 4..5 皿"]
   })
 }
 

@@ -48,15 +48,16 @@ pub fn submit(seller: TestClient, title: Str, description: Str = "") -> Reply {
 
 pub fn path_of(listing: Reply) -> Text { "/listings/{listing.text_at("id")}" }
 
-// Each passage of a listing that's only flagged for terms, as in "タバコ 1..4 たばこ".
+// Each passage of each flag, as in "タバコ: title 1..4 たばこ" or "resemblance: title 2..4 印鑑".
 pub fn passages(listing: Reply) -> List<Text> {
   var found = List<Text>()
   for flag in 0..listing.int_at("flags.size") {
-    term = listing.text_at("flags.{flag}.term")
+    kind = listing.text_at("flags.{flag}.kind")
+    reason = if kind == "resemblance" { kind } else { listing.text_at("flags.{flag}.term") }
     for number in 0..listing.int_at("flags.{flag}.passages.size") {
       at = "flags.{flag}.passages.{number}"
-      (start, end) = (listing.int_at("{at}.start"), listing.int_at("{at}.end"))
-      found.push("{term} {start}..{end} {listing.text_at("{at}.text")}")
+      span = "{listing.int_at("{at}.start")}..{listing.int_at("{at}.end")}"
+      found.push("{reason}: {listing.text_at("{at}.field")} {span} {listing.text_at("{at}.text")}")
     }
   }
 

@@ -87,11 +87,11 @@ test "a listing with a restricted term is held, and its seller is shown each pas
 test "a voicing mark after a term doesn't hide it, but one inside it makes another spelling" {
   with_market(prohibited: ["ナイフ", "タバコ"], (Market { ann, .. }) => {
     for (title, expected) in [
-      ("ナイフ☆ﾟ", "ナイフ 0..3 ナイフ"),
-      ("ナイフ (ﾟ∀ﾟ)", "ナイフ 0..3 ナイフ"),
-      ("゛タバコ゛", "タバコ 1..4 タバコ"),
-      ("たばご", "タバコ 0..3 たばご"),
-      ("ﾀ･ﾊ･ﾞ･ｺ", "タバコ 0..7 ﾀ･ﾊ･ﾞ･ｺ"),
+      ("ナイフ☆ﾟ", "ナイフ: title 0..3 ナイフ"),
+      ("ナイフ (ﾟ∀ﾟ)", "ナイフ: title 0..3 ナイフ"),
+      ("゛タバコ゛", "タバコ: title 1..4 タバコ"),
+      ("たばご", "タバコ: title 0..3 たばご"),
+      ("ﾀ･ﾊ･ﾞ･ｺ", "タバコ: title 0..7 ﾀ･ﾊ･ﾞ･ｺ"),
     ] {
       held = submit(ann, title)
       expect held.text_at("status") == "held" and passages(held) == [expected]
@@ -105,15 +105,15 @@ test "a term isn't hidden by white letters on black squares or circles" {
   with_market(brands: ["GUCCI"], (Market { ann, .. }) => {
     title = each("🅶🆄🅲🅲🅸", "🅖🅤🅒🅒🅘", "ⒼⓊⒸⒸⒾ")
     held = submit(ann, title)
-    expect held.text_at("status") == "held" and passages(held) == ["GUCCI 0..5 {title}"]
+    expect held.text_at("status") == "held" and passages(held) == ["GUCCI: title 0..5 {title}"]
   })
 }
 
 test "a term isn't hidden by 〇, or by a mark that Unicode counts as a letter" {
   with_market(prohibited: ["タバコ", "大麻"], (Market { ann, .. }) => {
     for (title, expected) in [
-      ("大〇麻", "大麻 0..3 大〇麻"),
-      ("タˇバˇコ", "タバコ 0..5 タˇバˇコ"),
+      ("大〇麻", "大麻: title 0..3 大〇麻"),
+      ("タˇバˇコ", "タバコ: title 0..5 タˇバˇコ"),
     ] {
       held = submit(ann, title)
       expect held.text_at("status") == "held" and passages(held) == [expected]
@@ -187,7 +187,7 @@ test "a genuine item stays published if it's saved unchanged, but not if it's re
     path = path_of(give_verdict(authenticator, referred, "genuine"))
     saved = bob.put(path, wording("グッチの財布"))
     expect saved.text_at("status") == "published" and saved.int_at("version") == 3
-    expect passages(saved) == ["グッチ 0..3 グッチ"]
+    expect passages(saved) == ["グッチ: title 0..3 グッチ"]
     respelled = bob.put(path, wording("ｸﾞｯﾁの財布"))
     expect respelled.text_at("status") == "held" and respelled.int_at("version") == 4
   })

@@ -79,7 +79,7 @@ test "a genuine item is held for a term that was prohibited while it was referre
 
     held = give_verdict(authenticator, brooch, "genuine")
     expect held.text_at("status") == "held"
-    expect passages(held) == ["グッチ 0..3 グッチ", "象牙 4..6 象牙"]
+    expect passages(held) == ["グッチ: title 0..3 グッチ", "象牙: title 4..6 象牙"]
     expect give_verdict(authenticator, wallet, "genuine").text_at("status") == "published"
   })
 }

@@ -39,15 +39,6 @@ fn result(market: Market, title: Str, description: Str = "") -> Text {
   score(screened(market, title, description))
 }
 
-// Each passage of the first flag, as in "title 2..4 印鑑".
-fn places(listing: Reply) -> List<Text> {
-  List.filled_by(listing.int_at("flags.0.passages.size"), number => {
-    at = "flags.0.passages.{number}"
-    span = "{listing.int_at("{at}.start")}..{listing.int_at("{at}.end")}"
-    "{listing.text_at("{at}.field")} {span} {listing.text_at("{at}.text")}"
-  })
-}
-
 test "the list starts empty, and is stored as typed, in order and with its repeats" {
   with_market((Market { admin, screener, .. }) => {
     expect screener.get("/stock-phrases").body == `{"phrases":[]}`
@@ -121,7 +112,8 @@ test "listed courtesies neither hold an innocent listing nor hide a rejected ite
     expect result(market, "絵本3冊", courtesies) == "published"
     again = screened(market, "白い印鑑", item)
     expect score(again) == "72%"
-    expect places(again) == ["title 2..4 印鑑", "description 0..9 祖父の遺品の実印で"]
+    expect passages(again)
+      == ["resemblance: title 2..4 印鑑", "resemblance: description 0..9 祖父の遺品の実印で"]
 
     _ = put_stock(market.admin, [])
     expect result(market, "絵本3冊", courtesies) == "76%"
@@ -136,8 +128,11 @@ test "a passage breaks at a stock phrase, and an exception names the wording wit
     padded = "祖父の遺品の☆ご覧ｲﾀﾀﾞｷアリガトウございます！実印です"
     held = screened(market, "天然素材の印鑑", padded)
     expect score(held) == "100%"
-    expect places(held)
-      == ["title 0..7 天然素材の印鑑", "description 0..6 祖父の遺品の", "description 25..28 実印で"]
+    expect passages(held) == [
+      "resemblance: title 0..7 天然素材の印鑑",
+      "resemblance: description 0..6 祖父の遺品の",
+      "resemblance: description 25..28 実印で",
+    ]
 
     expect score(rule_on(market.screener, appeal(market.ann, held, 0), "upheld")) == "published"
     expect result(market, "天然素材の印鑑", padded) == "published"
@@ -148,7 +143,8 @@ test "a passage breaks at a stock phrase, and an exception names the wording wit
 test "a stock phrase neither hides a term nor makes one, and staff still see it normalized" {
   with_market(prohibited: ["タバコ"], (Market { admin, ann, .. }) => {
     _ = put_stock(admin, ["タバコは吸いません", warning])
-    expect passages(submit(ann, "上着", "タバコは吸いません。")) == ["タバコ 0..3 タバコ"]
+    expect passages(submit(ann, "上着", "タバコは吸いません。"))
+      == ["タバコ: description 0..3 タバコ"]
     expect submit(ann, "上着", "タバ{warning}コ").text_at("status") == "published"
     expect admin.post("/normalize", `{"text":"タバコは吸いません"}`).text_at("normalized")
       == "たばこは吸いません"
@@ -171,7 +167,7 @@ test "overlapping phrases are taken out once, and listings with nothing left are
     expect score(bare) == "published"
     _ = reject(market.screener, bare)
     other = screened(market, "バック")
-    expect score(other) == "100%" and places(other).is_empty()
+    expect score(other) == "100%" and passages(other).is_empty()
   })
 }
 
