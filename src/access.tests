@@ -1,16 +1,9 @@
-import ./flags { TermFound }
+import ./fixtures { exception_to, term }
 import ./listing { Wording }
 
 test "an exception that names no seller goes by its listing's, or else could be anyone's" {
   (ann, sato) = (Viewer { id: "ann", role: :screener }, Viewer { id: "sato", role: :screener })
-  older = Exception {
-    reason: :term(TermFound { id: "ivory", text: "象牙", kind: :prohibited }),
-    scope: :phrase("象牙色"),
-    listing: "1",
-    staff: "sato",
-    at: Moment.epoch(),
-  }
-
+  older = Exception { ..exception_to(term("象牙"), :phrase("象牙色")), listing: "1", seller: none }
   var market = State {}
   expect exception_audience(market, sato, older) is :seller
   market.listings.put("1", Private("ann", Listing(Wording { title: "象牙色" }, [], Moment.epoch())))

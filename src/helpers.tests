@@ -1,4 +1,4 @@
-// Steps that the scenes share.
+// Steps that the tests of a whole server share. fixtures.tests has values for the other tests.
 import json
 import server/scenarios { Reply, TestClient, anonymous, as_user }
 import ./main

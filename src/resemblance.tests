@@ -1,4 +1,4 @@
-import ./starting_tables { standard }
+import ./fixtures { standard }
 
 fn print_of(text: Str) -> Fingerprint { fingerprint([], standard.letters_of(text)) }
 

@@ -1,17 +1,8 @@
 import sim
 import tasks
 import ./exceptions { Scope }
-import ./flags { TermFound }
+import ./fixtures { book_with, exception_to, term }
 import ./screening
-
-// Adds an exception without the tests that `grant` makes.
-pub fn add_unchecked(edit book: Rulebook, exception: Exception) {
-  book.exceptions.insert("{book.exceptions.size()}", exception)
-}
-
-fn exception_to(reason: Reason, scope: Scope) -> Exception {
-  Exception { reason, scope, listing: "appealed", staff: "sato", at: Moment.epoch() }
-}
 
 test "a flag from before digests wins an exception until its rejection is made again" {
   (shirt, is_made_again) = (Wording { title: "タバコ柄のシャツ" }, each(false, true))
@@ -30,10 +21,6 @@ test "a flag from before digests wins an exception until its rejection is made a
   expect book.exceptions.has("new") == not is_made_again
 }
 
-fn coach() -> Reason {
-  :term(TermFound { id: "コーチ", text: "コーチ", kind: :prohibited })
-}
-
 fn kanji(number: Int) -> Char { Char.of(u32(0x4e00 + number)) else panic("a surrogate") }
 
 fn long_listing() -> Wording {
@@ -43,15 +30,15 @@ fn long_listing() -> Wording {
 
 // A change gets about a second. In a test that's counted in steps, so it's the same on any machine.
 test "a long listing is excused in one change's time, though its term has 12,000 exceptions" {
-  var book = screening.book_with(["コーチ"])
+  var book = book_with(["コーチ"])
   for number in 0..12_000 {
-    add_unchecked(edit book, exception_to(coach(), :phrase("こちらの{kanji(number)}")))
+    add_unchecked(edit book, exception_to(term("コーチ"), :phrase("こちらの{kanji(number)}")))
   }
 
-  expect screening.screen(book, long_listing()).map(flag => flag.reason) == [coach()]
+  expect screening.screen(book, long_listing()).map(flag => flag.reason) == [term("コーチ")]
   left = tasks.isolated(limits: tasks.Limits { cpu: :total(1s) }, () => {
     var amended = copy book
-    amended.grant("new", exception_to(coach(), :wording(long_listing())))
+    amended.grant("new", exception_to(term("コーチ"), :wording(long_listing())))
     screening.screen(amended, long_listing())
   })
 
@@ -71,8 +58,8 @@ type Excused = term_by_phrase | term_by_wording | rejection_by_wording
 fn excuse_for(excused: Excused, likeness: Reason, words: Str) -> Exception {
   whole = Scope.wording(Wording { title: "シャツ", description: words })
   match excused {
-    :term_by_phrase => exception_to(coach(), :phrase(words))
-    :term_by_wording => exception_to(coach(), whole)
+    :term_by_phrase => exception_to(term("コーチ"), :phrase(words))
+    :term_by_wording => exception_to(term("コーチ"), whole)
     :rejection_by_wording => exception_to(likeness, whole)
   }
 }
@@ -82,7 +69,7 @@ test "whatever is excused already, granting the longest exception costs about as
   (earlier, asked) = (each(Excused.all), each(Excused.all))
   words = "こちら" + "㌕".repeat(if asked is :term_by_phrase { 197 } else { 4_997 })
   appealed = Wording { title: "シャツ", description: words }
-  var book = screening.book_with(["コーチ"])
+  var book = book_with(["コーチ"])
   book.add_rejection("rejected", appealed)
   likeness = screening.screen(book, appealed)[1].reason
   for number in 0..1_000 {

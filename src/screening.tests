@@ -1,17 +1,9 @@
 import error
-import ./exceptions { Exception, Scope }
+import ./exceptions { Scope }
+import ./fixtures { book_with, exception_to, term }
 import ./listing { Description, Title }
 import ./spelling { text_of }
-import ./starting_tables
 import ./tables
-
-// A rulebook with the starting tables and these terms. Each term's id is its text.
-pub fn book_with(restricted: [Str]) -> Rulebook {
-  var book = Rulebook.new()
-  book.start_with(starting_tables.all, Moment.epoch())
-  for text in restricted { _ = book.add_term(text, text, :prohibited) }
-  book
-}
 
 // The passages of a description that are flagged.
 fn flagged(book: Rulebook, description: Str) -> List<Text> {
@@ -138,11 +130,8 @@ test "nothing is screened until every rejection has caught up with the latest st
 }
 
 fn excuse(edit book: Rulebook, reason: Reason, scope: Scope) {
-  exception = Exception { reason, scope, listing: "appealed", staff: "sato", at: Moment.epoch() }
-  book.grant("{book.exceptions.size()}", exception)
+  book.grant("{book.exceptions.size()}", exception_to(reason, scope))
 }
-
-fn term(text: Str) -> Reason { :term(TermFound { id: text, text, kind: :prohibited }) }
 
 test "an exception excuses its term inside its phrase, however that's spelled, and nowhere else" {
   var book = book_with(["象牙", "タバコ"])

@@ -1,10 +1,4 @@
-import ./spelling { Normalizer }
-
-pub const standard: Normalizer = merged()
-
-fn merged() -> Normalizer {
-  tables.merge(all.map(((_, each)) => each)) catch _ { panic("a clash") }
-}
+import ./fixtures { standard }
 
 fn normalized(text: Str) -> Text { standard.readable(standard.letters_of(text)) }
 

@@ -1,5 +1,5 @@
 import random { Rng }
-import ./starting_tables { standard }
+import ./fixtures { standard }
 
 fn stripped(phrases: Phrases, text: Str) -> Text {
   standard.readable(Stock(standard, phrases).strip(standard.letters_of(text)))

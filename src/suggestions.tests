@@ -1,5 +1,5 @@
 import random { Rng }
-import ./starting_tables { standard }
+import ./fixtures { standard }
 import ./stock { Phrases }
 
 // Each description is from a seller of its own, and the newest is first.
