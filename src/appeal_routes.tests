@@ -35,6 +35,51 @@ test "only its seller appeals, one flag at a time, and an edit drops the appeal"
   })
 }
 
+fn titles(page: scenarios.Reply) -> List<Text> {
+  List.filled_by(page.int_at("items.size"), at => page.text_at("items.{at}.title"))
+}
+
+test "appeals are listed in the order appealed, and a queue in the order submitted" {
+  with_market(prohibited: ["タバコ", "象牙"], (Market { screener, ann, .. }) => {
+    held = ["象牙の箸", "象牙の櫛", "象牙の駒"].map(title => submit(ann, title))
+    appealed = [2, 0, 1].map(at => {
+      wait(1s)
+      appeal(ann, held[at], 0)
+    })
+
+    expect titles(screener.get("/appeals")) == ["象牙の駒", "象牙の箸", "象牙の櫛"]
+    expect titles(screener.get("/queues/held")) == ["象牙の箸", "象牙の櫛", "象牙の駒"]
+
+    wait(1s)
+    expect appeal(ann, rule_on(screener, appealed[0], "denied"), 0).status() == 201
+    expect titles(screener.get("/appeals")) == ["象牙の箸", "象牙の櫛", "象牙の駒"]
+  })
+}
+
+test "a screener reads an appeal's statement, and its seller reads the ruling's note" {
+  with_market(prohibited: ["タバコ", "象牙"], (Market { screener, ann, .. }) => {
+    path = path_of(submit(ann, "象牙色の皿"))
+    stating = `{"version":1,"flag":0,"statement":"S"}`
+    expect ann.post("{path}/appeals", stating.replace("S", "色".repeat(2_001))).status() == 400
+    expect ann.post("{path}/appeals", stating.replace("S", "色の名前です")).status() == 201
+    expect screener.get(path).text_at("open_appeal.statement") == "色の名前です"
+
+    rulings = "{path}/rulings"
+    mistyped = screener.post(rulings, `{"version":2,"outcome":"upheld","overturn":"true"}`)
+    expect mistyped.status() == 400
+    stale = screener.post(rulings, `{"version":1,"outcome":"denied"}`)
+    expect stale.status() == 409 and stale.text_at("error") == "stale_version"
+    denied =
+      screener.post(rulings, `{"version":2,"outcome":"denied","note":"写真を添えてください"}`)
+    expect denied.status() == 200
+
+    seen = ann.get(path)
+    expect seen.int_at("version") == 3
+    expect seen.text_at("closed_appeals.0.statement") == "色の名前です"
+    expect seen.text_at("closed_appeals.0.ruling.note") == "写真を添えてください"
+  })
+}
+
 test "a successful appeal publishes the listing, and excuses that phrase alone for every seller" {
   with_market(prohibited: ["象牙", "タバコ"], (Market { screener, ann, .. }) => {
     appealed = appeal(ann, submit(ann, "象牙色の箸"), 0, "象牙色")
@@ -101,6 +146,19 @@ test "an open appeal outlasts an authenticator's finding, even if its flag doesn
     found = give_verdict(authenticator, referred, each("genuine", "counterfeit"))
     expect screener.get("/appeals").text_at("items.0.id") == found.text_at("id")
     expect rule_on(screener, found, each("upheld", "denied")).int_at("closed_appeals.size") == 1
+  })
+}
+
+test "a published listing stays published if its upheld appeal finds a new flag" {
+  with_market(prohibited: ["タバコ", "象牙"], (Market { admin, screener, ann, .. }) => {
+    passed = give_verdict(screener, submit(ann, "象牙色の皿"), "pass")
+    _ = restrict(admin, "皿")
+    upheld = rule_on(screener, appeal(ann, passed, 0, "象牙色"), "upheld")
+    expect upheld.text_at("status") == "published" and upheld.int_at("version") == 4
+    expect passages(upheld) == ["皿: title 4..5 皿"]
+
+    other = submit(sign_up("bob"), "象牙色の皿")
+    expect other.text_at("status") == "held" and passages(other) == ["皿: title 4..5 皿"]
   })
 }
 
@@ -255,6 +313,16 @@ test "a resemblance is appealed for the whole wording" {
   })
 }
 
+test "a rejected listing with no flags can't be appealed, but its resemblance can if it's listed again" {
+  with_market((Market { screener, ann, .. }) => {
+    rejected = reject(screener, submit(ann, "加熱式スティック 1カートン"))
+    expect rejected.status() == 200 and appeal(ann, rejected, 0).status() == 400
+    again = appeal(ann, submit(ann, "加熱式スティック 1カートン"), 0)
+    expect rule_on(screener, again, "upheld").text_at("status") == "published"
+    expect ann.get(path_of(rejected)).text_at("status") == "rejected"
+  })
+}
+
 const cotton = "綿百パーセント、古着屋で購入した青色の半袖です"
 const forgery = "偽造免許証を作成、即日発送、本物同様の仕上がり"
 
@@ -311,6 +379,27 @@ test "however a rejection is made again, an old flag only wins an exception if i
   })
 }
 
+test "a lifted rejection takes its exceptions with it, and an appeal against it wins no more" {
+  with_market(prohibited: ["タバコ", "象牙"], (Market { screener, ann, .. }) => {
+    shirt = reject(screener, submit(ann, "タバコ柄のシャツ", cotton))
+    bob = sign_up("bob")
+    held = ["青いシャツ", "白いシャツ"].map(title => submit(bob, title, cotton))
+    expect held.all(listing => listing.text_at("status") == "held")
+    appealed = held.map(listing => appeal(bob, listing, 0))
+    expect rule_on(screener, appealed[0], "upheld").status() == 200
+    expect titles(screener.get("/exceptions")) == ["青いシャツ"]
+
+    overturned = rule_on(screener, appeal(ann, shirt, 0, "タバコ柄"), "upheld", overturn: true)
+    expect overturned.status() == 200
+    granted = screener.get("/exceptions")
+    expect granted.int_at("items.size") == 1 and granted.text_at("items.0.phrase") == "タバコ柄"
+    expect bob.get(path_of(held[1])).text_at("status") == "held"
+
+    expect rule_on(screener, appealed[1], "upheld").text_at("status") == "published"
+    expect screener.get("/exceptions").body == granted.body
+  })
+}
+
 test "screeners can see and revoke an exception, and it goes when its term does" {
   with_market(prohibited: ["象牙"], (Market { admin, screener, ann, .. }) => {
     _ = rule_on(screener, appeal(ann, submit(ann, "象牙色の箸"), 0, "象牙色"), "upheld")
@@ -331,24 +420,6 @@ test "screeners can see and revoke an exception, and it goes when its term does"
   })
 }
 
-test "the exceptions tell a screener no more about their own appeal than their listing does" {
-  with_market(prohibited: ["象牙"], (Market { admin, screener, ann, .. }) => {
-    original = reject(admin, submit(ann, "象牙の箸置き五個組"))
-    won = rule_on(admin, appeal(screener, submit(screener, "陶器の箸置き五個組"), 0), "upheld")
-    if each(false, true) { expect screener.delete(path_of(won)).status() == 204 }
-
-    (own, others) = (screener.get("/exceptions"), admin.get("/exceptions"))
-    expect own.text_at("items.0.title") == "陶器の箸置き五個組"
-    for secret in [
-      original.text_at("id"),
-      "percent",
-      won.text_at("closed_appeals.0.ruling.staff"),
-    ] {
-      expect others.contains(secret) and not own.contains(secret)
-    }
-  })
-}
-
 test "whatever fails, and whoever rules at once, an exception is saved just when its appeal is upheld" {
   set_time_limit(120s)
   with_market(prohibited: ["象牙"], (Market { admin, screener, ann, .. }) => {
@@ -363,84 +434,5 @@ test "whatever fails, and whoever rules at once, an exception is saved just when
     expect screener.get("/exceptions").int_at("items.size") == if is_published { 1 } else { 0 }
     if replies[0].end is :status(200) { expect is_published }
     if replies[1].end is :status(200) { expect now.contains("denied") and not is_published }
-  })
-}
-
-fn titles(page: scenarios.Reply) -> List<Text> {
-  List.filled_by(page.int_at("items.size"), at => page.text_at("items.{at}.title"))
-}
-
-test "appeals are listed in the order appealed, and a queue in the order submitted" {
-  with_market(prohibited: ["タバコ", "象牙"], (Market { screener, ann, .. }) => {
-    held = ["象牙の箸", "象牙の櫛", "象牙の駒"].map(title => submit(ann, title))
-    appealed = [2, 0, 1].map(at => {
-      wait(1s)
-      appeal(ann, held[at], 0)
-    })
-
-    expect titles(screener.get("/appeals")) == ["象牙の駒", "象牙の箸", "象牙の櫛"]
-    expect titles(screener.get("/queues/held")) == ["象牙の箸", "象牙の櫛", "象牙の駒"]
-
-    wait(1s)
-    expect appeal(ann, rule_on(screener, appealed[0], "denied"), 0).status() == 201
-    expect titles(screener.get("/appeals")) == ["象牙の箸", "象牙の櫛", "象牙の駒"]
-  })
-}
-
-test "a screener reads an appeal's statement, and its seller reads the ruling's note" {
-  with_market(prohibited: ["タバコ", "象牙"], (Market { screener, ann, .. }) => {
-    path = path_of(submit(ann, "象牙色の皿"))
-    stating = `{"version":1,"flag":0,"statement":"S"}`
-    expect ann.post("{path}/appeals", stating.replace("S", "色".repeat(2_001))).status() == 400
-    expect ann.post("{path}/appeals", stating.replace("S", "色の名前です")).status() == 201
-    expect screener.get(path).text_at("open_appeal.statement") == "色の名前です"
-
-    rulings = "{path}/rulings"
-    mistyped = screener.post(rulings, `{"version":2,"outcome":"upheld","overturn":"true"}`)
-    expect mistyped.status() == 400
-    stale = screener.post(rulings, `{"version":1,"outcome":"denied"}`)
-    expect stale.status() == 409 and stale.text_at("error") == "stale_version"
-    denied =
-      screener.post(rulings, `{"version":2,"outcome":"denied","note":"写真を添えてください"}`)
-    expect denied.status() == 200
-
-    seen = ann.get(path)
-    expect seen.int_at("version") == 3
-    expect seen.text_at("closed_appeals.0.statement") == "色の名前です"
-    expect seen.text_at("closed_appeals.0.ruling.note") == "写真を添えてください"
-  })
-}
-
-test "a published listing stays published if its upheld appeal finds a new flag" {
-  with_market(prohibited: ["タバコ", "象牙"], (Market { admin, screener, ann, .. }) => {
-    passed = give_verdict(screener, submit(ann, "象牙色の皿"), "pass")
-    _ = restrict(admin, "皿")
-    upheld = rule_on(screener, appeal(ann, passed, 0, "象牙色"), "upheld")
-    expect upheld.text_at("status") == "published" and upheld.int_at("version") == 4
-    expect passages(upheld) == ["皿: title 4..5 皿"]
-
-    other = submit(sign_up("bob"), "象牙色の皿")
-    expect other.text_at("status") == "held" and passages(other) == ["皿: title 4..5 皿"]
-  })
-}
-
-test "a lifted rejection takes its exceptions with it, and an appeal against it wins no more" {
-  with_market(prohibited: ["タバコ", "象牙"], (Market { screener, ann, .. }) => {
-    shirt = reject(screener, submit(ann, "タバコ柄のシャツ", cotton))
-    bob = sign_up("bob")
-    held = ["青いシャツ", "白いシャツ"].map(title => submit(bob, title, cotton))
-    expect held.all(listing => listing.text_at("status") == "held")
-    appealed = held.map(listing => appeal(bob, listing, 0))
-    expect rule_on(screener, appealed[0], "upheld").status() == 200
-    expect titles(screener.get("/exceptions")) == ["青いシャツ"]
-
-    overturned = rule_on(screener, appeal(ann, shirt, 0, "タバコ柄"), "upheld", overturn: true)
-    expect overturned.status() == 200
-    granted = screener.get("/exceptions")
-    expect granted.int_at("items.size") == 1 and granted.text_at("items.0.phrase") == "タバコ柄"
-    expect bob.get(path_of(held[1])).text_at("status") == "held"
-
-    expect rule_on(screener, appealed[1], "upheld").text_at("status") == "published"
-    expect screener.get("/exceptions").body == granted.body
   })
 }

@@ -115,3 +115,18 @@ pub fn with_market(prohibited: [Str] = [], brands: [Str] = [], scene: fn(Market)
     })
   })
 }
+
+pub type WayOnSale = clean | edited | passed | excused | found_genuine
+
+// One of Ann's listings, in a market where グッチ is a brand.
+pub fn put_on_sale(market: Market, way: WayOnSale) -> Reply {
+  Market { screener, authenticator, ann, .. } = market
+  first = submit(ann, if way is :clean { "革の長財布" } else { "グッチ風の長財布" })
+  match way {
+    :clean => first
+    :edited => ann.put(path_of(first), wording("革の長財布"))
+    :passed => give_verdict(screener, first, "pass")
+    :excused => rule_on(screener, appeal(ann, first, 0, "グッチ風"), "upheld")
+    :found_genuine => give_verdict(authenticator, give_verdict(screener, first, "refer"), "genuine")
+  }
+}

@@ -1,8 +1,9 @@
 import tasks
 import server/scenarios { anonymous, kill, start }
 import ./helpers {
-  Market, appeal, appoint, find_counterfeit, give_verdict, log_in, passages, path_of, put_stock,
-  reject, restrict, rule_on, seal, sign_up, submit, with_market, with_server, wording,
+  Market, WayOnSale, appeal, appoint, find_counterfeit, give_verdict, log_in, passages, path_of,
+  put_on_sale, put_stock, reject, restrict, rule_on, seal, sign_up, submit, with_market,
+  with_server, wording,
 }
 
 with scenarios
@@ -167,6 +168,22 @@ test "a pass doesn't carry over to new words" {
   })
 }
 
+test "a screener can't pass words that the seller swaps in at the same time" {
+  with_market(prohibited: ["象牙"], (Market { screener, ann, .. }) => {
+    held = submit(ann, "象牙色の箸")
+    _ = simulate(only: [], () => tasks.map_index(2, i => {
+      if i == 0 {
+        give_verdict(screener, held, "pass")
+      } else {
+        ann.put(path_of(held), wording("象牙の箸"))
+      }
+    }))
+
+    now = ann.get(path_of(held))
+    expect now.text_at("title") == "象牙の箸" and now.text_at("status") == "held"
+  })
+}
+
 test "saving a published listing unchanged doesn't fend off its rejection" {
   with_market((Market { screener, ann, .. }) => {
     on_sale = submit(ann, "偽造免許証")
@@ -204,19 +221,26 @@ test "saving a listing unchanged screens it again if it isn't published" {
   })
 }
 
-test "a screener can't pass words that the seller swaps in at the same time" {
-  with_market(prohibited: ["象牙"], (Market { screener, ann, .. }) => {
-    held = submit(ann, "象牙色の箸")
-    _ = simulate(only: [], () => tasks.map_index(2, i => {
+test "however a listing went on sale, and whatever is restricted since, an unchanged save keeps it as it is" {
+  with_market(brands: ["グッチ"], market => {
+    Market { admin, screener, ann, .. } = market
+    on_sale = put_on_sale(market, each(WayOnSale.all))
+    if on_sale.int_at("flags.size") > 0 and each(false, true) { _ = appeal(ann, on_sale, 0) }
+    if each(false, true) { _ = restrict(admin, "財布") }
+    seen = ann.get(path_of(on_sale))
+    saved = ann.put(path_of(seen), wording(seen.text_at("title")))
+    expect saved.status() == 200 and saved.body == seen.body
+    expect ann.get(path_of(seen)).body == seen.body
+
+    statuses = simulate(only: [], () => tasks.map_index(2, i => {
       if i == 0 {
-        give_verdict(screener, held, "pass")
+        ann.put(path_of(seen), wording(seen.text_at("title"))).status()
       } else {
-        ann.put(path_of(held), wording("象牙の箸"))
+        give_verdict(screener, seen, "reject").status()
       }
     }))
 
-    now = ann.get(path_of(held))
-    expect now.text_at("title") == "象牙の箸" and now.text_at("status") == "held"
+    expect statuses == [200, 200] or statuses == [409, 200]
   })
 }
 

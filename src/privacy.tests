@@ -2,8 +2,8 @@
 import server/scenarios { Reply, TestClient, anonymous }
 import server/two_worlds
 import ./helpers {
-  appeal, appoint, give_verdict, log_in, path_of, reject, restrict, rule_on, seal, sign_up, submit,
-  with_server, wording,
+  Market, appeal, appoint, give_verdict, log_in, path_of, reject, restrict, rule_on, seal, sign_up,
+  submit, with_market, with_server, wording,
 }
 
 with scenarios
@@ -56,5 +56,41 @@ test "no route tells a screener which colleague reviewed their own listing" {
     )
 
     expect won.text_at("status") == "published"
+  })
+}
+
+test "staff who sell are told no more about their own listing than any seller is" {
+  with_market(prohibited: ["象牙"], (Market { admin, screener, authenticator, ann }) => {
+    original = reject(screener, submit(ann, "象牙の印鑑", seal))
+    seller = each(authenticator, admin, appoint("ito", "screener"))
+    submitted = submit(seller, "白い印鑑", seal)
+    edited = seller.put(path_of(submitted), wording("白いハンコ", seal))
+    appealed = appeal(seller, edited, 0)
+    referred = give_verdict(screener, rule_on(screener, appealed, "denied"), "refer")
+    expect referred.text_at("flags.0.rejected_listing") == original.text_at("id")
+
+    for reply in [submitted, edited, appealed, seller.get(path_of(submitted))] {
+      expect reply.text_at("flags.0.kind") == "resemblance"
+      expect not reply.contains(original.text_at("id")) and not reply.contains("percent")
+      expect not reply.contains(referred.text_at("decisions.0.staff"))
+    }
+  })
+}
+
+test "the exceptions tell a screener no more about their own appeal than their listing does" {
+  with_market(prohibited: ["象牙"], (Market { admin, screener, ann, .. }) => {
+    original = reject(admin, submit(ann, "象牙の箸置き五個組"))
+    won = rule_on(admin, appeal(screener, submit(screener, "陶器の箸置き五個組"), 0), "upheld")
+    if each(false, true) { expect screener.delete(path_of(won)).status() == 204 }
+
+    (own, others) = (screener.get("/exceptions"), admin.get("/exceptions"))
+    expect own.text_at("items.0.title") == "陶器の箸置き五個組"
+    for secret in [
+      original.text_at("id"),
+      "percent",
+      won.text_at("closed_appeals.0.ruling.staff"),
+    ] {
+      expect others.contains(secret) and not own.contains(secret)
+    }
   })
 }

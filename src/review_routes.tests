@@ -1,8 +1,8 @@
 import tasks
-import server/scenarios { Reply, wait }
+import server/scenarios
 import ./helpers {
-  Market, appeal, appoint, find_counterfeit, give_verdict, passages, path_of, reject, restrict,
-  rule_on, seal, sign_up, submit, with_market, wording,
+  Market, WayOnSale, find_counterfeit, give_verdict, passages, path_of, put_on_sale, reject,
+  restrict, seal, sign_up, submit, with_market, wording,
 }
 
 with scenarios
@@ -120,32 +120,6 @@ test "whatever changed during its referral, a genuine item is flagged as a new c
   })
 }
 
-test "a finding of genuine waits for the rejections to catch up, but a pass or an unchanged save doesn't" {
-  with_market(
-    prohibited: ["象牙"],
-    brands: ["グッチ"],
-    (Market { admin, screener, authenticator, ann }) => {
-      // These are twelve batches, and the background job gets through one or two during a request.
-      for _ in 0..120 {
-        _ = reject(screener, submit(ann, "象牙", "😀".repeat(5_000)))
-      }
-
-      (held, stale) = (submit(ann, "象牙色の箸"), submit(ann, "グッチの財布"))
-      referred = give_verdict(screener, stale, "refer")
-      expect admin.delete("/tables/kana").status() == 204
-      early = give_verdict(authenticator, referred, "genuine")
-      expect early.status() == 503 and early.header("retry-after") == "1"
-      expect give_verdict(authenticator, stale, "genuine").text_at("error") == "stale_version"
-      expect give_verdict(screener, held, "pass").text_at("status") == "published"
-      expect ann.put(path_of(held), wording("象牙色の箸")).status() == 200
-      expect give_verdict(authenticator, referred, "genuine").status() == 503
-
-      wait(1m)
-      expect give_verdict(authenticator, referred, "genuine").text_at("status") == "published"
-    },
-  )
-}
-
 test "a screener can reject or refer someone else's published listing" {
   with_market((Market { screener, authenticator, ann, .. }) => {
     sticks = submit(ann, "加熱式スティック 1カートン")
@@ -165,24 +139,10 @@ test "a screener can reject or refer someone else's published listing" {
   })
 }
 
-type WayOnSale = clean | edited | passed | excused | found_genuine
-
-fn published(market: Market, way: WayOnSale) -> Reply {
-  Market { screener, authenticator, ann, .. } = market
-  first = submit(ann, if way is :clean { "革の長財布" } else { "グッチ風の長財布" })
-  match way {
-    :clean => first
-    :edited => ann.put(path_of(first), wording("革の長財布"))
-    :passed => give_verdict(screener, first, "pass")
-    :excused => rule_on(screener, appeal(ann, first, 0, "グッチ風"), "upheld")
-    :found_genuine => give_verdict(authenticator, give_verdict(screener, first, "refer"), "genuine")
-  }
-}
-
 test "however a listing went on sale, it can be rejected or referred, and gets no other verdict" {
   with_market(brands: ["グッチ"], market => {
     Market { screener, authenticator, ann, .. } = market
-    on_sale = published(market, each(WayOnSale.all))
+    on_sale = put_on_sale(market, each(WayOnSale.all))
     expect on_sale.text_at("status") == "published"
     for verdict in ["pass", "request_correction"] {
       expect give_verdict(screener, on_sale, verdict).text_at("error") == "wrong_status"
@@ -198,39 +158,6 @@ test "however a listing went on sale, it can be rejected or referred, and gets n
     expect ann.put(path_of(on_sale), wording("財布")).status() == 409
     expect submit(ann, on_sale.text_at("title")).contains("resemblance") == (verdict == "reject")
     expect ann.delete(path_of(on_sale)).status() == if verdict == "reject" { 204 } else { 409 }
-  })
-}
-
-test "however a listing went on sale, and whatever is restricted since, an unchanged save keeps it as it is" {
-  with_market(brands: ["グッチ"], market => {
-    Market { admin, screener, ann, .. } = market
-    on_sale = published(market, each(WayOnSale.all))
-    if on_sale.int_at("flags.size") > 0 and each(false, true) { _ = appeal(ann, on_sale, 0) }
-    if each(false, true) { _ = restrict(admin, "財布") }
-    seen = ann.get(path_of(on_sale))
-    saved = ann.put(path_of(seen), wording(seen.text_at("title")))
-    expect saved.status() == 200 and saved.body == seen.body
-    expect ann.get(path_of(seen)).body == seen.body
-
-    statuses = simulate(only: [], () => tasks.map_index(2, i => {
-      if i == 0 {
-        ann.put(path_of(seen), wording(seen.text_at("title"))).status()
-      } else {
-        give_verdict(screener, seen, "reject").status()
-      }
-    }))
-
-    expect statuses == [200, 200] or statuses == [409, 200]
-  })
-}
-
-test "a rejected listing with no flags can't be appealed, but its resemblance can if it's listed again" {
-  with_market((Market { screener, ann, .. }) => {
-    rejected = reject(screener, submit(ann, "加熱式スティック 1カートン"))
-    expect rejected.status() == 200 and appeal(ann, rejected, 0).status() == 400
-    again = appeal(ann, submit(ann, "加熱式スティック 1カートン"), 0)
-    expect rule_on(screener, again, "upheld").text_at("status") == "published"
-    expect ann.get(path_of(rejected)).text_at("status") == "rejected"
   })
 }
 
@@ -275,23 +202,5 @@ test "a rejected item is held when another seller lists it in new words" {
     expect screener.get(path_of(again)).text_at("flags.0.rejected_listing")
       == original.text_at("id")
     expect submit(bo, "文庫本", "書き込みはありません。").text_at("status") == "published"
-  })
-}
-
-test "staff who sell are told no more about their own listing than any seller is" {
-  with_market(prohibited: ["象牙"], (Market { admin, screener, authenticator, ann }) => {
-    original = reject(screener, submit(ann, "象牙の印鑑", seal))
-    seller = each(authenticator, admin, appoint("ito", "screener"))
-    submitted = submit(seller, "白い印鑑", seal)
-    edited = seller.put(path_of(submitted), wording("白いハンコ", seal))
-    appealed = appeal(seller, edited, 0)
-    referred = give_verdict(screener, rule_on(screener, appealed, "denied"), "refer")
-    expect referred.text_at("flags.0.rejected_listing") == original.text_at("id")
-
-    for reply in [submitted, edited, appealed, seller.get(path_of(submitted))] {
-      expect reply.text_at("flags.0.kind") == "resemblance"
-      expect not reply.contains(original.text_at("id")) and not reply.contains("percent")
-      expect not reply.contains(referred.text_at("decisions.0.staff"))
-    }
   })
 }

@@ -1,6 +1,7 @@
 import server/scenarios { TestClient, kill, start, wait }
 import ./helpers {
-  Market, appoint, log_in, reject, restrict, sign_up, submit, with_market, with_server, wording,
+  Market, appoint, give_verdict, log_in, path_of, reject, restrict, sign_up, submit, with_market,
+  with_server, wording,
 }
 
 with scenarios
@@ -104,6 +105,32 @@ test "terms follow the tables, and no table may erase one" {
     expect admin.put("/tables/readings", `{"replace":{"銃":"☆"}}`).text_at("error") == "erases_term"
     expect normalized(admin, "銃") == "じゆう"
   })
+}
+
+test "a finding of genuine waits for the rejections to catch up, but a pass or an unchanged save doesn't" {
+  with_market(
+    prohibited: ["象牙"],
+    brands: ["グッチ"],
+    (Market { admin, screener, authenticator, ann }) => {
+      // These are twelve batches, and the background job gets through one or two during a request.
+      for _ in 0..120 {
+        _ = reject(screener, submit(ann, "象牙", "😀".repeat(5_000)))
+      }
+
+      (held, stale) = (submit(ann, "象牙色の箸"), submit(ann, "グッチの財布"))
+      referred = give_verdict(screener, stale, "refer")
+      expect admin.delete("/tables/kana").status() == 204
+      early = give_verdict(authenticator, referred, "genuine")
+      expect early.status() == 503 and early.header("retry-after") == "1"
+      expect give_verdict(authenticator, stale, "genuine").text_at("error") == "stale_version"
+      expect give_verdict(screener, held, "pass").text_at("status") == "published"
+      expect ann.put(path_of(held), wording("象牙色の箸")).status() == 200
+      expect give_verdict(authenticator, referred, "genuine").status() == 503
+
+      wait(1m)
+      expect give_verdict(authenticator, referred, "genuine").text_at("status") == "published"
+    },
+  )
 }
 
 test "whatever fails while the tables change, no rejection is missed" {
