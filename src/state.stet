@@ -6,7 +6,7 @@ import server/private_rows { Private }
 import server/saved_state { Tx }
 import server/store
 import ./exceptions { Exception }
-import ./listing { Listing, Outcome, Status, Verdict, Wording }
+import ./listing { Appeal, Listing, Ruling, Status, Verdict, Wording }
 import ./roles { Role }
 import ./rulebook { Rulebook }
 import ./screening { screen }
@@ -79,7 +79,7 @@ pub State is saved_state.Stored {
     proved require kept_is_authorized
 
     is_undisturbed =
-      listings.all_changes(before.listings, (_, was, now) => not disturbs_published(was, now, tx))
+      listings.all_changes(before.listings, (_, was, now) => leaves_published_alone(was, now, tx))
     kept_is_undisturbed =
       tx.keeps_rule("saving a published listing unchanged changes nothing", is_undisturbed)
     proved require kept_is_undisturbed
@@ -94,13 +94,13 @@ pub State is saved_state.Stored {
     proved require kept_referral_holds
 
     rejection_holds =
-      listings.all_changes(before.listings, (_, was, now) => not escapes_rejection(was, now, tx))
+      listings.all_changes(before.listings, (_, was, now) => respects_rejection(was, now, tx))
     kept_rejection_holds =
       tx.keeps_rule("a listing stays rejected until a screener overturns that", rejection_holds)
     proved require kept_rejection_holds
 
     appeals_wait =
-      listings.all_changes(before.listings, (_, was, now) => not upholds_during_referral(was, now))
+      listings.all_changes(before.listings, (_, was, now) => waits_for_finding(was, now))
     kept_appeals_wait = tx.keeps_rule("no appeal is upheld during a referral", appeals_wait)
     proved require kept_appeals_wait
 
@@ -111,7 +111,7 @@ pub State is saved_state.Stored {
     proved require kept_appeals_are_real
 
     appeals_last =
-      listings.all_changes(before.listings, (_, was, now) => not drops_appeal(was, now, tx))
+      listings.all_changes(before.listings, (_, was, now) => respects_appeal(was, now, tx))
     kept_appeals_last =
       tx.keeps_rule("an appeal ends only by a ruling, an edit or a withdrawal", appeals_last)
     proved require kept_appeals_last
@@ -127,7 +127,7 @@ pub State is saved_state.Stored {
 
     are_on_target = book.exceptions.all_changes(before.rulebook.exceptions, (_, _, now) => {
       added = now else return true
-      not is_against_other_words(added, before.rulebook)
+      is_against_flagged_words(added, before.rulebook)
     })
       and book.rejections.all_changes(before.rulebook.rejections, (id, _, now) => {
         now is not none or book.exceptions.count_by(it => it.subject, id) == 0
@@ -139,10 +139,10 @@ pub State is saved_state.Stored {
 
     // A proof starts from any rows at all, so this says that no change is the one that forgets.
     is_remembered = listings.all_changes(before.listings, (id, _, _) => {
-      not after.has_forgotten(id) or before.has_forgotten(id)
+      after.remembers(id) or not before.remembers(id)
     })
       and book.rejections.all_changes(before.rulebook.rejections, (id, _, _) => {
-        not after.has_forgotten(id) or before.has_forgotten(id)
+        after.remembers(id) or not before.remembers(id)
       })
 
     kept_is_remembered = tx.keeps_rule("a rejected listing is remembered", is_remembered)

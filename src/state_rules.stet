@@ -10,9 +10,9 @@ fn opened(row: Private<Listing>?) -> read Listing? {
 
 fn status_of(row: Private<Listing>?) -> Status? { opened(row)?.status }
 
-fn State.has_forgotten(self, id: Str) -> Bool {
-  status_of(@listings.get(id)) is some(:rejected | :counterfeit)
-    and not @rulebook.rejections.has(id)
+// If that listing is rejected or counterfeit, it's among the rejections.
+fn State.remembers(self, id: Str) -> Bool {
+  status_of(@listings.get(id)) is not some(:rejected | :counterfeit) or @rulebook.rejections.has(id)
 }
 
 // True also if there's no such row.
@@ -50,20 +50,20 @@ fn is_open_to_seller(was: Private<Listing>?, now: Private<Listing>?) -> Bool {
     and later.closed_appeals == (opened(was)?.closed_appeals else [])
 }
 
-// Whether a seller has kept a published listing's words, and yet changed something about it other
-// than by filing an appeal.
-fn disturbs_published(was: Private<Listing>?, now: Private<Listing>?, tx: Tx) -> Bool {
-  earlier = opened(was) else return false
-  later = opened(now) else return false
+// A seller who keeps a published listing's words changes nothing about it, unless they file an
+// appeal.
+fn leaves_published_alone(was: Private<Listing>?, now: Private<Listing>?, tx: Tx) -> Bool {
+  earlier = opened(was) else return true
+  later = opened(now) else return true
   if not is_own(was, tx) or earlier.status is not :published or earlier.wording != later.wording {
-    return false
+    return true
   }
 
   if earlier.open_appeal is none and later.open_appeal is some(appeal) {
-    return later != Listing { ..earlier, open_appeal: appeal, version: later.version }
+    return later == Listing { ..earlier, open_appeal: appeal, version: later.version }
   }
 
-  later != earlier
+  later == earlier
 }
 
 // The verdict that this change records in its caller's name.
@@ -72,67 +72,70 @@ fn new_verdict(earlier: Listing, later: Listing, tx: Tx) -> Verdict? {
   if decision.staff == tx.user_id { decision.verdict } else { none }
 }
 
-// The outcome of the ruling that this change records.
-fn new_outcome(earlier: Listing, later: Listing) -> Outcome? {
-  (_, ruling) = try later.closed_appeals.get(earlier.closed_appeals.size)
-  ruling.outcome
+// The ruling that this change records, with the appeal that it's about.
+fn new_ruling(earlier: Listing, later: Listing) -> (Appeal, Ruling)? {
+  later.closed_appeals.get(earlier.closed_appeals.size)
 }
 
-// Whether this change is a screener's, and closes the open appeal by a ruling in their name.
-fn rules_on_appeal(earlier: Listing, later: Listing, tx: Tx) -> Bool {
-  (appeal, ruling) = later.closed_appeals.get(earlier.closed_appeals.size) else return false
-  is_screener(tx)
-    and (earlier.open_appeal == some(appeal) and later.open_appeal is none)
-    and ruling.staff == tx.user_id
+// That ruling, if a screener gives it in their own name, and it closes the appeal that was open.
+fn proper_ruling(earlier: Listing, later: Listing, tx: Tx) -> Ruling? {
+  (appeal, ruling) = try new_ruling(earlier, later)
+  closes_appeal = earlier.open_appeal == some(appeal) and later.open_appeal is none
+  if is_screener(tx) and ruling.staff == tx.user_id and closes_appeal { ruling } else { none }
 }
 
-fn upholds_appeal(earlier: Listing, later: Listing, tx: Tx) -> Bool {
-  rules_on_appeal(earlier, later, tx) and new_outcome(earlier, later) == some(:upheld)
+// A proper ruling that upholds the appeal.
+fn upholding(earlier: Listing, later: Listing, tx: Tx) -> Ruling? {
+  ruling = try proper_ruling(earlier, later, tx)
+  if ruling.outcome is :upheld { ruling } else { none }
 }
 
-// Whether this change upholds an appeal by a ruling that says to overturn the rejection.
-fn overturns(earlier: Listing, later: Listing, tx: Tx) -> Bool {
-  (_, ruling) = later.closed_appeals.get(earlier.closed_appeals.size) else return false
-  upholds_appeal(earlier, later, tx) and ruling.overturn
+// A rejected listing only gets another status when another screener says to overturn that.
+fn respects_rejection(was: Private<Listing>?, now: Private<Listing>?, tx: Tx) -> Bool {
+  earlier = opened(was) else return true
+  later = opened(now) else return true
+  if earlier.status is not :rejected or later.status is :rejected { return true }
+  not is_own(was, tx) and upholding(earlier, later, tx) is some(ruling) and ruling.overturn
 }
 
-// Whether a rejected listing has got any other status, without another screener saying so.
-fn escapes_rejection(was: Private<Listing>?, now: Private<Listing>?, tx: Tx) -> Bool {
-  opened(was) is some(earlier)
-    and opened(now) is some(later)
-    and (earlier.status is :rejected and later.status is not :rejected)
-    and (is_own(was, tx) or not overturns(earlier, later, tx))
-}
-
+// Anyone else changes a listing's status or flags only by upholding its appeal, or by a verdict.
 fn is_open_to_reviewer(was: Private<Listing>?, now: Private<Listing>?, tx: Tx) -> Bool {
   earlier = opened(was) else return false
   later = opened(now) else return false
-  if upholds_appeal(earlier, later, tx) {
-    cleared: Status = if earlier.status is :referred | :counterfeit {
-      :referred
-    } else if earlier.status is :rejected and not overturns(earlier, later, tx) {
-      :rejected
-    } else {
-      :published
-    }
+  if upholding(earlier, later, tx) is some(ruling) {
+    follows_upholding(earlier, later, ruling)
+  } else if new_verdict(earlier, later, tx) is some(verdict) {
+    follows_verdict(earlier, later, verdict, tx)
+  } else {
+    is_screener(tx) and later.status == earlier.status and later.flags == earlier.flags
+  }
+}
 
-    return later.status == if later.flags.is_empty() { cleared } else { earlier.status }
+fn follows_upholding(earlier: Listing, later: Listing, ruling: Ruling) -> Bool {
+  cleared: Status = if earlier.status is :referred | :counterfeit {
+    :referred
+  } else if earlier.status is :rejected and not ruling.overturn {
+    :rejected
+  } else {
+    :published
   }
 
+  later.status == if later.flags.is_empty() { cleared } else { earlier.status }
+}
+
+fn follows_verdict(earlier: Listing, later: Listing, verdict: Verdict, tx: Tx) -> Bool {
   may_screen = is_screener(tx) and earlier.status is :held | :needs_correction
   may_stop = may_screen or (is_screener(tx) and earlier.status is :published)
   may_authenticate = tx.role == Role.authenticator.rank and earlier.status is :referred
   has_only_brands = later.flags.all(flag => flag.reason is :term(found) and found.kind is :brand)
-  verdict = new_verdict(earlier, later, tx)
-  (later.flags == earlier.flags or verdict == some(:genuine)) and match verdict {
-    none => is_screener(tx) and later.status == earlier.status
-    some(:pass) => may_screen and later.status is :published
-    some(:request_correction) => may_screen and later.status is :needs_correction
-    some(:refer) => may_stop and later.status is :referred
-    some(:reject) => may_stop and later.status is :rejected
-    some(:genuine) => may_authenticate
+  (later.flags == earlier.flags or verdict is :genuine) and match verdict {
+    :pass => may_screen and later.status is :published
+    :request_correction => may_screen and later.status is :needs_correction
+    :refer => may_stop and later.status is :referred
+    :reject => may_stop and later.status is :rejected
+    :genuine => may_authenticate
       and later.status == if has_only_brands { :published } else { :held }
-    some(:counterfeit) => may_authenticate and later.status is :counterfeit
+    :counterfeit => may_authenticate and later.status is :counterfeit
   }
 }
 
@@ -156,41 +159,41 @@ fn is_appealed_fairly(was: Private<Listing>?, now: Private<Listing>?, tx: Tx) ->
   changes_only_review(was, now) and (earlier.open_appeal == some(appeal) or is_filed)
 }
 
-fn upholds_during_referral(was: Private<Listing>?, now: Private<Listing>?) -> Bool {
-  opened(was) is some(earlier)
-    and opened(now) is some(later)
-    and earlier.status is :referred
-    and new_outcome(earlier, later) == some(:upheld)
+fn waits_for_finding(was: Private<Listing>?, now: Private<Listing>?) -> Bool {
+  earlier = opened(was) else return true
+  later = opened(now) else return true
+  (_, ruling) = new_ruling(earlier, later) else return true
+  earlier.status is not :referred or ruling.outcome is :denied
 }
 
-// Whether an open appeal has gone with no ruling, and its seller hasn't edited or withdrawn the
-// listing. An edit may keep the same words, so it's known by the fresh status that it leaves.
-fn drops_appeal(was: Private<Listing>?, now: Private<Listing>?, tx: Tx) -> Bool {
-  earlier = opened(was) else return false
-  if earlier.open_appeal is none or earlier.open_appeal == opened(now)?.open_appeal { return false }
+// An open appeal stays, unless it's ruled on, or its seller edits or withdraws the listing. An edit
+// may keep the same words, so it's known by the fresh status that it leaves.
+fn respects_appeal(was: Private<Listing>?, now: Private<Listing>?, tx: Tx) -> Bool {
+  earlier = opened(was) else return true
+  if earlier.open_appeal is none or earlier.open_appeal == opened(now)?.open_appeal { return true }
   may_withdraw = is_own(was, tx) and earlier.status is not :referred
-  later = opened(now) else return not may_withdraw
+  later = opened(now) else return may_withdraw
   may_edit = is_own(was, tx) and earlier.status is :published | :held | :needs_correction
   is_edited = may_edit and later.status == if later.flags.is_empty() { :published } else { :held }
-  not is_edited and not rules_on_appeal(earlier, later, tx)
+  is_edited or proper_ruling(earlier, later, tx) is not none
 }
 
 // `was` and `now` are the listing that the exception names.
 fn was_won(exception: Exception, was: Private<Listing>?, now: Private<Listing>?, tx: Tx) -> Bool {
   opened(was) is some(earlier)
     and opened(now) is some(later)
-    and upholds_appeal(earlier, later, tx)
+    and upholding(earlier, later, tx) is not none
     and not is_own(was, tx)
     and was_asked_for(exception, earlier)
     and exception.seller == was?.owner
 }
 
-// Whether it would excuse a likeness to any words but those that its flag was about.
-fn is_against_other_words(exception: Exception, book: Rulebook) -> Bool {
-  :resemblance(likeness) = exception.reason else return false
-  rejection = book.rejections.get(likeness.listing) else return true
-  digest = likeness.digest else return not rejection.predates_digests
-  digest != rejection.wording.digest()
+// If it excuses a likeness, that's to the very words that its flag was about.
+fn is_against_flagged_words(exception: Exception, book: Rulebook) -> Bool {
+  :resemblance(likeness) = exception.reason else return true
+  rejection = book.rejections.get(likeness.listing) else return false
+  digest = likeness.digest else return rejection.predates_digests
+  digest == rejection.wording.digest()
 }
 
 // A rejection takes its words from a rejected listing, and stands until that's cleared. That
