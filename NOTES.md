@@ -4,6 +4,8 @@
 None.
 
 ## Rules that must always hold
+`State.rules` in src/state.stet has the same four groups, and cites these numbers.
+
 ### Screening
 1. Every flagged passage points to the exact characters that I typed.
 2. Spellings that normalize alike get the same screening result.

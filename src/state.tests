@@ -2,7 +2,7 @@
 // would notice if a rule were weakened or removed.
 import ./exceptions { Scope }
 import ./flags { Flag, Likeness, Reason, TermFound }
-import ./listing { Decision, Outcome, Phrase }
+import ./listing { Decision, Outcome, Phrase, Wording }
 import ./terms { TermKind }
 
 // Returns whether the rules let `user_id` make this edit to `before`.
