@@ -1,5 +1,5 @@
-// These tests break each rule in `State.rules` on purpose. The routes never do, so nothing else
-// would notice if a rule were weakened or removed.
+// These tests break each rule in `State.rules` on purpose, in the same order. The routes never do,
+// so nothing else would notice if a rule were weakened or removed.
 import ./exceptions { Scope }
 import ./flags { Flag, Likeness, Reason, TermFound }
 import ./listing { Decision, Outcome, Phrase, Wording }
@@ -17,6 +17,10 @@ fn book() -> Listing { Listing(Wording { title: "本" }, [], Moment.epoch()) }
 
 fn ivory(kind: TermKind = :prohibited) -> Reason {
   :term(TermFound { id: "ivory", text: "象牙", kind })
+}
+
+fn tobacco() -> Reason {
+  :term(TermFound { id: "tobacco", text: "タバコ", kind: :prohibited })
 }
 
 fn flagged(status: Status, title: Str = "象牙", kind: TermKind = :prohibited) -> Listing {
@@ -39,6 +43,23 @@ fn decided(
   Private("ann", Listing { ..flagged(status, kind: kind), decisions: [decision] })
 }
 
+fn appealed(phrase: Phrase?, reason: Reason = ivory(), title: Str = "象牙") -> Listing {
+  appeal = Appeal { reason, phrase, statement: "", at: Moment.epoch() }
+  Listing { ..flagged(:held, title), open_appeal: appeal }
+}
+
+// The listing with its open appeal closed, and nothing else changed.
+fn after_ruling(
+  appealed: Listing,
+  staff: Str,
+  outcome: Outcome,
+  overturn: Bool = false,
+) -> Listing {
+  appeal = appealed.open_appeal else panic("it has no appeal")
+  ruling = Ruling { outcome, note: "", staff, at: Moment.epoch(), overturn }
+  Listing { ..appealed, open_appeal: none, closed_appeals: [(appeal, ruling)] }
+}
+
 fn may_change(user_id: Str, role: Role, was: Private<Listing>?, now: Private<Listing>?) -> Bool {
   var before = State {}
   if was is some(stored) { before.listings.put("1", stored) }
@@ -47,22 +68,62 @@ fn may_change(user_id: Str, role: Role, was: Private<Listing>?, now: Private<Lis
   })
 }
 
-test "only its seller writes or removes a listing" {
-  (was, now) = each<(Private<Listing>?, Private<Listing>?)>(
-    (none, some(row(:held))),
-    (some(row(:held)), some(row(:held, "本象牙"))),
-    (some(row(:held)), none),
+// Screening
+
+test "a rejected listing is remembered" {
+  status = each(Status.rejected, Status.counterfeit)
+  expect not may_change("sato", :screener, row(:held), row(status))
+  expect not may_change("sato", :screener, row(:held), decided("sato", :reject, :rejected))
+  expect not may_change(
+    "abe",
+    :authenticator,
+    row(:referred),
+    decided("abe", :counterfeit, :counterfeit),
   )
-  expect may_change("ann", :seller, was, now) and not may_change("bo", :admin, was, now)
-  expect not may_change(each("ann", "bo"), :seller, row(:held), row(:held, owner: "bo"))
+
+  var before = State {}
+  before.rulebook.start_with([], Moment.epoch())
+  before.save_reviewed("1", "ann", Listing { ..book(), status })
+  expect not is_allowed(before, "sato", :admin, state => state.rulebook.lift_rejection("1"))
 }
 
-test "only its seller withdraws a listing, with any appeal, and not while it's referred" {
-  (user, role, status) = (each("ann", "bo"), each(Role.all), each(Status.all))
-  was = Listing { ..each(flagged(status), appealed("象牙色")), status }
-  expect may_change(user, role, Private("ann", was), none)
-    == (user == "ann" and status is not :referred)
+test "a rejection keeps its listing's words, and stands while an authenticator looks again" {
+  var before = State {}
+  before.rulebook.start_with([], Moment.epoch())
+  before.save_reviewed("1", "ann", flagged(:counterfeit))
+  before.save_reviewed("1", "ann", flagged(each(Status.counterfeit, Status.referred)))
+  before.save_reviewed("2", "ann", book())
+  for id in ["1", "2", "3"] {
+    expect not is_allowed(
+      before,
+      "sato",
+      :admin,
+      state => state.rulebook.add_rejection(id, book().wording),
+    )
+  }
+
+  expect not is_allowed(before, "sato", :admin, state => state.rulebook.lift_rejection("1"))
 }
+
+test "a rejection can't be lifted or reworded as its listing is withdrawn, or afterwards" {
+  var before = State {}
+  before.rulebook.start_with([], Moment.epoch())
+  before.save_reviewed("1", "ann", flagged(each(Status.rejected, Status.counterfeit)))
+  role = each(Role.all)
+  expect is_allowed(before, "ann", role, state => state.listings.remove("1"))
+  expect not is_allowed(before, "ann", role, state => {
+    state.listings.remove("1")
+    state.rulebook.lift_rejection("1")
+  })
+
+  before.listings.remove("1")
+  expect not is_allowed(before, "ann", role, state => state.rulebook.lift_rejection("1"))
+  expect not is_allowed(before, "ann", role, state => {
+    state.rulebook.add_rejection("1", book().wording)
+  })
+}
+
+// Review
 
 test "flagged words are published only by other staff" {
   expect may_change("sato", :screener, row(:held), decided("sato", :pass, :published))
@@ -73,28 +134,15 @@ test "flagged words are published only by other staff" {
   expect not may_change("ann", :seller, row(:published), row(:published, "本象牙"))
 }
 
-test "only an authenticator settles a referral" {
-  expect may_change("abe", :authenticator, row(:referred), decided("abe", :genuine, :held))
-  expect not may_change("sato", :screener, row(:referred), decided("sato", :genuine, :held))
-  expect not may_change("sato", each(Role.screener, Role.admin), row(:referred), row(:published))
-  expect not may_change("ann", :seller, row(:referred), none)
-}
-
-test "an authenticator only publishes a referred listing, whose flags are all brands" {
-  status =
-    each(Status.held, Status.needs_correction, Status.referred, Status.rejected, Status.counterfeit)
-  (verdict, kind) = (each(Verdict.pass, Verdict.genuine), each(TermKind.all))
-  was = Private("ann", flagged(status, kind: kind))
-  expect may_change("abe", :authenticator, was, decided("abe", verdict, :published, kind))
-    == (status is :referred and verdict is :genuine and kind is :brand)
-}
-
-test "a finding of genuine is the only verdict that changes the flags, and goes by the new ones" {
-  brand = Private("ann", flagged(:referred, kind: :brand))
-  expect may_change("abe", :authenticator, brand, decided("abe", :genuine, :held))
-  expect not may_change("abe", :authenticator, brand, decided("abe", :genuine, :published))
-  expect not may_change("sato", :screener, row(:held), decided("sato", :pass, :published, :brand))
-  expect not may_change("sato", :screener, row(:held), decided("sato", :refer, :referred, :brand))
+test "whatever their role, a seller decides nothing, and can't escape a referral or a rejection" {
+  role = each(Role.all)
+  expect not may_change("ann", role, row(:held), row(:referred))
+  expect not may_change("ann", role, row(:held), decided("ann", :genuine, :held))
+  for status in [Status.referred, :rejected, :counterfeit] {
+    expect may_change("ann", role, row(status), none) == (status is not :referred)
+    expect not may_change("ann", role, row(status), row(:held))
+    expect not may_change("ann", role, row(status), Private("ann", book()))
+  }
 }
 
 test "a screener only publishes by a pass in their own name, and never a rejected listing" {
@@ -122,45 +170,35 @@ test "only another screener takes down a published listing, and only by referrin
   expect allowed == (staff == "sato" and role is :screener | :admin and is_stopped)
 }
 
-test "whatever their role, a seller decides nothing, and can't escape a referral or a rejection" {
-  role = each(Role.all)
-  expect not may_change("ann", role, row(:held), row(:referred))
-  expect not may_change("ann", role, row(:held), decided("ann", :genuine, :held))
-  for status in [Status.referred, :rejected, :counterfeit] {
-    expect may_change("ann", role, row(status), none) == (status is not :referred)
-    expect not may_change("ann", role, row(status), row(:held))
-    expect not may_change("ann", role, row(status), Private("ann", book()))
-  }
+test "an authenticator only publishes a referred listing, whose flags are all brands" {
+  status =
+    each(Status.held, Status.needs_correction, Status.referred, Status.rejected, Status.counterfeit)
+  (verdict, kind) = (each(Verdict.pass, Verdict.genuine), each(TermKind.all))
+  was = Private("ann", flagged(status, kind: kind))
+  expect may_change("abe", :authenticator, was, decided("abe", verdict, :published, kind))
+    == (status is :referred and verdict is :genuine and kind is :brand)
 }
 
-fn appealed(phrase: Phrase?, reason: Reason = ivory(), title: Str = "象牙") -> Listing {
-  appeal = Appeal { reason, phrase, statement: "", at: Moment.epoch() }
-  Listing { ..flagged(:held, title), open_appeal: appeal }
+test "a finding of genuine is the only verdict that changes the flags, and goes by the new ones" {
+  brand = Private("ann", flagged(:referred, kind: :brand))
+  expect may_change("abe", :authenticator, brand, decided("abe", :genuine, :held))
+  expect not may_change("abe", :authenticator, brand, decided("abe", :genuine, :published))
+  expect not may_change("sato", :screener, row(:held), decided("sato", :pass, :published, :brand))
+  expect not may_change("sato", :screener, row(:held), decided("sato", :refer, :referred, :brand))
 }
 
-fn tobacco() -> Reason {
-  :term(TermFound { id: "tobacco", text: "タバコ", kind: :prohibited })
+test "only an authenticator settles a referral" {
+  expect may_change("abe", :authenticator, row(:referred), decided("abe", :genuine, :held))
+  expect not may_change("sato", :screener, row(:referred), decided("sato", :genuine, :held))
+  expect not may_change("sato", each(Role.screener, Role.admin), row(:referred), row(:published))
+  expect not may_change("ann", :seller, row(:referred), none)
 }
 
-test "an appeal is its seller's, about one of its flags, and can't be altered" {
-  open = Private("ann", appealed("象牙色"))
-  expect may_change("ann", :seller, row(:held), open)
-  expect not may_change("sato", :screener, row(:held), open)
-  expect not may_change("ann", :seller, row(:held), Private("ann", appealed(none, tobacco())))
-  expect not may_change("ann", :seller, open, Private("ann", appealed("象牙色", title: "本象牙")))
-  expect not may_change(each("ann", "sato"), :screener, open, Private("ann", appealed("象牙の")))
-}
-
-// The listing with its open appeal closed, and nothing else changed.
-fn after_ruling(
-  appealed: Listing,
-  staff: Str,
-  outcome: Outcome,
-  overturn: Bool = false,
-) -> Listing {
-  appeal = appealed.open_appeal else panic("it has no appeal")
-  ruling = Ruling { outcome, note: "", staff, at: Moment.epoch(), overturn }
-  Listing { ..appealed, open_appeal: none, closed_appeals: [(appeal, ruling)] }
+test "no appeal is upheld during a referral" {
+  (was, outcome) = (Listing { ..appealed("象牙色"), status: each(Status.all) }, each(Outcome.all))
+  now = after_ruling(was, "sato", outcome)
+  expect may_change("sato", :screener, Private("ann", was), Private("ann", now))
+    == (was.status is not :referred or outcome is :denied)
 }
 
 test "a listing stays rejected until another screener upholds an appeal, and says to overturn that" {
@@ -172,12 +210,7 @@ test "a listing stays rejected until another screener upholds an appeal, and say
     == (staff == "sato" and outcome is :upheld and overturn and status is :published)
 }
 
-test "no appeal is upheld during a referral" {
-  (was, outcome) = (Listing { ..appealed("象牙色"), status: each(Status.all) }, each(Outcome.all))
-  now = after_ruling(was, "sato", outcome)
-  expect may_change("sato", :screener, Private("ann", was), Private("ann", now))
-    == (was.status is not :referred or outcome is :denied)
-}
+// Appeals
 
 test "no verdict, or anything else that staff do, drops an appeal without a ruling" {
   (role, status) = (each(Role.screener, Role.admin, Role.authenticator), each(Status.all))
@@ -222,23 +255,13 @@ test "a seller only ends their appeal by editing or withdrawing the listing" {
   }
 }
 
-test "a seller who keeps a published listing's words changes nothing, unless they file an appeal" {
-  (plain, open) = (flagged(:published), Listing { ..appealed("象牙色"), status: :published })
-  expect may_change(
-    "ann",
-    :seller,
-    Private("ann", plain),
-    Private("ann", Listing { ..open, version: 2 }),
-  )
-  was = each(plain, open)
-  for now in [
-    Listing { ..was, version: 2 },
-    Listing { ..was, flags: [] },
-    Listing { ..was, status: :held },
-    flagged(:held),
-  ] {
-    expect not may_change("ann", :seller, Private("ann", was), Private("ann", now))
-  }
+test "an appeal is its seller's, about one of its flags, and can't be altered" {
+  open = Private("ann", appealed("象牙色"))
+  expect may_change("ann", :seller, row(:held), open)
+  expect not may_change("sato", :screener, row(:held), open)
+  expect not may_change("ann", :seller, row(:held), Private("ann", appealed(none, tobacco())))
+  expect not may_change("ann", :seller, open, Private("ann", appealed("象牙色", title: "本象牙")))
+  expect not may_change(each("ann", "sato"), :screener, open, Private("ann", appealed("象牙の")))
 }
 
 // A ruling on Ann's appeal, and the exception that's granted with it. The defaults are a fair one.
@@ -308,57 +331,42 @@ test "an exception is against the rejected words that were flagged" {
   expect allowed == (digest == some(forgery.digest()))
 }
 
-test "a rejected listing is remembered" {
-  status = each(Status.rejected, Status.counterfeit)
-  expect not may_change("sato", :screener, row(:held), row(status))
-  expect not may_change("sato", :screener, row(:held), decided("sato", :reject, :rejected))
-  expect not may_change(
-    "abe",
-    :authenticator,
-    row(:referred),
-    decided("abe", :counterfeit, :counterfeit),
+// Selling
+
+test "only its seller writes or removes a listing" {
+  (was, now) = each<(Private<Listing>?, Private<Listing>?)>(
+    (none, some(row(:held))),
+    (some(row(:held)), some(row(:held, "本象牙"))),
+    (some(row(:held)), none),
   )
-
-  var before = State {}
-  before.rulebook.start_with([], Moment.epoch())
-  before.save_reviewed("1", "ann", Listing { ..book(), status })
-  expect not is_allowed(before, "sato", :admin, state => state.rulebook.lift_rejection("1"))
+  expect may_change("ann", :seller, was, now) and not may_change("bo", :admin, was, now)
+  expect not may_change(each("ann", "bo"), :seller, row(:held), row(:held, owner: "bo"))
 }
 
-test "a rejection keeps its listing's words, and stands while an authenticator looks again" {
-  var before = State {}
-  before.rulebook.start_with([], Moment.epoch())
-  before.save_reviewed("1", "ann", flagged(:counterfeit))
-  before.save_reviewed("1", "ann", flagged(each(Status.counterfeit, Status.referred)))
-  before.save_reviewed("2", "ann", book())
-  for id in ["1", "2", "3"] {
-    expect not is_allowed(
-      before,
-      "sato",
-      :admin,
-      state => state.rulebook.add_rejection(id, book().wording),
-    )
+test "only its seller withdraws a listing, with any appeal, and not while it's referred" {
+  (user, role, status) = (each("ann", "bo"), each(Role.all), each(Status.all))
+  was = Listing { ..each(flagged(status), appealed("象牙色")), status }
+  expect may_change(user, role, Private("ann", was), none)
+    == (user == "ann" and status is not :referred)
+}
+
+test "a seller who keeps a published listing's words changes nothing, unless they file an appeal" {
+  (plain, open) = (flagged(:published), Listing { ..appealed("象牙色"), status: :published })
+  expect may_change(
+    "ann",
+    :seller,
+    Private("ann", plain),
+    Private("ann", Listing { ..open, version: 2 }),
+  )
+  was = each(plain, open)
+  for now in [
+    Listing { ..was, version: 2 },
+    Listing { ..was, flags: [] },
+    Listing { ..was, status: :held },
+    flagged(:held),
+  ] {
+    expect not may_change("ann", :seller, Private("ann", was), Private("ann", now))
   }
-
-  expect not is_allowed(before, "sato", :admin, state => state.rulebook.lift_rejection("1"))
-}
-
-test "a rejection can't be lifted or reworded as its listing is withdrawn, or afterwards" {
-  var before = State {}
-  before.rulebook.start_with([], Moment.epoch())
-  before.save_reviewed("1", "ann", flagged(each(Status.rejected, Status.counterfeit)))
-  role = each(Role.all)
-  expect is_allowed(before, "ann", role, state => state.listings.remove("1"))
-  expect not is_allowed(before, "ann", role, state => {
-    state.listings.remove("1")
-    state.rulebook.lift_rejection("1")
-  })
-
-  before.listings.remove("1")
-  expect not is_allowed(before, "ann", role, state => state.rulebook.lift_rejection("1"))
-  expect not is_allowed(before, "ann", role, state => {
-    state.rulebook.add_rejection("1", book().wording)
-  })
 }
 
 test "a seller has at most 5,000 listings" {
