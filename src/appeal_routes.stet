@@ -1,16 +1,12 @@
 // The routes for appealing a flag, ruling on appeals, and managing the exceptions that they win.
-import json { Json }
 import server/http { Created, Reply, Request, Response, SignedIn, Staff }
 import server/verbs { Verbs }
 import ./access
-import ./exceptions { Exception, Scope }
-import ./flags { Reason }
-import ./listing { Appeal, Note, Outcome, Phrase, Ruling, Wording }
 import ./pages { Page, Wanted }
-import ./screening { screen }
+import ./reviewing { NewRuling }
 import ./selling { NewAppeal }
 import ./state { database }
-import ./views { ExceptionView, Summary, exception_view, summary, view }
+import ./views { ExceptionView, Summary, exception_view, summary }
 
 // Upholding goes through a flag's exceptions twice, to look for a repeat and then to screen. So
 // whatever was screened in a change's usual second needs up to two, and some to spare.
@@ -45,44 +41,10 @@ fn list_appealed(staff: Staff<Text>, request: Request, wanted: Wanted) -> Page<S
   })
 }
 
-data NewRuling is Json { version: Int, outcome: Outcome, note: Note = "", overturn: Bool = false }
-
 fn rule(staff: Staff<Text>, request: Request, id: Str, new: NewRuling) -> Response {
   database.write(request, staff, (state, tx) => {
     viewer = access.writer_for(tx)
-    (seller, found) = access.find_to_review(state, viewer, id, :screen)
-    var ruled = copy found
-    ruling = Ruling {
-      outcome: new.outcome,
-      note: new.note,
-      staff: viewer.id,
-      at: tx.now,
-      overturn: new.overturn,
-    }
-
-    appeal = ruled.close_appeal(new.version, ruling)
-    if new.outcome is :upheld {
-      scope: Scope = if appeal.phrase is some(phrase) {
-        :phrase(phrase)
-      } else {
-        :wording(ruled.wording)
-      }
-
-      exception = Exception {
-        reason: appeal.reason,
-        scope,
-        listing: id,
-        staff: viewer.id,
-        at: tx.now,
-        seller,
-      }
-
-      state.rulebook.grant(tx.new_id(), exception)
-      ruled.rescreen(screen(state.rulebook, ruled.wording, own_id: id), new.overturn)
-    }
-
-    state.save_reviewed(id, seller, ruled)
-    http.json_of(200, view(viewer, id, seller, ruled))
+    http.json_of(200, reviewing.rule(edit state, viewer, id, new, edit tx))
   })
 }
 

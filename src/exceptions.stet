@@ -1,6 +1,6 @@
 // What a successful appeal excuses from then on.
 import ./flags { Reason }
-import ./listing { Phrase, Wording }
+import ./listing { Appeal, Phrase, Wording }
 import ./spelling { Normalizer, Span, is_voicing_mark }
 import ./terms { Word, occurrences, occurs_at }
 
@@ -16,6 +16,11 @@ pub data Exception {
   staff: Text,
   at: Moment,
   seller: Text? = none,  // The listing may be withdrawn. Only older rows have none.
+}
+
+// `wording` is that of the appealed listing.
+pub fn scope_asked_for(appeal: Appeal, wording: Wording) -> Scope {
+  if appeal.phrase is some(phrase) { :phrase(phrase) } else { :wording(wording) }
 }
 
 pub spec fn Scope.names_wording(

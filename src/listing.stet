@@ -106,6 +106,8 @@ pub fn Listing.reword(edit self, take wording: Wording, take flags: List<Flag>) 
 
 // Whoever acts on a listing says which version they read, so that nobody passes unseen words.
 pub fn Listing.check_version(self, seen: Int) {
+  claim fails == (seen != @version)
+
   if seen != @version {
     fail error.conflict("the listing has changed since you read it", code: "stale_version")
   }
@@ -126,12 +128,9 @@ table status_after(status: Status, verdict: Verdict, has_only_brands: Bool) -> S
   _                          | _                   | _     => none
 }
 
-pub fn Listing.decide(edit self, seen: Int, take decision: Decision) {
+pub fn Listing.decide(edit self, take decision: Decision) {
   claim if fails { self == old self }
-  claim if succeeds {
-    seen == old @version and @version > seen and @wording == old @wording
-  }
-
+  claim if succeeds { @version > old @version and @wording == old @wording }
   claim if succeeds and old @status == :referred { decision.verdict.duty is :authenticate }
   claim if succeeds and @status is :published {
     decision.verdict is :pass
@@ -139,18 +138,24 @@ pub fn Listing.decide(edit self, seen: Int, take decision: Decision) {
   }
 
   // Whatever is on sale, or that its seller could still put on sale, can be stopped.
-  claim if seen == old @version
-      and (old @status).is_editable
-      and decision.verdict is :refer | :reject {
+  claim if (old @status).is_editable and decision.verdict is :refer | :reject {
     succeeds and @status is :referred | :rejected
   }
 
-  @check_version(seen)
   @status = status_after(@status, decision.verdict, @flags.all(flag => flag.is_brand()))
     else fail wrong_status(@status)
 
   @decisions.push(decision)
   @version += 1
+}
+
+// A finding of genuine goes by a fresh screening, since the rulebook may have changed during the
+// referral.
+pub fn Listing.find_genuine(edit self, take decision: Decision, take flags: List<Flag>) {
+  require decision.verdict is :genuine
+
+  @flags = flags
+  @decide(decision)
 }
 
 pub fn Listing.appeal(edit self, take appeal: Appeal) {
@@ -164,8 +169,7 @@ pub fn Listing.appeal(edit self, take appeal: Appeal) {
 
 // Returns the appeal that was ruled on. None is upheld during a referral, since its exception would
 // let a copy past the authenticator.
-pub fn Listing.close_appeal(edit self, seen: Int, take ruling: Ruling) -> Appeal {
-  @check_version(seen)
+pub fn Listing.close_appeal(edit self, take ruling: Ruling) -> Appeal {
   closed =
     copy @open_appeal else fail error.conflict("the listing has no open appeal", code: "no_appeal")
 

@@ -219,7 +219,7 @@ test "no verdict, or anything else that staff do, drops an appeal without a ruli
   before.save_reviewed("1", "ann", open)
   given = each([none] + Verdict.all.map(verdict => some(verdict)))
   if given is some(verdict) {
-    open.decide(1, Decision { verdict, note: "", staff: "sato", at: Moment.epoch() }) catch _ {
+    open.decide(Decision { verdict, note: "", staff: "sato", at: Moment.epoch() }) catch _ {
       return
     }
   } else {
@@ -284,7 +284,7 @@ fn may_grant(grant: Grant) -> Bool {
   _ = before.rulebook.add_term("tobacco", "タバコ", :prohibited)
   before.listings.put("1", Private("ann", ruled))
   if outcome is some(given) {
-    _ = ruled.close_appeal(1, Ruling { outcome: given, note: "", staff, at })
+    _ = ruled.close_appeal(Ruling { outcome: given, note: "", staff, at })
   }
 
   is_allowed(before, staff, role, state => {
