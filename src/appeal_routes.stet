@@ -6,7 +6,7 @@ import ./pages { Page, Wanted }
 import ./reviewing { NewRuling }
 import ./selling { NewAppeal }
 import ./state { database }
-import ./views { ExceptionView, Summary, exception_view, summary }
+import ./views { ExceptionView, Summary, exception_view, summaries }
 
 // Upholding goes through a flag's exceptions twice, to look for a repeat and then to screen. So
 // whatever was screened in a change's usual second needs up to two, and some to spare.
@@ -34,10 +34,7 @@ fn list_appealed(staff: Staff<Text>, request: Request, wanted: Wanted) -> Page<S
   database.read(request, state => {
     viewer = access.viewer_for(http.caller_of_staff(staff))
     viewer.permit(:screen)
-    rows = state.listings.all_by(it => it.appealed_at)
-    Page(rows.page(wanted.from, wanted.limit, (id, stored) => {
-      summary(id, try access.read_listing(viewer, stored))
-    }))
+    summaries(viewer, state.listings.all_by(it => it.appealed_at), wanted)
   })
 }
 

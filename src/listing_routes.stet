@@ -7,7 +7,7 @@ import ./listing { Description, Listing, Title, Wording }
 import ./pages { Page, Wanted }
 import ./selling
 import ./state { database }
-import ./views { ListingView, Summary, summary, view }
+import ./views { ListingView, Summary, summaries }
 
 pub fn add_routes(edit router: http.Router<Text>) {
   router.write("POST /listings", create)
@@ -32,10 +32,7 @@ fn create(caller: SignedIn<Text>, request: Request, draft: Draft) -> Response {
 fn list(caller: SignedIn<Text>, request: Request, wanted: Wanted) -> Page<Summary> {
   database.read(request, state => {
     viewer = access.viewer_for(caller)
-    rows = state.listings.all_with_key(it => it.seller, viewer.id)
-    Page(rows.page(wanted.from, wanted.limit, (id, stored) => {
-      summary(id, try access.read_listing(viewer, stored))
-    }))
+    summaries(viewer, state.listings.all_with_key(it => it.seller, viewer.id), wanted)
   })
 }
 

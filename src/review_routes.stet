@@ -8,7 +8,7 @@ import ./listing { Status }
 import ./pages { Page, Wanted }
 import ./reviewing { NewDecision }
 import ./state { database }
-import ./views { Summary, summary }
+import ./views { Summary, summaries }
 
 pub fn add_routes(edit router: http.Router<Text>) {
   router.read("GET /queues/:status", list_queue)
@@ -19,10 +19,7 @@ fn list_queue(staff: Staff<Text>, request: Request, status: Str, wanted: Wanted)
   database.read(request, state => {
     viewer = access.viewer_for(http.caller_of_staff(staff))
     viewer.permit_queue(error.found(Status.from_name(status)))
-    rows = state.listings.all_with_key(it => it.status, status)
-    Page(rows.page(wanted.from, wanted.limit, (id, stored) => {
-      summary(id, try access.read_listing(viewer, stored))
-    }))
+    summaries(viewer, state.listings.all_with_key(it => it.status, status), wanted)
   })
 }
 

@@ -3,17 +3,33 @@ part views_claims
 
 import format { Flat }
 import json { Json }
+import server/private_rows { Private }
+import server/store
 import ./access { Audience, Viewer }
 import ./exceptions { Exception }
 import ./flags { Flag, Likeness, Reason }
 import ./listing { Appeal, Decision, Listing, Outcome, Ruling, Status, Verdict }
+import ./pages { Page, Wanted }
 import ./spelling { Span, text_of }
 import ./terms { TermKind }
 
 pub data Summary is Json { id: Text, title: Text, status: Status, submitted_at: Moment }
 
-pub fn summary(id: Str, shown: Listing) -> Summary {
+fn summary(id: Str, shown: Listing) -> Summary {
   Summary { id, title: shown.wording.title, status: shown.status, submitted_at: shown.submitted_at }
+}
+
+// One page of the listings in `rows`, without those that the viewer may not see.
+pub fn summaries<Order: store.Order<Text, Private<Listing>, store.InMemory>>(
+  viewer: Viewer,
+  take rows: store.Iter<Text, Private<Listing>, store.InMemory, Order>,
+  wanted: Wanted,
+) -> Page<Summary> {
+  require not rows.has_started
+
+  Page(rows.page(wanted.from, wanted.limit, (id, stored) => {
+    summary(id, try access.read_listing(viewer, stored))
+  }))
 }
 
 // Other modules can't build or edit one, so a route can only send what `view` made.
