@@ -19,6 +19,10 @@ pub fn viewer_for(caller: http.SignedIn<Text>) -> Viewer {
   Viewer { id: caller.id, role: role_of(caller.role) }
 }
 
+pub fn viewer_for_staff(staff: http.Staff<Text>) -> Viewer {
+  viewer_for(http.caller_of_staff(staff))
+}
+
 // Who a change is for, which a handler can't set.
 pub fn writer_for(tx: Tx) -> Viewer {
   claim result.id == tx.user_id and result.role.rank == tx.role
@@ -26,6 +30,7 @@ pub fn writer_for(tx: Tx) -> Viewer {
   Viewer { id: tx.user_id, role: role_of(tx.role) }
 }
 
+// `http.Staff` lets in every role but a seller, so a staff route also has to ask for its duty.
 pub fn Viewer.permit(self, duty: Duty) {
   if not @role.has_duty(duty) { fail error.forbidden(code: "not_allowed") }
 }
@@ -51,11 +56,6 @@ fn Viewer.may_review(self, status: Status) -> Bool {
 
 pub fn Viewer.permit_queue(self, status: Status) {
   if not @may_review(status) { fail error.forbidden(code: "not_allowed") }
-}
-
-// The same as `Viewer.permit`, for a staff route whose handler needs no Viewer.
-pub fn permit(staff: http.Staff<Text>, duty: Duty) {
-  viewer_for(http.caller_of_staff(staff)).permit(duty)
 }
 
 // Returns none if the viewer may not see this listing. Lists call this for each row.

@@ -35,7 +35,7 @@ data Appointment is Json { role: Role }
 
 // The library refuses to let one admin change another's role, or their own.
 fn set_role(staff: Staff<Text>, request: Request, id: Str, appointment: Appointment) -> Response {
-  access.permit(staff, :configure)
+  access.viewer_for_staff(staff).permit(:configure)
   database.write(request, staff, (_, tx) => {
     members.set_role(edit tx, id, appointment.role.rank, members.as_staff(staff), database)
     tx.withhold_stored_responses(id)

@@ -31,9 +31,9 @@ fn file_appeal(caller: SignedIn<Text>, request: Request, id: Str, new: NewAppeal
 
 // The listings that have an open appeal, longest waiting first.
 fn list_appealed(staff: Staff<Text>, request: Request, wanted: Wanted) -> Page<Summary> {
+  viewer = access.viewer_for_staff(staff)
+  viewer.permit(:screen)
   database.read(request, state => {
-    viewer = access.viewer_for(http.caller_of_staff(staff))
-    viewer.permit(:screen)
     summaries(viewer, state.listings.all_by(it => it.appealed_at), wanted)
   })
 }
@@ -46,9 +46,9 @@ fn rule(staff: Staff<Text>, request: Request, id: Str, new: NewRuling) -> Respon
 }
 
 fn list_exceptions(staff: Staff<Text>, request: Request, wanted: Wanted) -> Page<ExceptionView> {
-  access.permit(staff, :screen)
+  viewer = access.viewer_for_staff(staff)
+  viewer.permit(:screen)
   database.read(request, state => {
-    viewer = access.viewer_for(http.caller_of_staff(staff))
     Page(state.rulebook.exceptions.all().page(wanted.from, wanted.limit, (id, exception) => {
       exception_view(access.exception_audience(state, viewer, exception), id, exception)
     }))
@@ -56,7 +56,7 @@ fn list_exceptions(staff: Staff<Text>, request: Request, wanted: Wanted) -> Page
 }
 
 fn revoke(staff: Staff<Text>, request: Request, id: Str) -> Response {
-  access.permit(staff, :screen)
+  access.viewer_for_staff(staff).permit(:screen)
   database.write(request, staff, (state, _) => {
     state.rulebook.revoke(id)
     http.empty(204)

@@ -16,9 +16,9 @@ pub fn add_routes(edit router: http.Router<Text>) {
 }
 
 fn list_queue(staff: Staff<Text>, request: Request, status: Str, wanted: Wanted) -> Page<Summary> {
+  viewer = access.viewer_for_staff(staff)
+  viewer.permit_queue(error.found(Status.from_name(status)))
   database.read(request, state => {
-    viewer = access.viewer_for(http.caller_of_staff(staff))
-    viewer.permit_queue(error.found(Status.from_name(status)))
     summaries(viewer, state.listings.all_with_key(it => it.status, status), wanted)
   })
 }

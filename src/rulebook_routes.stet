@@ -44,12 +44,12 @@ type TableName = Text where 1 <= it.size <= 100
 data TableNames is Json { names: List<Text> }
 
 fn list_tables(staff: Staff<Text>) -> TableNames {
-  access.permit(staff, :screen)
+  access.viewer_for_staff(staff).permit(:screen)
   TableNames { names: database.state().rulebook.spelling_tables.all().keys() }
 }
 
 fn show_table(staff: Staff<Text>, name: TableName) -> SpellingTable {
-  access.permit(staff, :screen)
+  access.viewer_for_staff(staff).permit(:screen)
   error.found(database.state().rulebook.spelling_tables.get(name))
 }
 
@@ -59,7 +59,7 @@ fn put_table(
   name: TableName,
   new: SpellingTable,
 ) -> Response {
-  access.permit(staff, :configure)
+  access.viewer_for_staff(staff).permit(:configure)
   database.write(request, staff, (state, tx) => {
     state.rulebook.put_table(name, new, tx.now)
     http.empty(204)
@@ -67,7 +67,7 @@ fn put_table(
 }
 
 fn remove_table(staff: Staff<Text>, request: Request, name: TableName) -> Response {
-  access.permit(staff, :configure)
+  access.viewer_for_staff(staff).permit(:configure)
   database.write(request, staff, (state, tx) => {
     state.rulebook.remove_table(name, tx.now)
     http.empty(204)
@@ -79,7 +79,7 @@ data Normalized is Json { normalized: Text }
 
 // Lets staff try out their tables.
 fn normalize(staff: Staff<Text>, sample: Sample) -> Normalized {
-  access.permit(staff, :screen)
+  access.viewer_for_staff(staff).permit(:screen)
   normalizer = database.state().rulebook.normalizer()
   Normalized { normalized: normalizer.readable(normalizer.letters_of(sample.text)) }
 }
@@ -92,7 +92,7 @@ fn term_view(normalizer: Normalizer, id: Str, term: Term) -> TermView {
 }
 
 fn list_terms(staff: Staff<Text>, request: Request, wanted: Wanted) -> Page<TermView> {
-  access.permit(staff, :screen)
+  access.viewer_for_staff(staff).permit(:screen)
   database.read(request, state => {
     normalizer = state.rulebook.normalizer()
     rows = state.rulebook.terms.all()
@@ -101,7 +101,7 @@ fn list_terms(staff: Staff<Text>, request: Request, wanted: Wanted) -> Page<Term
 }
 
 fn add_term(staff: Staff<Text>, request: Request, new: NewTerm) -> Response {
-  access.permit(staff, :configure)
+  access.viewer_for_staff(staff).permit(:configure)
   database.write(request, staff, (state, tx) => {
     id = tx.new_id()
     term = state.rulebook.add_term(id, new.text, new.kind)
@@ -110,7 +110,7 @@ fn add_term(staff: Staff<Text>, request: Request, new: NewTerm) -> Response {
 }
 
 fn remove_term(staff: Staff<Text>, request: Request, id: Str) -> Response {
-  access.permit(staff, :configure)
+  access.viewer_for_staff(staff).permit(:configure)
   database.write(request, staff, (state, _) => {
     state.rulebook.remove_term(id)
     http.empty(204)

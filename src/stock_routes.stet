@@ -28,12 +28,12 @@ pub fn add_routes(edit router: http.Router<Text>) {
 data StockList is Json { phrases: Phrases }
 
 fn show_list(staff: Staff<Text>) -> StockList {
-  access.permit(staff, :screen)
+  access.viewer_for_staff(staff).permit(:screen)
   StockList { phrases: database.state().rulebook.stock().phrases }
 }
 
 fn put_list(staff: Staff<Text>, request: Request, body: http.Later<StockList>) -> Response {
-  access.permit(staff, :configure)
+  access.viewer_for_staff(staff).permit(:configure)
   new = body.read()
   database.write(request, staff, (state, tx) => {
     state.rulebook.put_stock_phrases(new.phrases, tx.now)
@@ -44,9 +44,9 @@ fn put_list(staff: Staff<Text>, request: Request, body: http.Later<StockList>) -
 data Suggestions is Json { items: List<Suggestion> }
 
 fn suggest(staff: Staff<Text>, request: Request) -> Suggestions {
+  viewer = access.viewer_for_staff(staff)
+  viewer.permit(:screen)
   database.read(request, state => {
-    viewer = access.viewer_for(http.caller_of_staff(staff))
-    viewer.permit(:screen)
     sources = latest_published(state, viewer)
     Suggestions {
       items: suggestions.suggest(state.rulebook.normalizer(), state.rulebook.stock(), sources),
