@@ -1,0 +1,28 @@
+// The words of the listings that were rejected or found counterfeit.
+part of rulebook
+
+// One that already stands, with these words, is left as it is.
+pub fn Rulebook.add_rejection(edit self, listing: Str, wording: Wording) {
+  claim if (old self).follows_tables() { @follows_tables() }
+
+  if @rejections.get(listing)?.wording == some(wording) { return }
+  fingerprint = fingerprint_of(@normalizer(), @stock(), wording)
+  @rejections.put(listing, Frozen.of(Rejection { wording, fingerprint, predates_digests: false }))
+}
+
+pub fn Rulebook.lift_rejection(edit self, listing: Str) {
+  claim if (old self).follows_tables() { @follows_tables() }
+  claim every key: Text {
+    @exceptions.row(key) is none or @exceptions.row(key) == (old @exceptions).row(key)
+  }
+
+  claim @exceptions.count_by(it => it.subject, listing) == 0
+
+  @rejections.remove(listing)
+  @revoke_all_to(listing)
+}
+
+pub fn fingerprint_of(normalizer: Normalizer, listed: Stock, wording: Wording) -> Fingerprint {
+  title = normalizer.letters_of(wording.title)
+  listed.fingerprint(title, normalizer.letters_of(wording.description))
+}
