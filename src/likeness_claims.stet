@@ -47,7 +47,7 @@ pub proof fn a_rejected_listing_cannot_come_back(
   again: Wording,
   own_id: Str,
 ) {
-  require book.follows_tables(), id != own_id
+  require book.is_consistent(), id != own_id
   require book.rejections.row(id) is some(rejection)
     and book.stock().strip(book.normalizer().letters_of(rejection.wording.title))
       == book.stock().strip(book.normalizer().letters_of(again.title))

@@ -2,9 +2,11 @@
 // phrases.
 part of rulebook
 
-// state.stet proves that every change keeps this true. Nothing can be screened against a new
-// rulebook, until `start_with` has merged its tables.
-pub spec fn Rulebook.follows_tables(self) -> Bool {
+// Whether the normalizer, the terms' letters, the stock phrases' automaton and the fingerprints are
+// up to date, apart from those that a Refresh has yet to reach. state.stet proves that every change
+// keeps this true. Nothing can be screened against a new rulebook, until `start_with` has merged
+// its tables.
+pub spec fn Rulebook.is_consistent(self) -> Bool {
   opaque
   normalizer = @merged.row(only) else return true
   is_merged(normalizer, @spelling_tables)
@@ -46,4 +48,4 @@ pub spec fn Rulebook.differs_only_in_exceptions(self, other: Rulebook) -> Bool {
   identical(self, Rulebook { ..other, exceptions: @exceptions })
 }
 
-pub proof fn a_new_rulebook_follows_its_tables() { claim Rulebook.new().follows_tables() }
+pub proof fn a_new_rulebook_is_consistent() { claim Rulebook.new().is_consistent() }

@@ -82,7 +82,7 @@ pub State is saved_state.Stored {
     // screening's claims over to what's saved, for 1 to 4, and the last is 7. Keep these lines in
     // this function, or the prover won't take the rules above to the routes either.
     if not tx.skips_proof {
-      proved require if before.rulebook.follows_tables() { after.rulebook.follows_tables() }
+      proved require if before.rulebook.is_consistent() { after.rulebook.is_consistent() }
       proved require every id: Text {
         is_screened(before.rulebook, id, before.listings.row(id), after.listings.row(id))
       }

@@ -20,7 +20,7 @@ pub fn Rulebook.exceptions_to(self, subject: Str) -> List<Exception> {
 // One that's already granted isn't added again, so revoking it once is enough. Nor is one whose
 // term or rejection has gone since it was flagged.
 pub fn Rulebook.grant(edit self, id: Str, take exception: Exception) {
-  claim if (old self).follows_tables() { @follows_tables() }
+  claim if (old self).is_consistent() { @is_consistent() }
   claim @differs_only_in_exceptions(old self)
   claim if not (old self).still_has(exception.reason) { identical(self, old self) }
   claim every key: Text {
@@ -51,7 +51,7 @@ fn Rulebook.still_has(self, reason: Reason) -> Bool {
 }
 
 pub fn Rulebook.revoke(edit self, id: Str) {
-  claim if (old self).follows_tables() { @follows_tables() }
+  claim if (old self).is_consistent() { @is_consistent() }
 
   if not @exceptions.has(id) { fail error.not_found() }
   @exceptions.remove(id)

@@ -15,7 +15,7 @@ pub fn Rulebook.check_refreshed(self) {
 
 // The background job's step.
 pub fn Rulebook.continue_refresh(edit self) {
-  claim if (old self).follows_tables() { @follows_tables() }
+  claim if (old self).is_consistent() { @is_consistent() }
 
   refresh = @refresh.get(only) else panic("the job only runs when a refresh is due")
   @refresh_after(refresh.after, refresh.due + 1ms)

@@ -3,7 +3,7 @@ part of rulebook
 
 // One that already stands, with these words, is left as it is.
 pub fn Rulebook.add_rejection(edit self, listing: Str, wording: Wording) {
-  claim if (old self).follows_tables() { @follows_tables() }
+  claim if (old self).is_consistent() { @is_consistent() }
 
   if @rejections.get(listing)?.wording == some(wording) { return }
   fingerprint = fingerprint_of(@normalizer(), @stock(), wording)
@@ -11,7 +11,7 @@ pub fn Rulebook.add_rejection(edit self, listing: Str, wording: Wording) {
 }
 
 pub fn Rulebook.lift_rejection(edit self, listing: Str) {
-  claim if (old self).follows_tables() { @follows_tables() }
+  claim if (old self).is_consistent() { @is_consistent() }
   claim every key: Text {
     @exceptions.row(key) is none or @exceptions.row(key) == (old @exceptions).row(key)
   }

@@ -7,7 +7,7 @@ pub fn Rulebook.stock(self) -> Frozen<Stock> {
 }
 
 pub fn Rulebook.put_stock_phrases(edit self, phrases: Phrases, now: Moment) {
-  claim if (old self).follows_tables() { @follows_tables() }
+  claim if (old self).is_consistent() { @is_consistent() }
   claim fails == phrases.any(phrase => (old self).normalizer().letters_of(phrase).is_empty())
   claim if succeeds { @stock().phrases == phrases } else { identical(self, old self) }
 

@@ -10,7 +10,7 @@ pub fn Rulebook.normalizer(self) -> Frozen<Normalizer> {
 
 // Does nothing unless the store is new, so a starting table that staff removed stays removed.
 pub fn Rulebook.start_with(edit self, starting: [(Text, SpellingTable)], now: Moment) {
-  claim if succeeds and (old self).follows_tables() { @follows_tables() }
+  claim if succeeds and (old self).is_consistent() { @is_consistent() }
 
   if @merged.has(only) { return }
   for (name, spelling_table) in starting { @spelling_tables.put(name, spelling_table) }
@@ -30,7 +30,7 @@ pub fn Rulebook.remove_table(edit self, name: Str, now: Moment) {
 }
 
 fn Rulebook.merge_tables(edit self, now: Moment) {
-  claim if succeeds { @follows_tables() }
+  claim if succeeds { @is_consistent() }
 
   normalizer = merge_all(@spelling_tables)
   stored = @terms.all().to_list()

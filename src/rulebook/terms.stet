@@ -4,7 +4,7 @@ part of rulebook
 const max_terms = 10_000
 
 pub fn Rulebook.add_term(edit self, id: Str, text: TermText, kind: TermKind) -> Term {
-  claim if succeeds and (old self).follows_tables() { @follows_tables() }
+  claim if succeeds and (old self).is_consistent() { @is_consistent() }
 
   word = Word.of(@normalizer().letters_of(text))
   letters = error.check_field("text", word, "has only characters that the tables ignore")
@@ -22,7 +22,7 @@ pub fn Rulebook.add_term(edit self, id: Str, text: TermText, kind: TermKind) -> 
 }
 
 pub fn Rulebook.remove_term(edit self, id: Str) {
-  claim if (old self).follows_tables() { @follows_tables() }
+  claim if (old self).is_consistent() { @is_consistent() }
 
   if not @terms.has(id) { fail error.not_found() }
   @terms.remove(id)
