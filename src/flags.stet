@@ -9,8 +9,11 @@ pub data TermFound { id: Text, text: Text, kind: TermKind }
 pub type Digest = [u8; 32]
 
 // `listing` is the id of the closest rejected listing. That may be cleared, edited and rejected
-// again, so `digest` says which of its wordings this is about. Only older rows have none.
+// again, so `digest` says which of its wordings this is about.
 pub data Likeness { listing: Text, percent: Int, digest: Digest? = none }
+
+// Every new one has a digest. The default is what those that were saved earlier are read as.
+pub fn Likeness.predates_digests(self) -> Bool { @digest is none }
 
 pub type Reason = term(TermFound) | resemblance(Likeness)
 

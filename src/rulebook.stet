@@ -30,9 +30,16 @@ pub TermIndexes is store.Indexes<Text, Term> {
   fn add_keys(edit self, _id: Text, term: Term) { @opening.add(terms.opening_of(term.letters)) }
 }
 
-// `fingerprint` is that of `wording`, by the current tables and stock phrases once any Refresh is
-// over. Only older rows predate digests, so a flag that has none can't be about any other.
-pub data Rejection { wording: Wording, fingerprint: Fingerprint, predates_digests: Bool = true }
+pub data Rejection {
+  wording: Wording,
+
+  // That of `wording`, by the current tables and stock phrases once any Refresh is over.
+  fingerprint: Fingerprint,
+
+  // Whether it was made before flags had digests (see `is_named_by`). The default is what the rows
+  // from that time are read as, so it has to be true. `add_rejection` saves false in every new one.
+  predates_digests: Bool = true,
+}
 
 // The tables or the stock phrases have changed, and the rejections after this id still have their
 // old fingerprints.

@@ -39,14 +39,8 @@ pub fn Rulebook.grant(edit self, id: Str, take exception: Exception) {
 fn Rulebook.still_has(self, reason: Reason) -> Bool {
   match reason {
     :term(found) => @terms.has(found.id)
-    :resemblance(Likeness { listing, digest, .. }) => {
-      rejection = @rejections.get(listing) else return false
-      if digest is none {
-        rejection.predates_digests
-      } else {
-        digest == some(rejection.wording.digest())
-      }
-    }
+    :resemblance(likeness) =>
+      @rejections.get(likeness.listing) is some(rejection) and rejection.is_named_by(likeness)
   }
 }
 

@@ -22,6 +22,13 @@ pub fn Rulebook.lift_rejection(edit self, listing: Str) {
   @revoke_all_to(listing)
 }
 
+// Whether a flag that names this rejection's listing is about these very words. A flag from before
+// digests can't say, but it can only be about a rejection that's as old.
+fn Rejection.is_named_by(self, likeness: Likeness) -> Bool {
+  if likeness.predates_digests() { return @predates_digests }
+  likeness.digest == some(@wording.digest())
+}
+
 pub fn fingerprint_of(normalizer: Normalizer, listed: Stock, wording: Wording) -> Fingerprint {
   title = normalizer.letters_of(wording.title)
   listed.fingerprint(title, normalizer.letters_of(wording.description))
