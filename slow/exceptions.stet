@@ -1,12 +1,8 @@
 // Upholds a long listing's appeal on the built server, once its term has 12,000 exceptions. Winning
 // those takes minutes, so the gate doesn't run this. README.md says how to.
-import exec
-import json
 import tasks
 import web
-import ../test/run {
-  Ignored, Listing, Login, NewTerm, appeal, character, signed_in, submit, uphold,
-}
+import ../test/client { Listing, appeal, character, submit, uphold }
 
 const exception_count = 12_000
 
@@ -15,14 +11,10 @@ fn win(staff: web.Client, appealed: Listing) {
 }
 
 fn main() {
-  server = run.start()
-  admin = signed_in("/login", run.admin_login)
-  sellers = ["ann", "bob", "cho"].map(name => signed_in("/join", Login {
-    name,
-    password: "a long password",
-  }))
-
-  _ = admin.post_json<Ignored>("/terms", json.encode(NewTerm { text: "コーチ", kind: "brand" }))
+  server = client.start()
+  admin = client.log_in_as_admin()
+  sellers = ["ann", "bob", "cho"].map(name => client.join(name))
+  client.restrict(admin, "コーチ", "brand")
 
   appealed = tasks.map_index(exception_count, max_tasks: 16, number => {
     phrase = "こちらの{character(0x4e00 + number)}"
@@ -47,5 +39,5 @@ fn main() {
     if ruling > screening * 3 { panic("upholding takes much longer than screening") }
   }
 
-  if exec.stop(server, :term, 10s) is not :exited(0) { panic("the server didn't stop cleanly") }
+  client.stop(server)
 }

@@ -3,55 +3,19 @@
 import exec
 import json { Json }
 import random
-import settings
 import tasks
 import web
+import ./client {
+  Listing, Passage, appeal, character, decide, put, restrict, submit, uphold, withdraw,
+}
 
-pub data Login is Json { name: Text, password: Text }
-data Joined is Json { token: Text }
-data Member is Json { id: Text }
-pub data NewTerm is Json { text: Text, kind: Text = "prohibited" }
 data Table is Json { replace: Map<Text, Text> }
-data Draft is Json { title: Text, description: Text }
-data Decision is Json { version: Int, verdict: Text }
-data Appeal is Json { version: Int, flag: Int = 0, phrase: Text? }
-data Ruling is Json { version: Int, outcome: Text = "upheld", overturn: Bool }
-pub data Passage is Json { start: Int, end: Int, text: Text }
-pub data Flag is Json { kind: Text, passages: List<Passage> }
-pub data Listing is Json { id: Text, status: Text, version: Int, flags: List<Flag> }
 data StockList is Json { phrases: List<Text> }
 data Suggestion is Json { text: Text, sellers: Int }
 data Suggestions is Json { items: List<Suggestion> }
-pub data Ignored is Json {}
 
 const term_count = 10_000
 const rejection_count = 1_000
-pub const admin_login = Login { name: "admin", password: "the admin's password" }
-
-// Starts the server, and waits until it says that it's ready.
-pub fn start() -> exec.Child {
-  program = settings.program("PROGRAM") else panic("PROGRAM isn't set")
-  options = exec.Start {
-    output: :pipe,
-    settings: [
-      exec.EnvVar { name: "ADMIN_NAME", value: "admin" },
-      exec.EnvVar { name: "ADMIN_PASSWORD", value: "the admin's password" },
-    ],
-    overrides: exec.any_environment(),
-  }
-
-  :started(server) = exec.start(program, options) else panic("the server didn't start")
-  if Exec.stream(server, :output)?.next() is none { panic("the server didn't start") }
-  server
-}
-
-pub fn signed_in(path: Url, login: Login) -> web.Client {
-  url = settings.url("URL") else panic("URL isn't set")
-  token = web.Client { site: web.site(url) }.post_json<Joined>(path, json.encode(login)).token
-  web.Client { site: web.site(url), auth: web.bearer_from_secret(token, url) }
-}
-
-pub fn character(code: Int) -> Char { Char.of(u32(code)) else panic("a surrogate") }
 
 // Half katakana and half kanji, so that most terms' first letters turn up in a listing.
 fn made_up_text(seed: Int, size: Int) -> Text {
@@ -65,44 +29,13 @@ fn made_up_text(seed: Int, size: Int) -> Text {
   text
 }
 
-pub fn submit(seller: web.Client, title: Str, description: Str) -> Listing {
-  seller.post_json<Listing>("/listings", json.encode(Draft { title, description }))
-}
-
 // A client for one request, which waits for the rejections to catch up.
-fn patient(client: web.Client, key: Str) -> web.Client {
+fn patient(caller: web.Client, key: Str) -> web.Client {
   web.Client {
-    ..client,
+    ..caller,
     headers: [("idempotency-key", key)],
     retry: web.Retry { max_attempts: 20 },
   }
-}
-
-fn decide(staff: web.Client, listing: Listing, verdict: Str) -> Listing {
-  decision = Decision { version: listing.version, verdict }
-  staff.post_json<Listing>("/listings/{listing.id}/decisions", json.encode(decision))
-}
-
-pub fn appeal(seller: web.Client, listing: Listing, phrase: Text?) -> Listing {
-  body = json.encode(Appeal { version: listing.version, phrase })
-  seller.post_json<Listing>("/listings/{listing.id}/appeals", body)
-}
-
-pub fn uphold(staff: web.Client, listing: Listing, overturn: Bool = false) -> Listing {
-  body = json.encode(Ruling { version: listing.version, overturn })
-  staff.post_json<Listing>("/listings/{listing.id}/rulings", body)
-}
-
-fn withdraw(seller: web.Client, listing: Listing) {
-  _ = seller.request("/listings/{listing.id}", web.Request { method: "DELETE" })
-}
-
-fn new_authenticator(admin: web.Client) -> web.Client {
-  login = Login { name: "abe", password: "another long password" }
-  id = web.Client { site: admin.site }.post_json<Member>("/join", json.encode(login)).id
-  request = web.Request { method: "PUT", body: :json(`{"role":"authenticator"}`) }
-  _ = admin.request("/members/{id}/role", request)
-  signed_in("/login", login)
 }
 
 // Table 0 replaces the kanji that listings use, and the others replace rare ones.
@@ -115,10 +48,6 @@ fn put_table(admin: web.Client, number: Int, size: Int) -> Int? {
 
   request = web.Request { method: "PUT", body: :json(json.encode(largest)) }
   admin.send("/tables/{number}", request).status().map(status => Int(status))
-}
-
-fn put_stock(admin: web.Client, body: Str) {
-  _ = admin.request("/stock-phrases", web.Request { method: "PUT", body: :json(body) })
 }
 
 // The most sentences that can all be different. Three listings in a row have the same ones.
@@ -136,10 +65,10 @@ fn timed<E>(what: Literal, step: fn() fails E) fails E {
 }
 
 fn main() {
-  var server = start()
-  admin = signed_in("/login", admin_login)
-  ann = signed_in("/join", Login { name: "ann", password: "a long password" })
-  authenticator = new_authenticator(admin)
+  var server = client.start()
+  admin = client.log_in_as_admin()
+  ann = client.join("ann")
+  authenticator = client.appoint(admin, "abe", "authenticator")
 
   // These come before the terms, which would make them slow to submit.
   sellers = [copy ann, copy admin, copy authenticator]
@@ -154,10 +83,10 @@ fn main() {
     }
   })
 
-  _ = admin.post_json<Ignored>("/terms", json.encode(NewTerm { text: "キロ" }))
+  restrict(admin, "キロ")
   timed("adding the most terms", () => {
     _ = tasks.map_index(term_count - 1, max_tasks: 16, number => {
-      admin.post_json<Ignored>("/terms", json.encode(NewTerm { text: made_up_text(number, 8) }))
+      restrict(admin, made_up_text(number, 8))
     })
   })
 
@@ -184,9 +113,7 @@ fn main() {
 
   passed = decide(admin, submit(ann, "㌕".repeat(200), "㌕".repeat(5_000)), "pass")
   timed("saving that listing unchanged once it's published", () => {
-    draft = Draft { title: "㌕".repeat(200), description: "㌕".repeat(5_000) }
-    request = web.Request { method: "PUT", body: :json(json.encode(draft)) }
-    _ = ann.request("/listings/{passed.id}", request)
+    client.reword(ann, passed, "㌕".repeat(200), "㌕".repeat(5_000))
     if ann.get_json<Listing>("/listings/{passed.id}") != passed { panic("it has changed") }
   })
 
@@ -211,7 +138,11 @@ fn main() {
 
   timed("saving the list of stock phrases with the most bytes", () => {
     escaped = json.quote("P").replace("P", `\ud842\udfb7`.repeat(200))
-    put_stock(admin, `{"phrases":[L]}`.replace("L", List.filled(1_000, escaped).join(",")))
+    put(
+      admin,
+      "/stock-phrases",
+      `{"phrases":[L]}`.replace("L", List.filled(1_000, escaped).join(",")),
+    )
   })
 
   // The first 200 all overlap in a run of ㌕, which is six letters. The others share no beginning.
@@ -219,9 +150,10 @@ fn main() {
     if at < 200 { "㌕".repeat(at + 1) } else { "{character(0x8000 + at)}{"㌕".repeat(199)}" }
   })
 
-  timed("saving a list with almost the most letters", () => put_stock(admin, json.encode(StockList {
-    phrases,
-  })))
+  timed(
+    "saving a list with almost the most letters",
+    () => put(admin, "/stock-phrases", json.encode(StockList { phrases })),
+  )
 
   timed("catching up, and screening a listing that's full of its phrases", () => {
     flags =
@@ -242,10 +174,10 @@ fn main() {
   if put_table(admin, 4, 10_000) != some(409) { panic("there's no limit on entries") }
   _ = exec.stop(server, :kill, 0s)
   timed("restarting, and recognizing the last rejection", () => {
-    server = start()
+    server = client.start()
     again = submit(patient(ann, "again"), "本", rejected_text(rejection_count - 1))
     if not again.flags.any(flag => flag.kind == "resemblance") { panic("the rejection is lost") }
   })
 
-  if exec.stop(server, :term, 10s) is not :exited(0) { panic("the server didn't stop cleanly") }
+  client.stop(server)
 }
