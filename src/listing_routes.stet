@@ -3,7 +3,7 @@ import json { Json }
 import server/http { Created, Reply, Request, Response, SignedIn }
 import server/verbs { Verbs }
 import ./access
-import ./listing { Description, Listing, Title, Wording }
+import ./listing { Description, Title, Wording }
 import ./pages { Page, Wanted }
 import ./selling
 import ./state { database }

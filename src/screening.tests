@@ -102,7 +102,7 @@ test "nothing is screened until every rejection has caught up with the latest ta
   book.remove_table("kana", Moment.epoch())
   book.continue_refresh()
   book.remove_table("width", Moment.epoch())
-  while book.refresh.size() > 0 {
+  while book.is_refreshing() {
     expect resembled(book, "ﾍﾞｯｺｳ") fails error.Error { status: 503, .. }
     book.continue_refresh()
   }
