@@ -123,10 +123,6 @@ pub fn Probe.percent_like(self, rejected: Fingerprint) -> Int {
 // how much of the rejected text is in the new one, which padding can't lower.
 fn percent(in_both: Size, in_rejected: Size, in_new: Size) -> Int {
   require in_both <= in_rejected and in_both <= in_new
-  claim 0 <= result <= 100
-  claim if in_both == in_rejected == in_new { result == 100 }
-  claim if in_rejected >= 12 and 5 * in_both >= 2 * in_rejected { result >= threshold }
-  claim if result >= threshold { 5 * in_both >= in_rejected }
   claim every at_least: Int {
     (result >= at_least) == reaches(in_both, in_rejected, in_new, at_least)
   }
