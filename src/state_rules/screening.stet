@@ -23,8 +23,9 @@ fn State.remembers(self, id: Str) -> Bool {
 // includes a counterfeit that has been referred again, and a listing that has been withdrawn.
 fn rejection_keeps_its_words(before: State, after: State, edit tx: Tx) {
   holds = after.rulebook.rejections.all_changes(before.rulebook.rejections, (id, was, now) => {
-    was?.wording == now?.wording or match status_of(after.listings.get(id)) {
-      some(:rejected | :counterfeit) => now?.wording == opened(after.listings.get(id))?.wording
+    row = after.listings.get(id)
+    was?.wording == now?.wording or match status_of(row) {
+      some(:rejected | :counterfeit) => now?.wording == opened(row)?.wording
       some(:published | :held | :needs_correction) => now is none
       some(:referred) | none => false
     }
